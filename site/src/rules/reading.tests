@@ -1,0 +1,59 @@
+import ./helpers { word }
+
+// Each row has one vowel in all six tones, in the order of Tone.all.
+const vowel_rows: List<Text> = [
+  "aáàảãạ", "ăắằẳẵặ", "âấầẩẫậ", "eéèẻẽẹ", "êếềểễệ", "iíìỉĩị",
+  "oóòỏõọ", "ôốồổỗộ", "ơớờởỡợ", "uúùủũụ", "ưứừửữự", "yýỳỷỹỵ",
+]
+
+test "every vowel reads the same in every encoding, in both cases" {
+  for row in vowel_rows + vowel_rows.map(row => unicode.upper(row)) {
+    vowels = row.char_list()
+    for at, tone in Tone.all {
+      composed = word("{vowels[at]}")
+      expect composed.tone == tone and composed.written() == "{vowels[at]}"
+
+      parts = unicode.nfd("{vowels[0]}")
+      (base, shape) = (parts[..1], parts[1..])
+      expect word("{base}{shape}{tone.accent}") == composed
+      expect word("{base}{tone.accent}{shape}") == composed
+
+      // Windows' Vietnamese keyboard types a shaped vowel, and then a combining tone.
+      expect word("{vowels[0]}{tone.accent}") == composed
+      expect word(unicode.nfc("{base}{tone.accent}") + shape) == composed
+    }
+  }
+}
+
+test "stand-ins and invisible characters read as the letters that they look like" {
+  expect word("\u{d0}ường") == word("Đường")
+  expect word("d\u{335}ường") == word("đường")
+  expect word("ca\u{341}") == word("cá") and word("ca\u{340}") == word("cà")
+  expect word("\u{1ce}n") == word("ăn")
+  expect word("\u{feff}nư\u{200b}ớc") == word("nước")
+  expect word("ｃá") == word("cá")
+  expect word("cá\u{301}") == word("cá")
+}
+
+test "a word that can't be one syllable isn't read as one" {
+  for text in [
+    "",
+    "ml",
+    "café",
+    "jalapeño",
+    "ña",
+    "hóà",
+    "hóá",
+    "cá\u{300}",
+    "ĕ",
+    "ü",
+    "\u{301}a",
+    "汤",
+  ] {
+    expect read_syllable(text) is none
+  }
+}
+
+test "whatever is read is written back as the same syllable" (text: Text) {
+  if read_syllable(text) is some(syllable) { expect word(syllable.written()) == syllable }
+}
