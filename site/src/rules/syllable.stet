@@ -1,5 +1,5 @@
 // One written syllable, and where its tone mark belongs.
-import ./letters { Letter, Sign, Tone }
+import ./letters { Letter, Sign, Tone, can_take }
 
 // `tone_at` is the position of the letter that carries the tone. It means nothing if that's level.
 pub data Syllable { letters: List<Letter>, tone: Tone = :level, tone_at: Int = 0 }
@@ -47,7 +47,7 @@ pub fn Syllable.with_tone(self, tone: Tone) -> Syllable {
 
 // A sign can draw the tone mark to its vowel, as when thủo becomes thuở.
 pub fn Syllable.with_sign(self, at: Int, sign: Sign) -> Syllable {
-  require 0 <= at < @letters.size
+  require 0 <= at < @letters.size and can_take(@letters[at].base, sign)
 
   var letters = @letters
   letters[at].sign = sign

@@ -1,0 +1,51 @@
+import ./helpers { word }
+
+// The outcomes for the shape, the tone and the crossed d.
+fn marks(original: Str, given: Str) -> List<Outcome> {
+  answer = Answer { original: word(original), given: word(given) }
+  Skill.all.map(skill => answer.outcome(skill))
+}
+
+fn is_right(original: Str, given: Str) -> Bool {
+  Answer { original: word(original), given: word(given) }.is_right()
+}
+
+test "each kind of mark can be wrong by itself" {
+  expect marks("đường", "đường") == [:right, :right, :right]
+  expect marks("đường", "đuòng") == [:wrong, :right, :right]
+  expect marks("đường", "đưòng") == [:wrong, :right, :right]
+  expect marks("đường", "đưởng") == [:right, :wrong, :right]
+  expect marks("đường", "dường") == [:right, :right, :wrong]
+  expect marks("đường", "duong") == [:wrong, :wrong, :wrong]
+}
+
+test "a mark too many is wrong too" { expect marks("dao", "đấo") == [:wrong, :wrong, :wrong] }
+
+test "a syllable isn't marked for what it can't have" {
+  expect marks("thịt", "thịt") == [:unasked, :right, :unasked]
+  expect marks("đi", "di") == [:unasked, :right, :wrong]
+}
+
+test "both customary positions count, whichever the original has" {
+  for (older, newer) in [("hòa", "hoà"), ("khỏe", "khoẻ"), ("tùy", "tuỳ"), ("ủy", "uỷ")] {
+    expect is_right(older, newer) and is_right(newer, older)
+  }
+
+  expect not is_right("hòa", "hoá")
+}
+
+test "a position that nobody is taught is wrong" {
+  pairs = [("của", "cuả"), ("hoàn", "hòan"), ("nước", "nứơc"), ("quý", "qúy"), ("giá", "gía")]
+  for (original, given) in pairs { expect marks(original, given)[1] == :wrong }
+}
+
+test "the original's own position counts, even if nobody is taught it" {
+  expect is_right("cuả", "cuả") and is_right("cuả", "của")
+}
+
+test "a missed shape doesn't cost the tone, though it moves the mark" {
+  expect marks("thuở", "thủo") == [:wrong, :right, :unasked]
+  expect marks("chuyện", "chuyẹn") == [:wrong, :right, :unasked]
+}
+
+test "capitals don't matter" { expect is_right("Đổ", "đổ") and is_right("đổ", "ĐỔ") }
