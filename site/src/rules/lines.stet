@@ -1,0 +1,78 @@
+// Cuts a recipe into lines that are short enough to restore in one go.
+import unicode
+import ./words { Word, split_words }
+
+pub const max_line_words = 16
+
+// A shorter piece, such as "Bước 1.", isn't cut off to stand alone.
+const min_piece_words = 3
+
+// `bare` and `spelling` are for comparing lines, and leave out capitals, digits and punctuation.
+pub data Line { words: List<Word>, bare: Text, spelling: Text, word_count: Size }
+
+pub fn Line.of(take words: List<Word>) -> Line {
+  Line {
+    bare: words.map(word => word.bare()).join(" "),
+    spelling: words.map(word => word.spelling()).join(" "),
+    word_count: words.count(word => not word.text.is_empty()),
+    words,
+  }
+}
+
+pub fn Line.text(self) -> Text { unicode.trim(@words.map(word => word.whole()).join("")) }
+
+pub fn Line.has_marks(self) -> Bool { @words.any(word => word.syllable?.has_marks() else false) }
+
+pub fn split_lines(text: Str) -> List<Line> {
+  var lines = List<Line>()
+  for paragraph in unicode.split_where(text, c => c is '\n' | '\r' | '\u{2028}' | '\u{2029}') {
+    trimmed = unicode.trim(paragraph)
+    if trimmed.is_empty() { continue }
+    for words in take cut(split_words(trimmed)) { lines.push(Line.of(words)) }
+  }
+
+  lines
+}
+
+fn cut(words: [Word]) -> List<List<Word>> {
+  claim result.flat_map(piece => piece) == words
+  claim every piece in result { 1 <= piece.size <= max_line_words }
+
+  var pieces = List<List<Word>>(), at = 0
+  while at < words.size {
+    invariant 0 <= at <= words.size and pieces.flat_map(piece => piece) == words[..at]
+
+    size = first_piece_size(words[at..])
+    pieces.push(words[at..at + size])
+    at += size
+  }
+
+  pieces
+}
+
+// A piece is a sentence if that fits. A longer one is cut at a comma, or failing that, anywhere.
+fn first_piece_size(words: [Word]) -> Int {
+  require words.size > 0
+  claim 1 <= result <= min(words.size, max_line_words)
+
+  longest = min(words.size - min_piece_words, max_line_words)
+  for size in min_piece_words..=longest {
+    if ends_with(words[size - 1], sentence_ends) { return size }
+  }
+
+  if words.size <= max_line_words { return words.size }
+  for size in reverse min_piece_words..=longest {
+    if ends_with(words[size - 1], pauses) { return size }
+  }
+
+  min(words.size / 2, max_line_words)
+}
+
+const sentence_ends = ascii_set(".!?;")
+const pauses = ascii_set(",:")
+
+// Only punctuation that touches the word counts, so the point in "thêm 1.5 lít" ends nothing.
+fn ends_with(word: Word, punctuation: AsciiSet) -> Bool {
+  (touching, spaced) = unicode.split_prefix_where(word.after, c => not c.is_space())
+  not spaced.is_empty() and touching.bytes.find_in(punctuation) is not none
+}

@@ -1,0 +1,50 @@
+fn texts(text: Str) -> List<Text> { split_lines(text).map(line => line.text()) }
+
+test "blank lines are dropped, however lines end" {
+  expect texts("  Muối \r\n\r\n\u{a0}\nTiêu\rỚt\u{2028}Tỏi") == ["Muối", "Tiêu", "Ớt", "Tỏi"]
+}
+
+test "a paragraph is cut into sentences" {
+  expect texts("Rửa cá cho sạch. Thêm vào 1.5 lít nước! 2 phút sau tắt bếp.")
+    == ["Rửa cá cho sạch.", "Thêm vào 1.5 lít nước!", "2 phút sau tắt bếp."]
+}
+
+test "a word or two stays with its sentence" {
+  expect texts("Bước 1. Rửa cá cho sạch. Xong.") == ["Bước 1. Rửa cá cho sạch. Xong."]
+}
+
+test "a long sentence is cut at its last comma that fits" {
+  first = "Phi tỏi cho thơm, đổ nước vào nồi, chờ sôi thì thả cá vào,"
+  second = "nấu thêm năm phút rồi tắt bếp."
+  expect texts("{first} {second}") == [first, second]
+}
+
+test "a long run with no punctuation is cut into even pieces" {
+  expect split_lines("cá ".repeat(17)).map(line => line.word_count) == [8, 9]
+  expect split_lines("cá ".repeat(40)).map(line => line.word_count) == [16, 12, 12]
+}
+
+test "lines are compared without their capitals, digits or punctuation" {
+  line = split_lines("2. Hoà ĐƯỜNG, 50 ml")[0]
+  expect (line.bare, line.spelling) == ("hoa duong ml", "hòa đường ml")
+}
+
+fn without_spaces(text: Str) -> List<Char> {
+  text.char_list().filter(c => not c.is_space() and c != '\u{feff}')
+}
+
+table Scrap | text: Str {
+  fish      | "cá"
+  water     | "nu\u{31b}o\u{31b}\u{301}c"
+  space     | " "
+  comma     | ", "
+  stop      | ". "
+  number    | "1.5"
+  bracket   | " ("
+  newline   | "\n"
+}
+
+test "nothing but white space is lost" (scraps: List<Scrap>, extra: Text) {
+  text = scraps.map(scrap => scrap.text).join("").repeat(3) + extra
+  expect without_spaces(texts(text).join("")) == without_spaces(text)
+}

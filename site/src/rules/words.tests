@@ -1,0 +1,18 @@
+fn syllables(text: Str) -> List<Text> {
+  split_words(text).filter_map(word => word.syllable?.written())
+}
+
+test "numbers and punctuation stay with the word that they touch" {
+  wholes = split_words("- 500g thịt (ba chỉ), 2muỗng tỏi/ớt.").map(word => word.whole())
+  expect wholes == ["- 500g ", "thịt ", "(ba ", "chỉ), ", "2muỗng ", "tỏi/", "ớt."]
+}
+
+test "units and foreign words aren't syllables, but a family's own spelling is" {
+  expect syllables("200 ml fish sauce, jalapeño, bỏ dzô cho ngon") == ["bỏ", "dzô", "cho", "ngon"]
+}
+
+test "a combining accent doesn't end a word" {
+  expect syllables(unicode.nfd("Nước mắm")) == ["Nước", "mắm"]
+}
+
+test "text with no letters is kept" { expect split_words("*** 12") == [Word { before: "*** 12" }] }
