@@ -1,0 +1,121 @@
+// Chooses the lines to show around one that's asked. Bare letters can stand for many words, so a
+// line can only be restored by someone who knows which line it is.
+import ./lines { Line }
+
+pub const min_words_shown = 8
+
+// The most lines that are shown on either side.
+pub const max_reach = 7
+
+// A recipe that has been cut into lines.
+pub data Dish { id: Text, title: Line, lines: List<Line> }
+
+// A line of the collection, by the position of its dish and its position in that.
+pub data Place { dish: Size, line: Size }
+
+// A line with its surroundings. Only a Passage can be asked, and only this file can make one.
+pub type Passage {
+  pub readonly title: Line,
+  pub readonly before: List<Line>,
+  pub readonly line: Line,
+  pub readonly after: List<Line>,
+}
+  claim count_words(@before) + @line.word_count + count_words(@after) >= min_words_shown
+
+fn count_words(lines: [Line]) -> Int { lines.sum(line => line.word_count) }
+
+pub fn has_place(dishes: [Dish], place: Place) -> Bool {
+  place.dish < dishes.size and place.line < dishes[place.dish].lines.size
+}
+
+// Returns none if the line's surroundings are too few to recognize it by.
+pub fn passage_at(dishes: [Dish], place: Place) -> Passage? {
+  require has_place(dishes, place)
+  spec own = dishes[place.dish].lines
+  claim (result is none) == (reach_for(dishes, place) is none)
+
+  // What's shown is the line that was asked for, with the lines that really are around it.
+  claim if result is some(passage) {
+    passage.line == own[place.line]
+      and passage.before.size <= place.line
+      and passage.before == own[place.line - passage.before.size..place.line]
+      and place.line + passage.after.size < own.size
+      and passage.after == own[place.line + 1..place.line + 1 + passage.after.size]
+  }
+
+  // Wherever else the collection has this passage's bare letters, the answer is the same.
+  claim if result is some(passage) {
+    every dish in dishes {
+      every at, line in dish.lines {
+        if reads_as(passage, dish.lines, at) { line.spelling == passage.line.spelling }
+      }
+    }
+  }
+
+  reach = try reach_for(dishes, place)
+  dish = dishes[place.dish]
+  (from, to) = window(dish.lines, place.line, reach)
+  Passage {
+    title: dish.title,
+    before: dish.lines[from..place.line],
+    line: dish.lines[place.line],
+    after: dish.lines[place.line + 1..to],
+  }
+}
+
+// Whether someone who sees the passage bare could take it for the lines around `at`.
+spec fn reads_as(passage: Passage, lines: [Line], at: Int) -> Bool {
+  start = at - passage.before.size
+  start >= 0
+    and at + passage.after.size < lines.size
+    and lines[at].bare == passage.line.bare
+    and (every i, line in passage.before { lines[start + i].bare == line.bare })
+    and (every i, line in passage.after { lines[at + 1 + i].bare == line.bare })
+}
+
+// How many lines to show on each side. It's the fewest that are enough, and never less than one.
+pub fn reach_for(dishes: [Dish], place: Place) -> Int? {
+  require has_place(dishes, place)
+  claim if result is some(reach) { 1 <= reach <= max_reach and is_enough(dishes, place, reach) }
+  claim if result is none {
+    every reach in 1..=max_reach { not is_enough(dishes, place, reach) }
+  }
+
+  for reach in 1..=max_reach {
+    if is_enough(dishes, place, reach) { return reach }
+  }
+
+  none
+}
+
+fn is_enough(dishes: [Dish], place: Place, reach: Int) -> Bool {
+  require has_place(dishes, place) and 1 <= reach <= max_reach
+
+  lines = dishes[place.dish].lines
+  (from, to) = window(lines, place.line, reach)
+  shown = count_words(lines[from..place.line]) + count_words(lines[place.line + 1..to])
+  if shown + lines[place.line].word_count < min_words_shown { return false }
+  not dishes.any(dish => has_twin(dish.lines, lines[from..to], place.line - from))
+}
+
+fn window(lines: [Line], at: Size, reach: Int) -> (Int, Int) {
+  (max(0, at - reach), min(lines.size, at + 1 + reach))
+}
+
+// Whether `lines` has a run that looks like `shown` when bare, but is marked differently at
+// `asked`.
+fn has_twin(lines: [Line], shown: [Line], asked: Int) -> Bool {
+  require 0 <= asked < shown.size
+
+  for start in 0..=lines.size - shown.size {
+    rival = lines[start + asked]
+    if rival.bare != shown[asked].bare or rival.spelling == shown[asked].spelling { continue }
+    if looks_the_same(lines[start..start + shown.size], shown) { return true }
+  }
+
+  false
+}
+
+fn looks_the_same(a: [Line], b: [Line]) -> Bool {
+  a.map(line => line.bare) == b.map(line => line.bare)
+}

@@ -1,0 +1,44 @@
+import ./helpers { dishes_of }
+
+// The lines on show for a line of the first recipe.
+fn shown(texts: [Str], line: Size) -> List<Text>? {
+  passage = try passage_at(dishes_of(texts), Place { dish: 0, line })
+  (passage.before + [passage.line] + passage.after).map(it => it.text())
+}
+
+test "even a long line has a neighbor on each side" {
+  long = "Phi tỏi cho thơm rồi đổ nước vào nồi"
+  expect shown(["Muối\nTiêu\n{long}\nỚt\nTỏi"], 2) == some(["Tiêu", long, "Ớt"])
+}
+
+test "a short line gets more neighbors, until there are eight words" {
+  list = "Muối\nTiêu\nĐường phèn\nỚt\nTỏi\nHành lá\nGừng\nSả\nChanh"
+  expect shown([list], 3) == some(["Muối", "Tiêu", "Đường phèn", "Ớt", "Tỏi", "Hành lá", "Gừng"])
+  expect shown([list], 8)?.size == some(7)
+}
+
+test "seven words are too few, and numbers don't count" {
+  expect shown(["1 2 3 Hòa nước mắm với đường\ncho tan"], 0) is none
+  expect shown(["Hòa nước mắm với đường\ncho tan hết"], 0) is not none
+}
+
+const opening = "Nửa ký thịt ba chỉ"
+const closing = "Muối và tiêu"
+
+test "lines that look the same when bare are shown with what tells them apart" {
+  coconut = "Món kho\n{opening}\n1 trái dừa\n{closing}"
+  pineapple = "Món xào\n{opening}\n1 trái dứa\n{closing}"
+  expect shown([coconut], 2)?.size == some(3)
+  expect shown([coconut, coconut], 2)?.size == some(3)
+  expect shown([coconut, pineapple], 2) == some(["Món kho", opening, "1 trái dừa", closing])
+}
+
+test "a line that nothing tells apart isn't asked, but its neighbors are" {
+  both = ["{opening}\n1 trái dừa\n{closing}"[..], "{opening}\n1 trái dứa\n{closing}"]
+  expect shown(both, 1) is none
+  expect shown(both, 0) is not none
+}
+
+test "the tone's position doesn't make two lines rivals" {
+  expect shown(["{opening}\nHòa bột năng", "{opening}\nHoà bột năng"], 1) is not none
+}
