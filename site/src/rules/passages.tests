@@ -1,8 +1,8 @@
-import ./helpers { dishes_of }
+import ./helpers { collection_of }
 
 // The lines on show for a line of the first recipe.
 fn shown(texts: [Str], line: Size) -> List<Text>? {
-  passage = try passage_at(dishes_of(texts), Place { dish: 0, line })
+  passage = try passage_at(collection_of(texts).dishes, Place { dish: 0, line })
   (passage.before + [passage.line] + passage.after).map(it => it.text())
 }
 

@@ -1,0 +1,45 @@
+import ./helpers { collection_of, word }
+import ./recipes { samples }
+import ./syllable { is_customary_seat }
+
+fn families(collection: Collection) -> List<Text> {
+  collection.families.values().map(family => family.entries.map(entry => entry.spelling).join(" "))
+}
+
+test "lookalikes are found across recipes, each with its own lines" {
+  collection = collection_of([
+    "Cá kho với cá khô rất ngon\nĐổ nước dừa vào nồi",
+    "Một trái dứa và hai trái cà chua",
+  ])
+  expect families(collection) == ["cá cà", "kho khô", "dừa dứa"]
+  expect collection.places_of("ca", "cá") == [Place { dish: 0, line: 0 }]
+  expect collection.places_of("dua", "dứa") == [Place { dish: 1, line: 0 }]
+  expect collection.is_lookalike(word("Dừa"))
+  expect not collection.is_lookalike(word("dưa")) and not collection.is_lookalike(word("nồi"))
+}
+
+test "capitals, encodings and the tone's position don't make lookalikes" {
+  text = "Hòa đường với nước ấm cho tan hết\nHOÀ " + unicode.nfd("đường với nước ấm")
+  expect families(collection_of([text])) == []
+}
+
+test "a line with no marks isn't asked, and its words aren't lookalikes" {
+  collection = collection_of(["Phi tỏi cho thơm rồi đổ nước vào nồi\nphi toi cho thom\n200g"])
+  expect collection.asked == [[Place { dish: 0, line: 0 }]]
+  expect families(collection) == []
+}
+
+test "every line of the samples can be asked" {
+  collection = Collection.of(samples())
+  expect collection.asked.map(places => places.size) == [10, 10, 9, 9, 8, 8]
+  expect collection.dishes.map(dish => dish.lines.size) == [10, 10, 9, 9, 8, 8]
+  expect families(collection).has("dứa dừa đũa dưa")
+}
+
+test "every tone in the samples is in a customary place" {
+  for dish in Collection.of(samples()).dishes {
+    for syllable in dish.lines.flat_map(line => line.words).filter_map(it => it.syllable) {
+      expect syllable.tone == :level or is_customary_seat(syllable.letters, syllable.tone_at)
+    }
+  }
+}
