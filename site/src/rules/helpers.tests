@@ -1,3 +1,4 @@
+import ./cards { Card }
 import ./collection { Collection }
 import ./reading { read_syllable }
 import ./recipes { Recipe }
@@ -8,4 +9,14 @@ pub fn word(text: Str) -> Syllable { read_syllable(text) else panic("not a sylla
 // A collection of recipes with these texts, whose ids and titles are "1", "2" and so on.
 pub fn collection_of(texts: [Str]) -> Collection {
   Collection.of(List.filled_by(texts.size, at => Recipe { id: "{at + 1}", title: "{at + 1}", text: texts[at] }))
+}
+
+// The card with every blank right, except that each pair's first word is written as its second.
+pub fn answered(take card: Card, slips: [(Str, Str)] = []) -> Card {
+  for at, answer in card.answers() {
+    slip = slips.first_where(((original, _)) => original == answer.original.spelling())
+    card.write(at, if slip is some((_, given)) { word(given) } else { answer.original })
+  }
+
+  card
 }

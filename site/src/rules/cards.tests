@@ -1,0 +1,23 @@
+import ./helpers { collection_of, word }
+
+fn card_about(topic: Topic) -> Card {
+  collection = collection_of(["Bỏ 200 g thịt bò vào nồi\nNấu năm phút"])
+  Card(topic, [collection.passage(collection.asked[0][0])])
+}
+
+fn given(card: Card) -> List<Text> { card.answers().map(answer => answer.given.written()) }
+
+test "a line's card starts with every syllable bare" {
+  card = card_about(:line)
+  expect given(card) == ["Bo", "thit", "bo", "vao", "noi"]
+  expect card.blank_at(0, 1) is none and card.blank_at(0, 2) == some(1)
+}
+
+test "a card about lookalikes asks only for those, and is right when they all are" {
+  var card = card_about(:lookalikes("bo"))
+  expect given(card) == ["Bo", "bo"]
+  card.write(0, word("bỏ"))
+  expect not card.is_right()
+  card.write(1, word("bò"))
+  expect card.is_right()
+}

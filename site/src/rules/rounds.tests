@@ -1,0 +1,21 @@
+import ./helpers { answered }
+import ./recipes { samples }
+
+// The first word of each line that's waiting.
+fn openings(round: Round) -> List<Text> {
+  round.waiting.flat_map(card => card.passages.map(passage => passage.line.words[0].text))
+}
+
+test "unseen lines come first, then missed ones, and then the oldest" {
+  collection = Collection.of(samples())
+  var progress = Progress {}
+  first = Round.of_dish(collection, progress, 0)
+  expect openings(first) == ["Một", "Nửa", "Một", "Ngò", "Dầm"]
+  for card in first.waiting { progress.record(answered(card, slips: [("ấm", "âm")])) }
+
+  second = Round.of_dish(collection, progress, 0)
+  expect openings(second) == ["Phi", "Nước", "Cho", "Nêm", "Mẹ"]
+  for card in second.waiting { progress.record(answered(card, slips: [("mắm", "mám")])) }
+
+  expect openings(Round.of_dish(collection, progress, 0)) == ["Một", "Nửa", "Một", "Dầm", "Nêm"]
+}
