@@ -8,7 +8,11 @@ pub fn word(text: Str) -> Syllable { read_syllable(text) else panic("not a sylla
 
 // A collection of recipes with these texts, whose ids and titles are "1", "2" and so on.
 pub fn collection_of(texts: [Str]) -> Collection {
-  Collection.of(List.filled_by(texts.size, at => Recipe { id: "{at + 1}", title: "{at + 1}", text: texts[at] }))
+  Collection.of(List.filled_by(texts.size, at => Recipe {
+    id: "{at + 1}",
+    title: "{at + 1}",
+    text: texts[at],
+  }))
 }
 
 // The card with every blank right, except that each pair's first word is written as its second.

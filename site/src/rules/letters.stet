@@ -32,7 +32,8 @@ pub table can_take(base: Char, sign: Sign) -> Bool {
 }
 
 // `base` is what's left of the letter when it's bare, in lowercase.
-pub data Letter { base: Char, sign: Sign = :plain, is_capital: Bool = false } where can_take(base, sign)
+pub data Letter { base: Char, sign: Sign = :plain, is_capital: Bool = false }
+  where can_take(base, sign)
 
 pub fn Letter.is_vowel(self) -> Bool { @base is 'a' | 'e' | 'i' | 'o' | 'u' | 'y' }
 

@@ -8,6 +8,15 @@ pub table Skill | label: Str {
   crossing      | "Crossed d"
 }
 
+// Whether this letter's sign comes under the skill. The tone isn't any one letter's.
+pub fn Skill.is_about(self, letter: Letter) -> Bool {
+  match self {
+    :shape => letter.can_be_shaped()
+    :tone => false
+    :crossing => letter.can_be_crossed()
+  }
+}
+
 // A skill is unasked if the syllable gives no chance to use it, as when it has no d.
 pub type Outcome = right | wrong | unasked
 
@@ -15,11 +24,8 @@ pub type Outcome = right | wrong | unasked
 pub data Answer { original: Syllable, given: Syllable } where has_same_letters(original, given)
 
 pub fn Answer.outcome(self, skill: Skill) -> Outcome {
-  match skill {
-    :shape => @compare_signs(letter => letter.can_be_shaped())
-    :tone => if @given.tone == @original.tone and @is_tone_in_place() { :right } else { :wrong }
-    :crossing => @compare_signs(letter => letter.can_be_crossed())
-  }
+  if skill != :tone { return @compare_signs(skill) }
+  if @given.tone == @original.tone and @is_tone_in_place() { :right } else { :wrong }
 }
 
 pub fn Answer.is_right(self) -> Bool {
@@ -34,10 +40,10 @@ fn Answer.is_tone_in_place(self) -> Bool {
     or is_customary_seat(@given.letters, @given.tone_at)
 }
 
-fn Answer.compare_signs(self, is_asked: fn(Letter) -> Bool) -> Outcome {
-  if not @original.letters.any(is_asked) { return :unasked }
+fn Answer.compare_signs(self, skill: Skill) -> Outcome {
+  if not @original.letters.any(letter => skill.is_about(letter)) { return :unasked }
   for at, letter in @original.letters {
-    if is_asked(letter) and @given.letters[at].sign != letter.sign { return :wrong }
+    if skill.is_about(letter) and @given.letters[at].sign != letter.sign { return :wrong }
   }
 
   :right

@@ -28,3 +28,9 @@ pub fn Round.check(edit self, card: Card) {
   @waiting.remove(0)
   @done.push(card)
 }
+
+pub fn Round.skip(edit self) {
+  require not @waiting.is_empty()
+
+  @waiting.remove(0)
+}

@@ -1,0 +1,3 @@
+.marked {
+  color: var(--pen);
+}

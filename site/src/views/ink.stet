@@ -1,0 +1,26 @@
+// Draws Vietnamese with its marked letters in another color, so that the eye goes to them.
+import ../rules/lines { Line }
+import ../rules/syllable { Syllable }
+
+pub view Inked(syllable: Syllable) {
+  for at, letter in syllable.letters key at {
+    tone = syllable.tone_on(at)
+    if letter.sign == :plain and tone == :level {
+      {letter.written()}
+    } else {
+      <span class="marked">{letter.written(tone: tone)}</span>
+    }
+  }
+}
+
+pub view InkedLine(line: Line, is_bare: Bool = false) {
+  for at, word in line.words key at {
+    {word.before}
+    match word.syllable {
+      some(syllable) if is_bare => "{syllable.stripped().written()}"
+      some(syllable) => <Inked syllable={syllable}/>
+      none => "{word.text}"
+    }
+    {word.after}
+  }
+}

@@ -1,0 +1,22 @@
+.drill {
+  display: grid;
+  grid-template-columns: minmax(0, 1fr);
+  align-content: start;
+  gap: 1rem;
+  max-width: 54rem;
+  min-height: 100dvh;
+  margin: 0 auto;
+  padding: clamp(0.5rem, 4vh, 3rem) 1rem 2rem;
+}
+
+.drill > header {
+  display: flex;
+  align-items: center;
+  gap: 0.6rem;
+}
+
+h1 {
+  flex: 1;
+  margin: 0;
+  font-size: 1.2rem;
+}

@@ -1,0 +1,48 @@
+.sheet {
+  display: grid;
+  gap: 0.75rem;
+}
+
+article {
+  padding: 1.1rem 1.75rem 1.25rem 3rem;
+  background: var(--ruled-margin), var(--card);
+  border: 1px solid var(--border);
+  border-radius: var(--radius);
+  box-shadow: var(--paper-shadow);
+  overflow-wrap: anywhere;
+}
+
+h2 {
+  margin-bottom: 0.4rem;
+  font-size: 1.15rem;
+  font-weight: 700;
+}
+
+.around {
+  font-size: 1.15rem;
+  line-height: 1.6;
+  color: var(--muted-foreground);
+}
+
+.asked {
+  margin: 0.35rem 0;
+  font-size: clamp(1.6rem, 4vw, 2.4rem);
+  line-height: 1.7;
+}
+
+.word {
+  display: inline-block;
+  max-width: 100%;
+}
+
+@media (max-width: 40rem) {
+  article {
+    --margin-at: 0.8rem;
+    padding: 0.8rem 0.8rem 0.8rem 1.5rem;
+    background: var(--card);
+  }
+
+  .around {
+    font-size: 1.05rem;
+  }
+}
