@@ -1,5 +1,6 @@
 import ./cards { Card }
 import ./collection { Collection }
+import ./marking { Answer }
 import ./reading { read_syllable }
 import ./recipes { Recipe }
 import ./syllable { Syllable }
@@ -17,10 +18,14 @@ pub fn collection_of(texts: [Str]) -> Collection {
 
 // The card with every blank right, except that each pair's first word is written as its second.
 pub fn answered(take card: Card, slips: [(Str, Str)] = []) -> Card {
-  for at, answer in card.answers() {
-    slip = slips.first_where(((original, _)) => original == answer.original.spelling())
-    card.write(at, if slip is some((_, given)) { word(given) } else { answer.original })
+  for at, dealt in card.answers() {
+    slip = slips.first_where(((original, _)) => original == dealt.original.spelling())
+    card.write(at, if slip is some((_, given)) { word(given) } else { dealt.original })
   }
 
   card
+}
+
+pub fn answer(original: Str, given: Str) -> Answer {
+  Answer { original: word(original), given: word(given) }
 }

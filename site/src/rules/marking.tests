@@ -1,14 +1,11 @@
-import ./helpers { word }
+import ./helpers { answer }
 
 // The outcomes for the shape, the tone and the crossed d.
 fn marks(original: Str, given: Str) -> List<Outcome> {
-  answer = Answer { original: word(original), given: word(given) }
-  Skill.all.map(skill => answer.outcome(skill))
+  Skill.all.map(skill => answer(original, given).outcome(skill))
 }
 
-fn is_right(original: Str, given: Str) -> Bool {
-  Answer { original: word(original), given: word(given) }.is_right()
-}
+fn is_right(original: Str, given: Str) -> Bool { answer(original, given).is_right() }
 
 test "each kind of mark can be wrong by itself" {
   expect marks("đường", "đường") == [:right, :right, :right]

@@ -8,6 +8,8 @@ pub const lines_per_round = 5
 // `done` has the cards that were checked, with her answers.
 pub type Round { pub readonly done: List<Card> = [], pub readonly waiting: List<Card> }
 
+pub fn Round.empty() -> Round { Round { waiting: [] } }
+
 // Takes the lines that she hasn't seen, then those that she missed, and then those that she
 // restored longest ago. They're asked in the recipe's order.
 pub fn Round.of_dish(collection: Collection, progress: Progress, dish: Size) -> Round {

@@ -20,3 +20,26 @@ h1 {
   margin: 0;
   font-size: 1.2rem;
 }
+
+.steps {
+  display: flex;
+  gap: 4px;
+}
+
+.steps span {
+  width: clamp(0.6rem, 2.5vw, 1.75rem);
+  height: 0.45rem;
+  border-radius: 1rem;
+  background: var(--input);
+  opacity: 0.35;
+}
+
+.steps .step-right {
+  background: var(--success-mark);
+  opacity: 1;
+}
+
+.steps .step-wrong {
+  background: var(--pen);
+  opacity: 1;
+}

@@ -5,34 +5,59 @@ import ../rules/rounds { Round }
 import ../state/library
 import ../state/notebook
 import ./question { Question }
+import ./summary { Summary }
+import ./verdict { Verdict }
 
 view DishPractice(id: Text) at "/recipes/{id}/practice" {
-  <title>"Practice"</title>
-  if library.collection.position_of(id) is some(dish) {
-    <Drill first={Round.of_dish(library.collection, notebook.progress, dish)}/>
-  }
+  <Drill id={id}/>
 }
 
-view Drill(first: Round) {
-  var round = first
+fn deal(id: Str) -> Round? {
+  dish = try library.collection.position_of(id)
+  Round.of_dish(library.collection, notebook.progress, dish)
+}
+
+view Drill(id: Str) {
+  var round = deal(id) else Round.empty()
+
+  // The card whose marks are on show, until she goes on.
+  var checked: Card? = none
 
   fn check(card: Card) {
     notebook.record(card)
     @round.check(card)
+    @checked = card
   }
 
+  <title>"Practice"</title>
   <main class="drill">
     <header>
       <a class="button ghost icon" href="/" aria-label="Leave this round"><Icon name={icons.x}/></a>
       <h1>"Put the marks back"</h1>
+      <Steps round={@round}/>
     </header>
-    if @round.waiting.first() is some(card) {
+    if @checked is some(card) {
+      <Verdict card={card} on.next={@checked = none}/>
+    } else if @round.waiting.first() is some(card) {
       <Question
         key={(@round.done.size, @round.waiting.size)}
         dealt={card}
         on.check={check(value)}
         on.skip={@round.skip()}
       />
+    } else {
+      <Summary done={@round.done} on.again={@round = deal(id) else Round.empty()}/>
     }
   </main>
+}
+
+view Steps(round: Round) {
+  total = round.done.size + round.waiting.size
+
+  <div class="steps" role="img" aria-label="{round.done.size} of {total} checked">
+    for at, card in round.done key at {
+      <span class={if card.is_right() { "step-right" } else { "step-wrong" }}></span>
+    }
+    for _ in 0..round.waiting.size { <span></span> }
+  </div>
 }

@@ -1,0 +1,44 @@
+// The end of a round.
+import icons { Icon }
+import ../rules/cards { Card }
+import ./ink { InkedLine }
+import ./skills { SkillScores }
+
+pub view Summary(done: [Card], on.again) {
+  right = done.count(card => card.is_right())
+
+  <section class="summary">
+    if done.is_empty() {
+      <h2>"You skipped them all"</h2>
+      <p class="muted">"Nothing was marked, so nothing counts against you."</p>
+    } else {
+      <h2>
+        if right == done.size { "Giỏi quá! " }
+        "{right} of {done.size} just as written"
+      </h2>
+      <SkillScores answers={done.flat_map(card => card.answers())}/>
+      <ul class="done viet" lang="vi">
+        for number, card in done key number {
+          <li class.is-right={card.is_right()}>
+            <span
+              role="img"
+              lang="en"
+              aria-label={if card.is_right() { "Right" } else { "To try again" }}
+            >
+              <Icon name={if card.is_right() { icons.check } else { icons.rotate_ccw }}/>
+            </span>
+            <div>
+              for at, passage in card.passages key at { <p><InkedLine line={passage.line}/></p> }
+            </div>
+          </li>
+        }
+      </ul>
+    }
+  </section>
+  <footer class="actions">
+    <a class="button" href="/">"Back to the recipes"</a>
+    <button class="primary" autofocus on.click={if event.click_count < 2 { on.again() }}>
+      "Another round"
+    </button>
+  </footer>
+}

@@ -1,0 +1,99 @@
+.marked-word {
+  display: inline-grid;
+  justify-items: center;
+  margin-bottom: 0.15em;
+  line-height: 1.45;
+}
+
+.original {
+  padding: 0 0.14em;
+  border-radius: 0.2em;
+}
+
+.is-wrong .original {
+  background: var(--destructive-soft);
+}
+
+.pips {
+  display: flex;
+  gap: 2px;
+  margin-top: 2px;
+}
+
+.verdict {
+  display: flex;
+  flex-wrap: wrap;
+  align-items: center;
+  gap: 0.5rem 1rem;
+  padding: 0.9rem 1.25rem;
+  border: 1px solid var(--border);
+  border-radius: var(--radius);
+  background: var(--card);
+}
+
+.verdict.is-right {
+  border-color: var(--success-mark);
+}
+
+.verdict.is-right h2 {
+  color: var(--success);
+}
+
+.verdict > div {
+  flex: 1 1 16rem;
+}
+
+.verdict footer {
+  margin-left: auto;
+}
+
+h2 {
+  margin: 0 0 0.3rem;
+  font-size: 1.25rem;
+}
+
+.corrections {
+  margin: 0;
+  padding: 0;
+  list-style: none;
+}
+
+.corrections li {
+  display: grid;
+  grid-template-columns: 11rem minmax(0, 1fr);
+  align-items: center;
+  gap: 0 1rem;
+  margin: 0;
+  padding: 0.55rem 1.25rem;
+  font-size: 0.95rem;
+}
+
+.corrections li + li {
+  border-top: 1px solid var(--border);
+}
+
+.corrections p {
+  margin: 0;
+}
+
+.corrections b {
+  font-weight: 600;
+}
+
+.words {
+  font-size: 1.6rem;
+}
+
+.words del {
+  margin-left: 0.2em;
+  font-size: 1.15rem;
+  color: var(--muted-foreground);
+  text-decoration-thickness: 1px;
+}
+
+@media (max-width: 40rem) {
+  .corrections li {
+    grid-template-columns: minmax(0, 1fr);
+    padding-inline: 0.25rem;
+  }
+}

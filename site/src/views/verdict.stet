@@ -1,0 +1,75 @@
+// A card once it's checked: the original, and how each syllable was marked.
+import ../rules/cards { Card }
+import ../rules/corrections { correction, has_other_position }
+import ../rules/marking { Answer, Skill }
+import ./ink { Inked }
+import ./sheet { Sheet }
+import ./skills { Pip, SkillScores }
+
+pub view Verdict(card: Card, on.next) {
+  <Sheet card={card}>
+    view blank(at) { <Marked answer={card.blanks[at].answer}/> }
+  </Sheet>
+  <section class="verdict" class.is-right={card.is_right()}>
+    <div id="verdict">
+      <h2>{headline(card)}</h2>
+      <SkillScores answers={card.answers()}/>
+    </div>
+    <footer class="actions">
+      // This takes the place of Check, so the second half of a double click mustn't press it.
+      <button
+        class="primary"
+        autofocus
+        aria-describedby="verdict"
+        on.click={if event.click_count < 2 { on.next() }}
+      >
+        "Next"
+      </button>
+    </footer>
+  </section>
+  <Corrections answers={card.answers()}/>
+}
+
+fn headline(card: Card) -> Text {
+  wrong = card.answers().count(answer => not answer.is_right())
+  if wrong == 0 {
+    "Đúng rồi! Just as it was written."
+  } else {
+    "{wrong.with_noun("word", "words")} to look at again"
+  }
+}
+
+view Marked(answer: Answer) {
+  <span class="marked-word" class.is-wrong={not answer.is_right()}>
+    <span class="original"><Inked syllable={answer.original}/></span>
+    <span class="pips" lang="en">
+      for skill in Skill.all {
+        outcome = answer.outcome(skill)
+        if outcome != :unasked { <Pip skill={skill} outcome={outcome}/> }
+      }
+    </span>
+  </span>
+}
+
+pub view Corrections(answers: [Answer]) {
+  <ul class="corrections">
+    for at, answer in answers key at {
+      if answer.is_right() and not has_other_position(answer) { continue }
+      <li>
+        <p class="words viet" lang="vi">
+          <span><Inked syllable={answer.original}/></span>
+          if not answer.is_right() { " " <del>{answer.given.written()}</del> }
+        </p>
+        <div>
+          if answer.is_right() {
+            <p>"Your {answer.given.written()} counts too, with its mark on the other vowel."</p>
+          }
+          for skill in Skill.all {
+            text = correction(answer, skill) else continue
+            <p><b>"{skill.label}: "</b> {text}</p>
+          }
+        </div>
+      </li>
+    }
+  </ul>
+}

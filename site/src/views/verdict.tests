@@ -1,0 +1,60 @@
+import test_tabs { BrowserTab, css }
+import ../helpers { asked, open_with, soup, tap_all }
+
+with test_tabs
+
+// Writes "Dổ nuóc dừa vào nổi", for "Đổ nước dừa vào nồi".
+fn slip_three_times(tab: BrowserTab) {
+  tap_all(tab, ["ô", "hỏi", "sắc", "ư", "huyền", "huyền", "ô", "hỏi"])
+  tab.click("Check")
+}
+
+test "each syllable is marked for its shape, its tone and its d" {
+  tab = open_with([soup], "/recipes/r1/practice")
+  slip_three_times(tab)
+  expect tab.texts(css(".original")) == ["Đổ", "nước", "dừa", "vào", "nồi"]
+  expect tab.texts(css(".is-wrong .original")) == ["Đổ", "nước", "nồi"]
+  expect tab.texts(css(".pips .pip-wrong")) == ["đ", "â", "á"]
+  expect tab.count(css(".pips .pip-right")) == 9
+  expect tab.texts(css(".verdict h2")) == ["3 words to look at again"]
+  expect tab.texts(css(".scores li"))
+    == ["â Vowel shape 4 of 5", "á Tone 4 of 5", "đ Crossed d 1 of 2"]
+  expect tab.texts(css(".corrections li")) == [
+    "Đổ Dổ Crossed d: đ, not d",
+    "nước nuóc Vowel shape: ư and ơ, not u and o",
+    "nồi nổi Tone: huyền (falling), not hỏi (dipping)",
+  ]
+}
+
+test "the other customary position counts, and the original is still what's shown" {
+  tab = open_with(["Hoà đường.\nKhuấy cho tan rồi để cho nguội."], "/recipes/r1/practice")
+  tap_all(tab, ["huyền", "đ", "ư", "ơ", "huyền"])
+  expect asked(tab) == ["Hòa đường."]
+  tab.click("Check")
+  expect tab.is_visible("Đúng rồi! Just as it was written.")
+  expect tab.texts(css(".corrections li"))
+    == ["Hoà Your Hòa counts too, with its mark on the other vowel."]
+}
+
+test "a round ends with its totals, and another can follow" {
+  tab = open_with([soup], "/recipes/r1/practice")
+  slip_three_times(tab)
+  tab.click("Next")
+  tab.click("Skip")
+  tap_all(tab, ["huyền", "đ", "ư", "ơ", "huyền", "ơ", "sắc", "ô", "sắc"])
+  tab.click("Check")
+  expect tab.is_visible(css(".steps[aria-label='2 of 2 checked']"))
+  tab.click("Next")
+  expect tab.texts(css(".summary h2")) == ["1 of 2 just as written"]
+  expect tab.texts(css(".scores strong")) == ["8 of 9", "8 of 9", "2 of 3"]
+  expect tab.texts(css(".done .is-right")) == ["Hòa đường với muối."]
+
+  tab.click("Another round")
+  expect asked(tab) == ["Do nuoc dua vao noi."]
+}
+
+test "a round that's all skipped has no score" {
+  tab = open_with([soup], "/recipes/r1/practice")
+  for _ in 0..3 { tab.click("Skip") }
+  expect tab.is_visible("You skipped them all")
+}
