@@ -7,8 +7,8 @@
   --radius: 10px;
   --font-size: 16px;
 
-  /* Georgia and Palatino have no letters with two marks, so they aren't among these. */
-  --font-heading: ui-serif, "Noto Serif", Cambria, "Times New Roman", "Liberation Serif", serif;
+  /* Each of these has every Vietnamese letter, which Georgia and Palatino don't. */
+  --font-heading: ui-serif, "Noto Serif", Cambria, "DejaVu Serif Condensed", "DejaVu Serif", "Times New Roman", serif;
 
   --pen: light-dark(#c2500a, #ffa56b);
   --highlighter: light-dark(#fdefb8, #4a4020);
@@ -22,7 +22,9 @@ body {
   background: var(--table);
 }
 
-.viet {
+h2,
+.viet,
+[lang="vi"] {
   font-family: var(--font-heading);
 }
 
@@ -38,4 +40,49 @@ body {
 .actions .primary {
   min-width: 8rem;
   min-height: 2.75rem;
+}
+
+/* A card from the recipe box. */
+.paper {
+  padding: 1.1rem 1.25rem;
+  border: 1px solid var(--border);
+  border-radius: var(--radius);
+  background: var(--card);
+  box-shadow: var(--paper-shadow);
+}
+
+/* A list of cards, in as many columns as fit. */
+.tiles {
+  display: grid;
+  grid-template-columns: repeat(auto-fill, minmax(min(100%, var(--tile-width, 19rem)), 1fr));
+  gap: 1rem;
+  margin: 0;
+  padding: 0;
+  list-style: none;
+}
+
+.tiles > li {
+  margin: 0;
+}
+
+/* A heading, with its buttons at the far end. */
+.heading {
+  display: flex;
+  flex-wrap: wrap;
+  align-items: center;
+  justify-content: space-between;
+  gap: 0.75rem 1rem;
+}
+
+.heading :is(h1, h2) {
+  margin: 0;
+  overflow-wrap: anywhere;
+}
+
+.heading h1 {
+  font-size: clamp(1.8rem, 4vw, 2.4rem);
+}
+
+.heading h2 {
+  font-size: 1.5rem;
 }

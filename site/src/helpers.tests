@@ -24,3 +24,9 @@ pub fn asked(tab: BrowserTab) -> List<Text> { tab.texts(css(".asked")) }
 pub fn tap_all(tab: BrowserTab, labels: [Str]) {
   for label in labels { tab.click(css(".pad button[aria-label^='{label}']")) }
 }
+
+// Restores the soup's first line, which has to be the one that's being asked.
+pub fn restore_first_line(tab: BrowserTab) {
+  tap_all(tab, ["đ", "ô", "hỏi", "ư", "ơ", "sắc", "ư", "huyền", "huyền", "ô", "huyền"])
+  tab.click("Check")
+}

@@ -25,3 +25,6 @@ pub fn Progress.standing(self, line: Line) -> Standing {
   attempt = @lines.get(line.spelling) else return :unseen
   if attempt.is_right { :restored } else { :missed }
 }
+
+// It's 0 for a line that she hasn't seen.
+pub fn Progress.last_turn(self, line: Line) -> Int { @lines.get(line.spelling)?.turn else 0 }

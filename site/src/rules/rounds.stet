@@ -15,7 +15,7 @@ pub fn Round.empty() -> Round { Round { waiting: [] } }
 pub fn Round.of_dish(collection: Collection, progress: Progress, dish: Size) -> Round {
   var places = collection.asked[dish].sorted_by(place => {
     line = collection.line_at(place)
-    (Int(progress.standing(line)), progress.lines.get(line.spelling)?.turn else 0)
+    (Int(progress.standing(line)), progress.last_turn(line))
   })
 
   places.truncate(lines_per_round)
@@ -35,4 +35,19 @@ pub fn Round.skip(edit self) {
   require not @waiting.is_empty()
 
   @waiting.remove(0)
+}
+
+// The unfinished dish that she practiced last, or else the first that's unfinished. If they're all
+// finished, it's the one that she has left the longest.
+pub fn suggested_dish(collection: Collection, progress: Progress) -> Size? {
+  var best: (Size, (Bool, Int))? = none
+  for dish, places in collection.asked {
+    lines = places.map(place => collection.line_at(place))
+    last_turn = lines.map(line => progress.last_turn(line)).max() else continue
+    is_finished = lines.all(line => progress.standing(line) == :restored)
+    rank = (is_finished, if is_finished { last_turn } else { -last_turn })
+    if best.map(((_, best_rank)) => rank < best_rank) else true { best = (dish, rank) }
+  }
+
+  best?.0
 }

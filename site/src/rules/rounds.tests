@@ -1,4 +1,4 @@
-import ./helpers { answered }
+import ./helpers { answered, collection_of }
 import ./recipes { samples }
 
 // The first word of each line that's waiting.
@@ -18,4 +18,21 @@ test "unseen lines come first, then missed ones, and then the oldest" {
   for card in second.waiting { progress.record(answered(card, slips: [("mắm", "mám")])) }
 
   expect openings(Round.of_dish(collection, progress, 0)) == ["Một", "Nửa", "Một", "Dầm", "Nêm"]
+}
+
+test "the suggestion stays with a dish until it's finished" {
+  collection =
+    collection_of(["Ớt", "Phi tỏi cho thơm\nĐổ nước vào nồi", "Vo gạo cho sạch\nĐể cho ráo nước"])
+  var progress = Progress {}
+  expect suggested_dish(collection, progress) == some(1)
+
+  rice = Round.of_dish(collection, progress, 2).waiting
+  progress.record(answered(rice[0]))
+  expect suggested_dish(collection, progress) == some(2)
+  progress.record(answered(rice[1]))
+  expect suggested_dish(collection, progress) == some(1)
+
+  for card in Round.of_dish(collection, progress, 1).waiting { progress.record(answered(card)) }
+  expect suggested_dish(collection, progress) == some(2)
+  expect suggested_dish(collection_of([]), progress) is none
 }

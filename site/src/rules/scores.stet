@@ -1,5 +1,7 @@
 // Adds up answers.
+import ./collection { Collection }
 import ./marking { Answer, Skill }
+import ./progress { Progress }
 
 pub data Score { right: Size, asked: Size } where right <= asked
 
@@ -24,4 +26,13 @@ pub fn skill_score(answers: [Answer], skill: Skill) -> Score {
   }
 
   Score { right, asked }
+}
+
+// How many of a dish's lines she restored when they were last asked.
+pub fn dish_score(collection: Collection, progress: Progress, dish: Size) -> Score {
+  places = collection.asked[dish]
+  Score {
+    right: places.count(place => progress.standing(collection.line_at(place)) == :restored),
+    asked: places.size,
+  }
 }

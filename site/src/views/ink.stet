@@ -1,6 +1,7 @@
 // Draws Vietnamese with its marked letters in another color, so that the eye goes to them.
 import ../rules/lines { Line }
 import ../rules/syllable { Syllable }
+import ../rules/words { split_words }
 
 pub view Inked(syllable: Syllable) {
   for at, letter in syllable.letters key at {
@@ -24,3 +25,5 @@ pub view InkedLine(line: Line, is_bare: Bool = false) {
     {word.after}
   }
 }
+
+pub view InkedText(text: Str) { <InkedLine line={Line.of(split_words(text))}/> }

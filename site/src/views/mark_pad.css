@@ -89,7 +89,7 @@ button[aria-pressed="true"] {
   color: var(--muted-foreground);
 }
 
-.tones .viet {
+.preview {
   grid-column: 1 / -1;
   font-size: 1.7rem;
   line-height: 1.5;
@@ -123,7 +123,7 @@ button[aria-pressed="true"] {
     height: 4rem;
   }
 
-  .tones .viet {
+  .preview {
     font-size: 1.45rem;
   }
 }

@@ -25,7 +25,7 @@ pub view MarkPad(syllable: Syllable, on.write: Syllable, on.finish) {
             aria-pressed={syllable.tone == tone}
             on.click={choose(tone)}
           >
-            <span class="viet" lang="vi"><Inked syllable={syllable.with_tone(tone)}/></span>
+            <span class="preview" lang="vi"><Inked syllable={syllable.with_tone(tone)}/></span>
             <Contour tone={tone}/>
             <small lang="vi">{tone.title}</small>
           </button>
@@ -45,7 +45,6 @@ view Signs(skill: Skill, syllable: Syllable, on.write: Syllable) {
           for sign in letter.signs() {
             choice = Letter { base: letter.base, sign }
             <button
-              class="viet"
               lang="vi"
               aria-label={choice.written()}
               aria-pressed={letter.sign == sign}

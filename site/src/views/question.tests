@@ -19,7 +19,7 @@ test "each kind of mark is chosen by itself, and a tone moves on to the next wor
   expect tab.is_disabled("Check")
   tap_all(tab, ["đ", "ô"])
   expect asked(tab) == ["Đô nuoc dua vao noi."]
-  expect tab.texts(css(".tones .viet")) == ["Đô", "Đố", "Đồ", "Đổ", "Đỗ", "Độ"]
+  expect tab.texts(css(".preview")) == ["Đô", "Đố", "Đồ", "Đổ", "Đỗ", "Độ"]
 
   tap_all(tab, ["hỏi", "ư", "ơ", "sắc"])
   expect asked(tab) == ["Đổ nước dua vao noi."]

@@ -5,7 +5,7 @@ import ./ink { InkedLine }
 
 // `blank` draws the syllable that has that position among the card's blanks.
 pub view Sheet(card: Card, blank: view(Size), ...div) {
-  <div class="sheet viet" lang="vi" ...>
+  <div class="sheet" lang="vi" ...>
     for number, passage in card.passages key number {
       <article>
         <h2><InkedLine line={passage.title}/></h2>

@@ -11,6 +11,11 @@
   line-height: 1;
 }
 
+.pip :global(svg) {
+  width: 0.75rem;
+  height: 0.75rem;
+}
+
 .pip-wrong {
   border-radius: 4px;
   background: var(--destructive-fill);

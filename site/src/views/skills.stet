@@ -1,17 +1,20 @@
-// How each skill is drawn. It has the same letter wherever it's shown.
+// How each skill is drawn. It has the same emblem wherever it's shown.
+import icons { Icon }
 import ../rules/marking { Answer, Outcome, Skill }
 import ../rules/scores { Score, skill_score }
 
-table emblem(skill: Skill) -> Str {
-  :shape    => "â"
-  :tone     => "á"
-  :crossing => "đ"
+pub view Emblem(skill: Skill) {
+  match skill {
+    :shape => <Icon name={icons.shapes}/>
+    :tone => <Icon name={icons.music}/>
+    :crossing => <span lang="vi" aria-hidden="true">"đ"</span>
+  }
 }
 
 // A wrong one is filled and square, so that it isn't told by its color alone.
 pub view Pip(skill: Skill, outcome: Outcome) {
-  <span class="pip viet pip-{outcome.name}" role="img" aria-label="{skill.label} {outcome.name}">
-    {emblem(skill)}
+  <span class="pip pip-{outcome.name}" role="img" aria-label="{skill.label} {outcome.name}">
+    <Emblem skill={skill}/>
   </span>
 }
 

@@ -2,10 +2,6 @@
   display: grid;
   gap: 0.75rem;
   padding: clamp(1rem, 4vw, 2rem);
-  border: 1px solid var(--border);
-  border-radius: var(--radius);
-  background: var(--card);
-  box-shadow: var(--paper-shadow);
 }
 
 h2 {

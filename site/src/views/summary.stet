@@ -7,7 +7,7 @@ import ./skills { SkillScores }
 pub view Summary(done: [Card], on.again) {
   right = done.count(card => card.is_right())
 
-  <section class="summary">
+  <section class="paper summary">
     if done.is_empty() {
       <h2>"You skipped them all"</h2>
       <p class="muted">"Nothing was marked, so nothing counts against you."</p>
@@ -17,7 +17,7 @@ pub view Summary(done: [Card], on.again) {
         "{right} of {done.size} just as written"
       </h2>
       <SkillScores answers={done.flat_map(card => card.answers())}/>
-      <ul class="done viet" lang="vi">
+      <ul class="done" lang="vi">
         for number, card in done key number {
           <li class.is-right={card.is_right()}>
             <span

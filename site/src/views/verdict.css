@@ -60,7 +60,7 @@ h2 {
 
 .corrections li {
   display: grid;
-  grid-template-columns: 11rem minmax(0, 1fr);
+  grid-template-columns: 17rem minmax(0, 1fr);
   align-items: center;
   gap: 0 1rem;
   margin: 0;
@@ -84,11 +84,14 @@ h2 {
   font-size: 1.6rem;
 }
 
-.words del {
-  margin-left: 0.2em;
-  font-size: 1.15rem;
+.words small {
+  margin-left: 0.3em;
+  font-size: 0.8rem;
   color: var(--muted-foreground);
-  text-decoration-thickness: 1px;
+}
+
+.words small span {
+  font-size: 1.15rem;
 }
 
 @media (max-width: 40rem) {

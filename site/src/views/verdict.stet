@@ -56,13 +56,13 @@ pub view Corrections(answers: [Answer]) {
     for at, answer in answers key at {
       if answer.is_right() and not has_other_position(answer) { continue }
       <li>
-        <p class="words viet" lang="vi">
-          <span><Inked syllable={answer.original}/></span>
-          if not answer.is_right() { " " <del>{answer.given.written()}</del> }
+        <p class="words">
+          <span lang="vi"><Inked syllable={answer.original}/></span>
+          <small>" you wrote " <span lang="vi">{answer.given.written()}</span></small>
         </p>
-        <div>
+        <div class="viet">
           if answer.is_right() {
-            <p>"Your {answer.given.written()} counts too, with its mark on the other vowel."</p>
+            <p>"That counts too. The tone mark can sit on either vowel here."</p>
           }
           for skill in Skill.all {
             text = correction(answer, skill) else continue

@@ -14,15 +14,18 @@ test "each syllable is marked for its shape, its tone and its d" {
   slip_three_times(tab)
   expect tab.texts(css(".original")) == ["Đổ", "nước", "dừa", "vào", "nồi"]
   expect tab.texts(css(".is-wrong .original")) == ["Đổ", "nước", "nồi"]
-  expect tab.texts(css(".pips .pip-wrong")) == ["đ", "â", "á"]
+  for at, label in ["Crossed d wrong", "Vowel shape wrong", "", "", "Tone wrong"] {
+    pip = css(".word:nth-of-type({at + 1}) .pip-wrong")
+    expect if label.is_empty() { tab.count(pip) == 0 } else { tab.name_of(pip) == label }
+  }
+
   expect tab.count(css(".pips .pip-right")) == 9
   expect tab.texts(css(".verdict h2")) == ["3 words to look at again"]
-  expect tab.texts(css(".scores li"))
-    == ["â Vowel shape 4 of 5", "á Tone 4 of 5", "đ Crossed d 1 of 2"]
+  expect tab.texts(css(".scores li")) == ["Vowel shape 4 of 5", "Tone 4 of 5", "đ Crossed d 1 of 2"]
   expect tab.texts(css(".corrections li")) == [
-    "Đổ Dổ Crossed d: đ, not d",
-    "nước nuóc Vowel shape: ư and ơ, not u and o",
-    "nồi nổi Tone: huyền (falling), not hỏi (dipping)",
+    "Đổ you wrote Dổ Crossed d: đ, not d",
+    "nước you wrote nuóc Vowel shape: ư and ơ, not u and o",
+    "nồi you wrote nổi Tone: huyền (falling), not hỏi (dipping)",
   ]
 }
 
@@ -33,7 +36,7 @@ test "the other customary position counts, and the original is still what's show
   tab.click("Check")
   expect tab.is_visible("Đúng rồi! Just as it was written.")
   expect tab.texts(css(".corrections li"))
-    == ["Hoà Your Hòa counts too, with its mark on the other vowel."]
+    == ["Hoà you wrote Hòa That counts too. The tone mark can sit on either vowel here."]
 }
 
 test "a round ends with its totals, and another can follow" {

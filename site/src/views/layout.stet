@@ -1,0 +1,36 @@
+// The frame around every screen but the drill.
+import icons { Icon }
+import router
+import widgets/dialog
+import widgets/toasts
+
+pub view Layout(children: view()) {
+  live section = router.segments().first() else "recipes"
+
+  <div class="shell">
+    <header>
+      <a class="brand viet" href="/">
+        <span class="logo" aria-hidden="true">"ắ"</span>
+        "Putting the Accents Back"
+      </a>
+      <nav>
+        <a href="/" aria-current={if @section == "recipes" { "page" }}>
+          <Icon name={icons.book_open}/>
+          "Recipes"
+        </a>
+      </nav>
+    </header>
+    <main class="page">children()</main>
+    <toasts.ToastList/>
+    <dialog.ConfirmDialog/>
+  </div>
+}
+
+pub view Missing(children: view()) {
+  <title>"Nothing here"</title>
+  <div class="empty">
+    <h1>"Nothing here"</h1>
+    <p>children()</p>
+    <a class="button" href="/">"Back to the recipes"</a>
+  </div>
+}
