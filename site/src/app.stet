@@ -1,8 +1,10 @@
 // A drill for writing Vietnamese marks. rules/ has what's proved and tested without a page, state/
 // has what's saved, and views/ has the screens.
 import calls { CallError }
+import ./views/editor
 import ./views/home
 import ./views/layout { Layout, Missing }
 import ./views/practice
+import ./views/recipe
 
 view NotFound(error: CallError) at else in Layout { <Missing>{error.message}</Missing> }

@@ -7,3 +7,32 @@ live saved = storage.slot<List<Recipe>>("recipes", samples(), area: :unsent)
 
 pub live recipes = @saved.value
 pub live collection = Collection.of(@recipes)
+pub live missing_samples = samples().filter(sample => find(sample.id) is none)
+
+pub fn find(id: Str) -> Recipe? { @recipes.first_where(recipe => recipe.id == id) }
+
+// A new recipe goes first, ahead of the samples.
+pub fn save(recipe: Recipe) {
+  @saved.change(all => match all.find_where(other => other.id == recipe.id) {
+    some(at) => all[at] = recipe
+    none => all.insert(0, recipe)
+  })
+}
+
+// Returns the recipe and where it was, for `put_back`. It's none if another tab got there first.
+pub fn remove(id: Str) -> (Size, Recipe)? {
+  @saved.change(all => {
+    at = try all.find_where(recipe => recipe.id == id)
+    some((at, all.remove(at)))
+  })
+}
+
+pub fn put_back(at: Size, recipe: Recipe) {
+  @saved.change(all => {
+    if not all.any(other => other.id == recipe.id) { all.insert(min(at, all.size), recipe) }
+  })
+}
+
+pub fn restore_samples() {
+  for sample in copy @missing_samples { put_back(@recipes.size, sample) }
+}

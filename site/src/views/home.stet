@@ -12,7 +12,22 @@ view Home() at "/" in Layout {
   <title>"Putting the Accents Back"</title>
   <Welcome/>
   <section class="stack">
-    <header class="heading"><h2>"Your recipes"</h2></header>
+    <header class="heading">
+      <h2>"Your recipes"</h2>
+      <div class="row">
+        if not library.missing_samples.is_empty() {
+          <button class="ghost" on.click={library.restore_samples()}>
+            "Bring back the samples"
+          </button>
+        }
+        <a class="button" href="/new"><Icon name={icons.clipboard_paste}/>"Paste a recipe"</a>
+      </div>
+    </header>
+    if library.recipes.is_empty() {
+      <p class="empty">
+        "There are none yet. Paste one in, with its marks, or bring back the samples."
+      </p>
+    }
     <ul class="tiles">
       for at, dish in library.collection.dishes key dish.id { <DishCard at={at}/> }
     </ul>

@@ -1,7 +1,6 @@
 // The frame around every screen but the drill.
 import icons { Icon }
 import router
-import widgets/dialog
 import widgets/toasts
 
 pub view Layout(children: view()) {
@@ -22,7 +21,6 @@ pub view Layout(children: view()) {
     </header>
     <main class="page">children()</main>
     <toasts.ToastList/>
-    <dialog.ConfirmDialog/>
   </div>
 }
 

@@ -9,16 +9,18 @@ import ./summary { Summary }
 import ./verdict { Verdict }
 
 view DishPractice(id: Text) at "/recipes/{id}/practice" {
-  <Drill id={id}/>
+  // The round starts over if another tab changes the recipes, so that it never marks by an old
+  // text.
+  <Drill key={library.recipes} id={id}/>
 }
 
-fn deal(id: Str) -> Round? {
-  dish = try library.collection.position_of(id)
+fn deal(id: Str) -> Round {
+  dish = library.collection.position_of(id) else return Round.empty()
   Round.of_dish(library.collection, notebook.progress, dish)
 }
 
 view Drill(id: Str) {
-  var round = deal(id) else Round.empty()
+  var round = deal(id)
 
   // The card whose marks are on show, until she goes on.
   var checked: Card? = none
@@ -46,7 +48,7 @@ view Drill(id: Str) {
         on.skip={@round.skip()}
       />
     } else {
-      <Summary done={@round.done} on.again={@round = deal(id) else Round.empty()}/>
+      <Summary done={@round.done} on.again={@round = deal(id)}/>
     }
   </main>
 }

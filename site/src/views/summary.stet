@@ -9,8 +9,8 @@ pub view Summary(done: [Card], on.again) {
 
   <section class="paper summary">
     if done.is_empty() {
-      <h2>"You skipped them all"</h2>
-      <p class="muted">"Nothing was marked, so nothing counts against you."</p>
+      <h2>"Nothing was marked"</h2>
+      <p class="muted">"There was no line to ask here, or you skipped them all."</p>
     } else {
       <h2>
         if right == done.size { "Giỏi quá! " }

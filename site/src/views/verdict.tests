@@ -59,5 +59,5 @@ test "a round ends with its totals, and another can follow" {
 test "a round that's all skipped has no score" {
   tab = open_with([soup], "/recipes/r1/practice")
   for _ in 0..3 { tab.click("Skip") }
-  expect tab.is_visible("You skipped them all")
+  expect tab.is_visible("Nothing was marked")
 }

@@ -1,0 +1,88 @@
+// One recipe, with as many of its marks as she has put back.
+import icons { Icon }
+import router
+import widgets/toasts
+import ../rules/lines { Line }
+import ../rules/passages { Place }
+import ../rules/scores { dish_score }
+import ../state/library
+import ../state/notebook
+import ./ink { InkedLine }
+import ./layout { Layout, Missing }
+import ./meter { Meter }
+
+view RecipeScreen(id: Text) at "/recipes/{id}" in Layout {
+  match library.collection.position_of(id) {
+    some(at) => <Recipe at={at}/>
+    none => <Missing>"That recipe isn’t in this browser."</Missing>
+  }
+}
+
+action delete(id: Text) {
+  overlap if running
+
+  router.replace("/")
+  (at, recipe) = library.remove(id) else return
+  if await toasts.show_with_button("Deleted “{recipe.title}”.", "Undo") {
+    library.put_back(at, recipe)
+  }
+}
+
+view Recipe(at: Size) {
+  var shows_original = false
+
+  dish = library.collection.dishes.get(at) else return
+  score = dish_score(library.collection, notebook.progress, at)
+
+  <title>{dish.title.text()}</title>
+  <div class="recipe">
+    <header class="heading">
+      <h1 lang="vi"><InkedLine line={dish.title}/></h1>
+      <div class="row">
+        <button class="ghost" on.click={delete(dish.id)}><Icon name={icons.trash}/>"Delete"</button>
+        <a class="button ghost" href="/recipes/{dish.id}/edit"><Icon name={icons.pencil}/>"Edit"</a>
+        if score.asked > 0 {
+          <a class="button primary" href="/recipes/{dish.id}/practice">"Practice"</a>
+        }
+      </div>
+    </header>
+    <Meter score={score}/>
+    <div class="heading">
+      <p class="count">"{score.right} of {score.asked.with_noun("line", "lines")} restored"</p>
+      <label>
+        <input type="checkbox" role="switch" checked={edit @shows_original}/>
+        "Show the original"
+      </label>
+    </div>
+    if @shows_original {
+      <p class="paper original" lang="vi">{library.find(dish.id)?.text else ""}</p>
+    } else {
+      <ol class="paper lines">
+        for number, line in dish.lines key number {
+          <LineRow
+            line={line}
+            is_asked={library.collection.asked[at].has(Place { dish: at, line: number })}
+          />
+        }
+      </ol>
+    }
+  </div>
+}
+
+view LineRow(line: Line, is_asked: Bool) {
+  standing = notebook.progress.standing(line)
+  is_bare = is_asked and standing != :restored
+
+  <li class.is-bare={is_bare}>
+    <span lang="vi"><InkedLine line={line} is_bare={is_bare}/></span>
+    if not is_asked {
+      <small>
+        if line.has_marks() { "Too little around it to ask" } else { "No marks to restore" }
+      </small>
+    } else if standing == :restored {
+      <span class="badge success">"Restored"</span>
+    } else if standing == :missed {
+      <span class="badge warning">"Try again"</span>
+    }
+  </li>
+}
