@@ -49,7 +49,7 @@ pub fn Syllable.with_tone(self, tone: Tone) -> Syllable {
 pub fn Syllable.with_sign(self, at: Int, sign: Sign) -> Syllable {
   require 0 <= at < @letters.size and can_take(@letters[at].base, sign)
 
-  var letters = @letters
+  var letters = copy @letters
   letters[at].sign = sign
   Syllable { letters }.with_tone(@tone)
 }
@@ -81,7 +81,7 @@ fn usual_seat(letters: [Letter]) -> Int {
 
 // Where the vowels begin and end. The u of qu and the i of gi count as part of the consonant, if
 // another vowel follows.
-fn nucleus(letters: [Letter]) -> (Int, Int) {
+pub fn nucleus(letters: [Letter]) -> (Int, Int) {
   claim 0 <= result.0 <= result.1 <= letters.size
 
   from = letters.find_where(letter => letter.is_vowel()) else return (0, 0)

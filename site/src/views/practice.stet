@@ -32,7 +32,9 @@ view Drill(id: Str) {
   }
 
   <title>"Practice"</title>
-  <main class="drill">
+
+  // Enter both checks and goes on, so if it's held down it would rush past the marks.
+  <main class="drill" on.keydown.enter={if event.repeat { event.prevent_default() }}>
     <header>
       <a class="button ghost icon" href="/" aria-label="Leave this round"><Icon name={icons.x}/></a>
       <h1>"Put the marks back"</h1>

@@ -1,3 +1,14 @@
+.question {
+  display: grid;
+  grid-template-columns: minmax(0, 1fr);
+  gap: 1rem;
+  outline: none;
+}
+
+.help {
+  margin-right: auto;
+}
+
 .tile {
   display: inline-block;
   padding: 0 0.14em;

@@ -1,4 +1,4 @@
-import test_tabs { css }
+import test_tabs { BrowserTab, css }
 import ../helpers { asked, open_with, soup, tap_all }
 
 with test_tabs
@@ -34,4 +34,46 @@ test "a word can be gone back to, and its marks changed or taken off" {
   expect asked(tab) == ["Dộ nuoc dua vao noi."]
   tap_all(tab, ["o", "ngang"])
   expect asked(tab) == ["Do nuoc dua vao noi."] and tab.is_disabled("Check")
+}
+
+fn press_all(tab: BrowserTab, keys: Str) {
+  for key in keys.words() { tab.press(key) }
+}
+
+test "a whole line can be restored and checked from the keyboard" {
+  tab = open_with([soup], "/recipes/r1/practice")
+  press_all(tab, "enter d o r space 7 1 right w f space f space o f space space")
+  expect asked(tab) == ["Đổ nước dừa vào nồi."]
+  press_all(tab, "left backspace")
+  expect asked(tab) == ["Đổ nước dừa vao nồi."]
+  press_all(tab, "f enter")
+  expect tab.is_visible("Đúng rồi! Just as it was written.")
+  press_all(tab, "enter right s")
+  expect asked(tab) == ["Cho 200 g cá va ca chua."]
+}
+
+test "the keys still work after a button is clicked" {
+  tab = open_with([soup], "/recipes/r1/practice")
+  tap_all(tab, ["đ"])
+  press_all(tab, "o space w")
+  expect asked(tab) == ["Đô nươc dua vao noi."]
+}
+
+test "holding Enter stops at the marks" {
+  tab = open_with([soup], "/recipes/r1/practice")
+  tab.press("d")
+  tab.key_down("enter")
+  for _ in 0..3 { tab.key_repeat("enter") }
+  tab.key_up("enter")
+  expect tab.is_visible("Next")
+}
+
+test "the help lists the keys, which do nothing while it's open" {
+  tab = open_with([soup], "/recipes/r1/practice")
+  tab.click("Keys")
+  expect tab.has_text(css("dialog"), "ư, ơ or ă")
+  press_all(tab, "d escape")
+  expect asked(tab) == ["Do nuoc dua vao noi."]
+  press_all(tab, "d")
+  expect asked(tab) == ["Đo nuoc dua vao noi."]
 }

@@ -1,0 +1,62 @@
+// The drill's keys, and the sheet that lists them.
+import widgets/dialog
+import widgets/shortcuts { Command }
+
+// `mark` has a key of Telex or VNI.
+pub type Move = mark(Char) | previous | next | clear
+
+fn mark(key: Char, label: Str) -> Command<Move> {
+  keys = shortcuts.Keys.of("{key}") else panic("not a key")
+  Command { id: :mark(key), label, keys }
+}
+
+const telex = [
+  mark('s', "á, sắc"),
+  mark('f', "à, huyền"),
+  mark('r', "ả, hỏi"),
+  mark('x', "ã, ngã"),
+  mark('j', "ạ, nặng"),
+  mark('z', "No tone"),
+  mark('a', "â"),
+  mark('e', "ê"),
+  mark('o', "ô"),
+  mark('w', "ư, ơ or ă"),
+  mark('d', "đ"),
+]
+
+const vni = [
+  mark('1', "á, sắc"),
+  mark('2', "à, huyền"),
+  mark('3', "ả, hỏi"),
+  mark('4', "ã, ngã"),
+  mark('5', "ạ, nặng"),
+  mark('0', "No tone"),
+  mark('6', "â, ê or ô"),
+  mark('7', "ư or ơ"),
+  mark('8', "ă"),
+  mark('9', "đ"),
+]
+
+const moves = [
+  Command { id: Move.previous, label: "Previous word", keys: "left" },
+  Command { id: Move.next, label: "Next word", keys: "right" },
+  Command { id: Move.clear, label: "Clear the word", keys: "backspace" },
+]
+
+pub const commands = telex[..] + vni + moves
+
+pub view KeyHelp(on.close) {
+  <dialog.Dialog class="key-help" aria-label="Keys" on.close={on.close()}>
+    <h2>"Keys"</h2>
+    <p>
+      "These are the keys of a real Vietnamese keyboard, so they’ll work in a message home too. "
+      "Press one again to take its mark off. Space goes to the next word, and Enter checks the line."
+    </p>
+    <div class="key-columns">
+      <section><h3>"Telex"</h3><shortcuts.Sheet class="viet" commands={telex}/></section>
+      <section><h3>"VNI"</h3><shortcuts.Sheet class="viet" commands={vni}/></section>
+      <section><h3>"Moving"</h3><shortcuts.Sheet commands={moves}/></section>
+    </div>
+    <footer><button autofocus on.click={on.close()}>"Close"</button></footer>
+  </dialog.Dialog>
+}
