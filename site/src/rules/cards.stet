@@ -61,4 +61,6 @@ pub fn Card.blank_at(self, passage: Int, word: Int) -> Size? {
 
 pub fn Card.answers(self) -> List<Answer> { @blanks.map(blank => blank.answer) }
 
+pub fn Card.is_begun(self) -> Bool { @blanks.any(blank => blank.answer.given.has_marks()) }
+
 pub fn Card.is_right(self) -> Bool { @blanks.all(blank => blank.answer.is_right()) }

@@ -42,7 +42,7 @@ pub fn Syllable.spelling(self) -> Text {
 
 // Puts the tone in its usual place.
 pub fn Syllable.with_tone(self, tone: Tone) -> Syllable {
-  Syllable { letters: @letters, tone, tone_at: usual_seat(@letters) }
+  Syllable { letters: copy @letters, tone, tone_at: usual_seat(@letters) }
 }
 
 // A sign can draw the tone mark to its vowel, as when thủo becomes thuở.

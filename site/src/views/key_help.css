@@ -13,3 +13,7 @@
 h3 {
   margin: 0 0 0.4rem;
 }
+
+.keys-button {
+  margin-right: auto;
+}

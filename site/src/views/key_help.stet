@@ -1,4 +1,5 @@
 // The drill's keys, and the sheet that lists them.
+import icons { Icon }
 import widgets/dialog
 import widgets/shortcuts { Command }
 
@@ -45,18 +46,27 @@ const moves = [
 
 pub const commands = telex[..] + vni + moves
 
-pub view KeyHelp(on.close) {
+pub view KeysButton() {
+  var is_open = false
+
+  <button type="button" class="ghost keys-button" on.click={@is_open = true}>
+    <Icon name={icons.keyboard}/>"Keys"
+  </button>
+  if @is_open { <KeyHelp on.close={@is_open = false}/> }
+}
+
+view KeyHelp(on.close) {
   <dialog.Dialog class="key-help" aria-label="Keys" on.close={on.close()}>
     <h2>"Keys"</h2>
     <p>
       "These are the keys of a real Vietnamese keyboard, so they’ll work in a message home too. "
-      "Press one again to take its mark off. Space goes to the next word, and Enter checks the line."
+      "While tapping, press one again to take its mark off, and Space for the next word. Enter checks."
     </p>
     <div class="key-columns">
       <section><h3>"Telex"</h3><shortcuts.Sheet class="viet" commands={telex}/></section>
       <section><h3>"VNI"</h3><shortcuts.Sheet class="viet" commands={vni}/></section>
-      <section><h3>"Moving"</h3><shortcuts.Sheet commands={moves}/></section>
+      <section><h3>"While tapping"</h3><shortcuts.Sheet commands={moves}/></section>
     </div>
-    <footer><button autofocus on.click={on.close()}>"Close"</button></footer>
+    <footer><button type="button" autofocus on.click={on.close()}>"Close"</button></footer>
   </dialog.Dialog>
 }

@@ -1,73 +1,51 @@
-// A card while she's restoring it.
-import icons { Icon }
-import widgets/shortcuts
+// A card while she's restoring it, by whichever method she likes.
+import widgets/tabs
 import ../rules/cards { Card }
-import ../rules/keys { stroke_of, toggled }
-import ../rules/syllable { Syllable }
-import ./ink { Inked }
-import ./key_help { KeyHelp, commands }
-import ./mark_pad { MarkPad }
-import ./sheet { Sheet }
+import ../rules/typing { fill }
+import ../state/notebook { Method }
+import ./tapping { Tapping }
+import ./typed_line { TypedLine }
 
 pub view Question(dealt: Card, on.check: Card, on.skip) {
-  var card = dealt
-  var cursor = 0
-  var listener = shortcuts.Listener()
-  var shows_keys = false
+  var method = notebook.method
+  var tapped = dealt
+  var text = ""
 
-  live syllable = @card.blanks[@cursor].answer.given
+  live typed = fill(dealt, @text)
 
-  // Every card has a mark to restore, so one that has none yet was checked by mistake.
-  live is_begun = @card.answers().any(answer => answer.given.has_marks())
-
-  fn move_to(position: Int) {
-    @cursor = position.clamp(0, @card.blanks.size - 1)
-    Window.focus("blank-{@cursor}")
-  }
-
-  fn write(given: Syllable) { @card.write(@cursor, given) }
-
-  fn check() {
-    if @is_begun { on.check(@card) }
-  }
-
-  fn press(key: KeyEvent) {
-    move = @listener.press(key, commands) else return
-    match move {
-      :mark(mark) => write(toggled(@syllable, stroke_of(mark) else return))
-      :previous => move_to(@cursor - 1)
-      :next => move_to(@cursor + 1)
-      :clear => write(@syllable.stripped())
+  // The marks that she has made go with her.
+  fn switch_to(other: Method) {
+    if other == @method { return }
+    if other == :tapping {
+      @tapped = @typed.card
+    } else if @tapped.answers() != @typed.card.answers() {
+      @text = @tapped.answers().map(answer => answer.given.written()).join(" ")
     }
+
+    @method = other
+    notebook.choose_method(other)
   }
 
-  // The tabindex keeps the keys working after a click between the words.
-  <div class="question" tabindex="-1" on.keydown={press(event)}>
-    <Sheet card={@card}>
-      view blank(at) {
-        <button
-          id="blank-{at}"
-          class="plain tile"
-          aria-current={at == @cursor}
-          tabindex={if at == @cursor { 0 } else { -1 }}
-          autofocus={at == 0}
-          on.click={move_to(at)}
-          on.keydown.space.prevent={move_to(@cursor + 1)}
-          on.keydown.enter.prevent={check()}
-        >
-          <Inked syllable={@card.blanks[at].answer.given}/>
-        </button>
-      }
-    </Sheet>
-    <MarkPad syllable={@syllable} on.write={write(value)} on.finish={move_to(@cursor + 1)}/>
-    <footer class="actions">
-      <button class="ghost help wide-only" on.click={@shows_keys = true}>
-        <Icon name={icons.keyboard}/>
-        "Keys"
-      </button>
-      <button class="ghost" on.click={on.skip()}>"Skip"</button>
-      <button class="primary" disabled={not @is_begun} on.click={check()}>"Check"</button>
-    </footer>
-    if @shows_keys { <KeyHelp on.close={@shows_keys = false}/> }
-  </div>
+  <tabs.Tabs
+    id="method"
+    aria-label="How to answer"
+    items={Method.all}
+    selected={@method}
+    on.select={switch_to(value)}
+  >
+    view label(choice) {
+      if choice == :tapping { "Tap the marks" } else { "Type it" }
+    }
+  </tabs.Tabs>
+  <tabs.Panel id="method" class="method">
+    match @method {
+      :tapping => <Tapping card={edit @tapped} on.check={on.check(@tapped)} on.skip={on.skip()}/>
+      :typing => <TypedLine
+        text={edit @text}
+        typed={@typed}
+        on.check={on.check(@typed.card)}
+        on.skip={on.skip()}
+      />
+    }
+  </tabs.Panel>
 }

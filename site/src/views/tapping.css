@@ -1,0 +1,6 @@
+.tapping {
+  display: grid;
+  grid-template-columns: minmax(0, 1fr);
+  gap: 1rem;
+  outline: none;
+}

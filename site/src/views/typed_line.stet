@@ -1,0 +1,61 @@
+// Restores a card from a text field, and shows how each word was read as she goes.
+import ../rules/typing { Typed }
+import ./ink { Inked }
+import ./key_help { KeysButton }
+import ./sheet { Sheet }
+
+pub view TypedLine(edit text: Text, typed: Typed, on.check, on.skip) {
+  var was_refused = false
+
+  fn check() {
+    @was_refused = problem(typed) is not none
+    if @was_refused { Window.focus("typed") } else { on.check() }
+  }
+
+  <form on.submit={check()}>
+    <Sheet card={typed.card}>
+      view blank(at) {
+        <span class="tile" aria-current={at == typed.filled}>
+          <Inked syllable={typed.card.blanks[at].answer.given}/>
+        </span>
+      }
+    </Sheet>
+    <label>
+      "The underlined words, with their marks"
+      <input
+        id="typed"
+        lang="vi"
+        autofocus
+        autocomplete="off"
+        autocapitalize="off"
+        autocorrect="off"
+        spellcheck="false"
+        aria-describedby="typing-hint"
+        value={edit @text}
+        on.input={@was_refused = false}
+      />
+    </label>
+    if @was_refused and problem(typed) is some(message) {
+      <p class="danger viet" role="alert">{message}</p>
+    }
+    <p id="typing-hint" class="muted">
+      "Any Vietnamese keyboard will do. Without one, type " <b lang="vi">"nước"</b>
+      " in Telex as " <kbd>"nuowcs"</kbd> ", or in VNI as " <kbd>"nuoc71"</kbd> "."
+    </p>
+    <footer class="actions">
+      <KeysButton/>
+      <button type="button" class="ghost" on.click={on.skip()}>"Skip"</button>
+      <button class="primary">"Check"</button>
+    </footer>
+  </form>
+}
+
+fn problem(typed: Typed) -> Text? {
+  next = typed.card.blanks.get(typed.filled)?.answer.given.bare()
+  match (typed.stray, next) {
+    (some(stray), some(bare)) => "“{stray}” doesn’t have the letters of “{bare}”, which comes next."
+    (some(stray), none) => "“{stray}” is one word too many."
+    (none, some(bare)) => "Keep going. The next word is “{bare}”."
+    (none, none) => if typed.card.is_begun() { none } else { "There are no marks on it yet." }
+  }
+}
