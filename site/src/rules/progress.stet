@@ -2,21 +2,63 @@
 // editing a recipe keeps the progress of all that didn't change.
 import json { Json }
 import ./cards { Card }
+import ./collection { Collection }
 import ./lines { Line }
+import ./pairs { Pair }
 
 // How a line went when it was last asked. `turn` counts the cards that had been checked by then.
 pub data Attempt { is_right: Bool, turn: Int }
 
-pub data Progress { turn: Int = 0, lines: Map<Text, Attempt> = Map() }
+// A pair that she has confused keeps coming back until she has told it apart this often in a row.
+pub const passes_needed = 2
+
+// `times` counts the cards on which she confused the pair, and `turn` is when it last came up.
+pub data Mixup { times: Int, passes: Int, turn: Int }
+
+pub data Progress {
+  turn: Int = 0,
+  lines: Map<Text, Attempt> = Map(),
+  mixups: Map<Pair, Mixup> = Map(),
+}
+
 pub Progress is Json
 
-pub fn Progress.record(edit self, card: Card) {
+// `confused` has the pairs that she confused on this card.
+pub fn Progress.record(edit self, card: Card, confused: [Pair]) {
+  claim every pair in confused { @is_due(pair) }
+
+  // A pair is only let go by a right answer to a card that has its words side by side.
+  claim every pair: Pair {
+    if old @is_due(pair) and not @is_due(pair) { card.is_right() and pair.is_on(card) }
+  }
+
   @turn += 1
+  is_right = card.is_right()
   if card.topic is :line {
     for passage in card.passages {
-      @lines[passage.line.spelling] = Attempt { is_right: card.is_right(), turn: @turn }
+      @lines[passage.line.spelling] = Attempt { is_right, turn: @turn }
     }
   }
+
+  for pair, edit mixup in @mixups {
+    if not pair.is_on(card) { continue }
+    mixup = Mixup { ..mixup, passes: if is_right { mixup.passes + 1 } else { 0 }, turn: @turn }
+  }
+
+  for pair in confused {
+    times = @mixups.get(pair)?.times else 0
+    @mixups[pair] = Mixup { times: times + 1, passes: 0, turn: @turn }
+  }
+}
+
+pub fn Progress.is_due(self, pair: Pair) -> Bool {
+  @mixups.get(pair) is some(mixup) and mixup.passes < passes_needed
+}
+
+// Those that have waited longest come first.
+pub fn Progress.due_pairs(self, collection: Collection) -> List<Pair> {
+  due = @mixups.keys().filter(pair => @is_due(pair) and pair.is_in(collection))
+  due.sorted_by(pair => @mixups.get(pair)?.turn else 0)
 }
 
 pub type Standing = unseen | missed | restored

@@ -1,18 +1,45 @@
 // A round is a few minutes' worth of cards.
+import random
 import ./cards { Card }
 import ./collection { Collection }
+import ./pairs { Pair, pairs_in }
 import ./progress { Progress }
 
-pub const lines_per_round = 5
+const lines_per_round = 5
+const pairs_per_round = 5
+
+// A round of a recipe ends with at most this many pairs from earlier rounds.
+const pairs_after_lines = 2
+
+// Mistakes make a round longer, up to here. Pairs that don't fit wait for another round.
+pub const max_cards = 10
+
+// A round is about a recipe, a family of lookalikes, or the lookalikes that need it most.
+pub type Subject = dish(id: Text) | family(bare: Text) | lookalikes
 
 // `done` has the cards that were checked, with her answers.
-pub type Round { pub readonly done: List<Card> = [], pub readonly waiting: List<Card> }
+pub type Round { pub readonly done: List<Card>, pub readonly waiting: List<Card> }
+  claim @done.size + @waiting.size <= max_cards
 
-pub fn Round.empty() -> Round { Round { waiting: [] } }
+// It's empty if the collection has nothing on the subject.
+pub fn Round.new(subject: Subject, collection: Collection, progress: Progress) -> Round {
+  var cards = match subject {
+    :dish(id) => line_cards(id, collection, progress)
+    else => List<Card>()
+  }
+
+  for at, pair in pairs_for(subject, collection, progress) {
+    cards.push(pair.card(collection, progress.turn + at))
+  }
+
+  cards.truncate(max_cards)
+  Round { done: [], waiting: cards }
+}
 
 // Takes the lines that she hasn't seen, then those that she missed, and then those that she
 // restored longest ago. They're asked in the recipe's order.
-pub fn Round.of_dish(collection: Collection, progress: Progress, dish: Size) -> Round {
+fn line_cards(id: Str, collection: Collection, progress: Progress) -> List<Card> {
+  dish = collection.position_of(id) else return []
   var places = collection.asked[dish].sorted_by(place => {
     line = collection.line_at(place)
     (Int(progress.standing(line)), progress.last_turn(line))
@@ -20,7 +47,34 @@ pub fn Round.of_dish(collection: Collection, progress: Progress, dish: Size) -> 
 
   places.truncate(lines_per_round)
   places.sort_by(place => place.line)
-  Round { waiting: places.map(place => Card(:line, [collection.passage(place)])) }
+  places.map(place => Card(:line, [collection.passage(place)]))
+}
+
+fn pairs_for(subject: Subject, collection: Collection, progress: Progress) -> List<Pair> {
+  due = progress.due_pairs(collection)
+  var pairs = match subject {
+    :dish(id) => if collection.position_of(id) is none { List<Pair>() } else { due }
+    :family(bare) => {
+      family = collection.families.get(bare) else return []
+      shuffled(pairs_in(family), progress.turn).sorted_by(pair => not progress.is_due(pair))
+    }
+    :lookalikes if due.is_empty() =>
+      shuffled(one_of_each_family(collection, progress.turn), progress.turn)
+    :lookalikes => due
+  }
+
+  pairs.truncate(if subject is :dish(_) { pairs_after_lines } else { pairs_per_round })
+  pairs
+}
+
+fn one_of_each_family(collection: Collection, seed: Int) -> List<Pair> {
+  collection.families.values().filter_map(family => shuffled(pairs_in(family), seed).first())
+}
+
+fn shuffled(take pairs: List<Pair>, seed: Int) -> List<Pair> {
+  var rng = random.new(seed)
+  rng.shuffle(edit pairs)
+  pairs
 }
 
 // Takes the first waiting card, as she answered it.
@@ -35,6 +89,14 @@ pub fn Round.skip(edit self) {
   require not @waiting.is_empty()
 
   @waiting.remove(0)
+}
+
+// The pair comes after one other card, by when the answer is no longer in front of her.
+pub fn Round.bring_back(edit self, pair: Pair, collection: Collection, seed: Int) {
+  require pair.is_in(collection)
+
+  if @done.size + @waiting.size == max_cards or @waiting.any(card => pair.is_on(card)) { return }
+  @waiting.insert(min(1, @waiting.size), pair.card(collection, seed))
 }
 
 // The unfinished dish that she practiced last, or else the first that's unfinished. If they're all

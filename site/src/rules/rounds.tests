@@ -1,4 +1,5 @@
 import ./helpers { answered, collection_of }
+import ./pairs { confusions }
 import ./recipes { samples }
 
 // The first word of each line that's waiting.
@@ -9,15 +10,16 @@ fn openings(round: Round) -> List<Text> {
 test "unseen lines come first, then missed ones, and then the oldest" {
   collection = Collection.of(samples())
   var progress = Progress {}
-  first = Round.of_dish(collection, progress, 0)
+  first = Round(:dish("canh-chua"), collection, progress)
   expect openings(first) == ["Một", "Nửa", "Một", "Ngò", "Dầm"]
-  for card in first.waiting { progress.record(answered(card, slips: [("ấm", "âm")])) }
+  for card in first.waiting { progress.record(answered(card, slips: [("ấm", "âm")]), []) }
 
-  second = Round.of_dish(collection, progress, 0)
+  second = Round(:dish("canh-chua"), collection, progress)
   expect openings(second) == ["Phi", "Nước", "Cho", "Nêm", "Mẹ"]
-  for card in second.waiting { progress.record(answered(card, slips: [("mắm", "mám")])) }
+  for card in second.waiting { progress.record(answered(card, slips: [("mắm", "mám")]), []) }
 
-  expect openings(Round.of_dish(collection, progress, 0)) == ["Một", "Nửa", "Một", "Dầm", "Nêm"]
+  expect openings(Round(:dish("canh-chua"), collection, progress))
+    == ["Một", "Nửa", "Một", "Dầm", "Nêm"]
 }
 
 test "the suggestion stays with a dish until it's finished" {
@@ -26,13 +28,91 @@ test "the suggestion stays with a dish until it's finished" {
   var progress = Progress {}
   expect suggested_dish(collection, progress) == some(1)
 
-  rice = Round.of_dish(collection, progress, 2).waiting
-  progress.record(answered(rice[0]))
+  rice = Round(:dish("3"), collection, progress).waiting
+  progress.record(answered(rice[0]), [])
   expect suggested_dish(collection, progress) == some(2)
-  progress.record(answered(rice[1]))
+  progress.record(answered(rice[1]), [])
   expect suggested_dish(collection, progress) == some(1)
 
-  for card in Round.of_dish(collection, progress, 1).waiting { progress.record(answered(card)) }
+  for card in Round(:dish("2"), collection, progress).waiting {
+    progress.record(answered(card), [])
+  }
+
   expect suggested_dish(collection, progress) == some(2)
   expect suggested_dish(collection_of([]), progress) is none
+}
+
+// Answers the next card as the page does.
+fn play(
+  edit round: Round,
+  edit progress: Progress,
+  collection: Collection,
+  slips: [(Str, Str)] = [],
+) {
+  card = answered(round.waiting[0], slips: slips)
+  confused = confusions(card, collection)
+  progress.record(card, confused)
+  round.check(card)
+  for pair in confused { round.bring_back(pair, collection, progress.turn) }
+}
+
+fn topics(round: Round) -> List<Text> {
+  round.waiting.map(card => if card.topic is :lookalikes(bare) { bare } else { "line" })
+}
+
+test "a confused pair comes back in the same round, and again in the next" {
+  collection = Collection.of(samples())
+  var progress = Progress {}
+  var round = Round(:dish("canh-chua"), collection, progress)
+  play(edit round, edit progress, collection, slips: [("cá", "cà"), ("cắt", "cát")])
+  expect topics(round) == ["line", "ca", "line", "line", "line"]
+
+  // Confusing it again before its card has come doesn't add a second.
+  play(edit round, edit progress, collection, slips: [("cà", "cá")])
+  expect topics(round) == ["ca", "line", "line", "line"]
+  expect progress.mixups.values().map(mixup => mixup.times) == [2]
+  play(edit round, edit progress, collection)
+
+  round = Round(:dish("pho-bo"), collection, progress)
+  expect topics(round) == ["line", "line", "line", "line", "line", "ca"]
+  while not round.waiting.is_empty() { play(edit round, edit progress, collection) }
+
+  expect progress.due_pairs(collection).is_empty()
+}
+
+test "the two passes have to be in a row" {
+  collection = Collection.of(samples())
+  var progress = Progress {}
+  for (given, is_due) in [("cà", true), ("cá", true), ("cạ", true), ("cá", true), ("cá", false)] {
+    var round = Round(:family("ca"), collection, progress)
+    play(edit round, edit progress, collection, slips: [("cá", given)])
+    expect progress.due_pairs(collection).is_empty() != is_due
+  }
+}
+
+test "a round ends though she confuses a pair every time" {
+  collection = Collection.of(samples())
+  var progress = Progress {}
+  var round = Round(:family("ca"), collection, progress)
+  while not round.waiting.is_empty() {
+    play(edit round, edit progress, collection, slips: [("cá", "cà")])
+  }
+
+  expect round.done.size == 10
+}
+
+test "a round of lookalikes has those that are due, oldest first, or else five families" {
+  collection = Collection.of(samples())
+  var progress = Progress {}
+  expect Set.of(topics(Round(:lookalikes, collection, progress))).size == 5
+
+  for (bare, slip) in [("bo", ("bò", "bỏ")), ("ca", ("cá", "cà")), ("bo", ("bò", "bỏ"))] {
+    var round = Round(:family(bare), collection, progress)
+    play(edit round, edit progress, collection, slips: [slip])
+  }
+
+  expect topics(Round(:lookalikes, collection, progress)) == ["ca", "bo"]
+
+  // Only the first sample has both cá and cà, and it has no bò.
+  expect topics(Round(:lookalikes, Collection.of(samples()[..1]), progress)) == ["ca"]
 }

@@ -2,13 +2,16 @@
 import json { Json }
 import storage
 import ../rules/cards { Card }
+import ../rules/pairs { Pair }
 import ../rules/progress { Progress }
 
 live saved = storage.slot("progress", Progress {})
 
 pub live progress = @saved.value
 
-pub fn record(card: Card) { @saved.change(progress => progress.record(card)) }
+pub fn record(card: Card, confused: [Pair]) {
+  @saved.change(progress => progress.record(card, confused))
+}
 
 pub type Method = tapping | typing
 Method is Json

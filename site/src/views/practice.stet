@@ -1,33 +1,37 @@
 // The screens that run a round.
 import icons { Icon }
 import ../rules/cards { Card }
-import ../rules/rounds { Round }
+import ../rules/pairs { confusions }
+import ../rules/rounds { Round, Subject }
 import ../state/library
 import ../state/notebook
 import ./question { Question }
 import ./summary { Summary }
 import ./verdict { Verdict }
 
-view DishPractice(id: Text) at "/recipes/{id}/practice" {
-  // The round starts over if another tab changes the recipes, so that it never marks by an old
-  // text.
-  <Drill key={library.recipes} id={id}/>
+view DishPractice(id: Text) at "/recipes/{id}/practice" { <Practice subject={:dish(id)}/> }
+
+// The round starts over if another tab changes the recipes, so it never marks by an old text.
+view Practice(subject: Subject) {
+  <Drill key={(subject, library.recipes)} subject={subject}/>
 }
 
-fn deal(id: Str) -> Round {
-  dish = library.collection.position_of(id) else return Round.empty()
-  Round.of_dish(library.collection, notebook.progress, dish)
-}
+fn deal(subject: Subject) -> Round { Round(subject, library.collection, notebook.progress) }
 
-view Drill(id: Str) {
-  var round = deal(id)
+view Drill(subject: Subject) {
+  var round = deal(subject)
 
   // The card whose marks are on show, until she goes on.
   var checked: Card? = none
 
   fn check(card: Card) {
-    notebook.record(card)
+    confused = confusions(card, library.collection)
+    notebook.record(card, confused)
     @round.check(card)
+    for pair in confused {
+      @round.bring_back(pair, library.collection, notebook.progress.turn)
+    }
+
     @checked = card
   }
 
@@ -50,7 +54,7 @@ view Drill(id: Str) {
         on.skip={@round.skip()}
       />
     } else {
-      <Summary done={@round.done} on.again={@round = deal(id)}/>
+      <Summary done={@round.done} on.again={@round = deal(subject)}/>
     }
   </main>
 }
