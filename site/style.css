@@ -92,7 +92,7 @@ h2,
   display: inline-block;
   padding: 0 0.14em;
   border-radius: 0.2em 0.2em 0 0;
-  box-shadow: 0 2px 0 var(--border);
+  box-shadow: 0 2px 0 color-mix(in srgb, var(--input) 70%, transparent);
   font: inherit;
   line-height: 1.45;
   touch-action: manipulation;

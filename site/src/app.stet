@@ -4,6 +4,7 @@ import calls { CallError }
 import ./views/editor
 import ./views/home
 import ./views/layout { Layout, Missing }
+import ./views/lookalikes
 import ./views/practice
 import ./views/recipe
 

@@ -1,4 +1,5 @@
 import ./helpers { collection_of, word }
+import ./meanings { meaning_of }
 import ./recipes { samples }
 import ./syllable { is_customary_seat }
 
@@ -41,5 +42,11 @@ test "every tone in the samples is in a customary place" {
     for syllable in dish.lines.flat_map(line => line.words).filter_map(it => it.syllable) {
       expect syllable.tone == :level or is_customary_seat(syllable.letters, syllable.tone_at)
     }
+  }
+}
+
+test "every lookalike in the samples has a meaning" {
+  for _, family in Collection.of(samples()).families {
+    for entry in family.entries { expect meaning_of(entry.spelling) is not none }
   }
 }

@@ -2,9 +2,9 @@
 // editing a recipe keeps the progress of all that didn't change.
 import json { Json }
 import ./cards { Card }
-import ./collection { Collection }
+import ./collection { Collection, Family }
 import ./lines { Line }
-import ./pairs { Pair }
+import ./pairs { Pair, pairs_in }
 
 // How a line went when it was last asked. `turn` counts the cards that had been checked by then.
 pub data Attempt { is_right: Bool, turn: Int }
@@ -70,3 +70,18 @@ pub fn Progress.standing(self, line: Line) -> Standing {
 
 // It's 0 for a line that she hasn't seen.
 pub fn Progress.last_turn(self, line: Line) -> Int { @lines.get(line.spelling)?.turn else 0 }
+
+// In the order that families are listed.
+pub type FamilyStanding = mixed_up | told_apart | never_confused
+
+pub fn Progress.family_standing(self, family: Family) -> FamilyStanding {
+  pairs = pairs_in(family)
+  if pairs.any(pair => @is_due(pair)) { return :mixed_up }
+  if pairs.any(pair => @mixups.has(pair)) { :told_apart } else { :never_confused }
+}
+
+// Larger families come first among those that stand alike.
+pub fn Progress.ranked_families(self, collection: Collection) -> List<Family> {
+  collection.families.values()
+    .sorted_by(family => (Int(@family_standing(family)), -family.entries.size))
+}

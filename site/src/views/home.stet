@@ -81,7 +81,9 @@ view DishCard(at: Size) {
     <div class="opening" lang="vi">
       for number, line in dish.lines[..min(lines_on_card, dish.lines.size)] key number {
         is_restored = notebook.progress.standing(line) == :restored
-        <p class.restored={is_restored}><InkedLine line={line} is_bare={not is_restored}/></p>
+        <p class.restored={is_restored}>
+          <InkedLine line={line} hiding={if is_restored { none } else { :line }}/>
+        </p>
       }
     </div>
     <Meter score={score}/>

@@ -1,4 +1,5 @@
 // Draws Vietnamese with its marked letters in another color, so that the eye goes to them.
+import ../rules/cards { Topic }
 import ../rules/lines { Line }
 import ../rules/syllable { Syllable }
 import ../rules/words { split_words }
@@ -14,11 +15,12 @@ pub view Inked(syllable: Syllable) {
   }
 }
 
-pub view InkedLine(line: Line, is_bare: Bool = false) {
+// The syllables that `hiding` asks for are drawn bare.
+pub view InkedLine(line: Line, hiding: Topic? = none) {
   for at, word in line.words key at {
     {word.before}
     match word.syllable {
-      some(syllable) if is_bare => "{syllable.stripped().written()}"
+      some(syllable) if hiding?.asks_for(syllable) else false => "{syllable.stripped().written()}"
       some(syllable) => <Inked syllable={syllable}/>
       none => "{word.text}"
     }

@@ -2,9 +2,12 @@
 import icons { Icon }
 import router
 import widgets/toasts
+import ../state/library
+import ../state/notebook
 
 pub view Layout(children: view()) {
   live section = router.segments().first() else "recipes"
+  live due = notebook.progress.due_pairs(library.collection).size
 
   <div class="shell">
     <header>
@@ -16,6 +19,13 @@ pub view Layout(children: view()) {
         <a href="/" aria-current={if @section == "recipes" { "page" }}>
           <Icon name={icons.book_open}/>
           "Recipes"
+        </a>
+        <a href="/lookalikes" aria-current={if @section == "lookalikes" { "page" }}>
+          <Icon name={icons.columns_2}/>
+          "Lookalikes"
+          if @due > 0 {
+            <span class="badge warning">{@due}<span class="sr-only">" mixed up"</span></span>
+          }
         </a>
       </nav>
     </header>

@@ -11,6 +11,10 @@ import ./verdict { Verdict }
 
 view DishPractice(id: Text) at "/recipes/{id}/practice" { <Practice subject={:dish(id)}/> }
 
+view LookalikePractice() at "/side-by-side" { <Practice subject={:lookalikes}/> }
+
+view FamilyPractice(bare: Text) at "/side-by-side/{bare}" { <Practice subject={:family(bare)}/> }
+
 // The round starts over if another tab changes the recipes, so it never marks by an old text.
 view Practice(subject: Subject) {
   <Drill key={(subject, library.recipes)} subject={subject}/>
@@ -23,6 +27,14 @@ view Drill(subject: Subject) {
 
   // The card whose marks are on show, until she goes on.
   var checked: Card? = none
+
+  live instruction = match (@checked else @round.waiting.first())?.topic {
+    some(:line) => "Put the marks back"
+    some(:lookalikes(_)) => "Same letters, different words"
+    none => "End of the round"
+  }
+
+  live exit: Href = if subject is :dish(_) { "/" } else { "/lookalikes" }
 
   fn check(card: Card) {
     confused = confusions(card, library.collection)
@@ -40,8 +52,10 @@ view Drill(subject: Subject) {
   // Enter both checks and goes on, so if it's held down it would rush past the marks.
   <main class="drill" on.keydown.enter={if event.repeat { event.prevent_default() }}>
     <header>
-      <a class="button ghost icon" href="/" aria-label="Leave this round"><Icon name={icons.x}/></a>
-      <h1>"Put the marks back"</h1>
+      <a class="button ghost icon" href={@exit} aria-label="Leave this round">
+        <Icon name={icons.x}/>
+      </a>
+      <h1>{@instruction}</h1>
       <Steps round={@round}/>
     </header>
     if @checked is some(card) {
@@ -54,7 +68,7 @@ view Drill(subject: Subject) {
         on.skip={@round.skip()}
       />
     } else {
-      <Summary done={@round.done} on.again={@round = deal(subject)}/>
+      <Summary done={@round.done} exit={@exit} on.again={@round = deal(subject)}/>
     }
   </main>
 }

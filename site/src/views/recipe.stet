@@ -74,7 +74,9 @@ view LineRow(line: Line, is_asked: Bool) {
   is_bare = is_asked and standing != :restored
 
   <li class.is-bare={is_bare}>
-    <span lang="vi"><InkedLine line={line} is_bare={is_bare}/></span>
+    <span lang="vi">
+      <InkedLine line={line} hiding={if is_bare { :line } else { none }}/>
+    </span>
     if not is_asked {
       <small>
         if line.has_marks() { "Too little around it to ask" } else { "No marks to restore" }

@@ -41,6 +41,8 @@ test "with no recipes, every screen says what to do" {
   expect tab.has_text(css(".empty"), "There are none yet.")
   for address in ["/recipes/r1", "/recipes/r1/edit", "/recipes/r1/practice"] {
     tab.visit(address)
-    expect tab.is_visible("Back to the recipes")
+    expect tab.is_visible(
+      if address.ends_with("practice") { "Finish" } else { "Back to the recipes" }
+    )
   }
 }

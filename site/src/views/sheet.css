@@ -19,6 +19,7 @@ h2 {
 }
 
 .around {
+  --pen: currentColor;
   font-size: 1.15rem;
   line-height: 1.6;
   color: var(--muted-foreground);
@@ -35,10 +36,21 @@ h2 {
   max-width: 100%;
 }
 
+.is-pair {
+  grid-template-columns: repeat(auto-fit, minmax(min(100%, 20rem), 1fr));
+}
+
+.is-pair .asked {
+  font-size: clamp(1.35rem, 3vw, 1.65rem);
+}
+
+.is-pair .around {
+  font-size: 0.95rem;
+}
+
 @media (max-width: 40rem) {
   article {
-    --margin-at: 0.8rem;
-    padding: 0.8rem 0.8rem 0.8rem 1.5rem;
+    padding: 0.7rem 0.9rem;
     background: var(--card);
   }
 

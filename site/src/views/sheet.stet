@@ -1,15 +1,20 @@
 // Draws a card's passages, like a page from the recipe book.
-import ../rules/cards { Card }
+import ../rules/cards { Card, Topic }
 import ../rules/lines { Line }
 import ./ink { InkedLine }
 
 // `blank` draws the syllable that has that position among the card's blanks.
-pub view Sheet(card: Card, blank: view(Size), ...div) {
-  <div class="sheet" lang="vi" ...>
+pub view Sheet(card: Card, blank: view(Size)) {
+  <div class="sheet" class.is-pair={card.passages.size > 1} lang="vi">
     for number, passage in card.passages key number {
       <article>
-        <h2><InkedLine line={passage.title}/></h2>
-        <Surroundings lines={passage.before}/>
+        <h2>
+          <InkedLine
+            line={passage.title}
+            hiding={if card.topic == :line { none } else { card.topic }}
+          />
+        </h2>
+        <Surroundings lines={passage.before} topic={card.topic}/>
         <p class="asked">
           for at, word in passage.line.words key at {
             <span class="word">
@@ -24,15 +29,15 @@ pub view Sheet(card: Card, blank: view(Size), ...div) {
             if word.after != word.after.trim_end() { " " }
           }
         </p>
-        <Surroundings lines={passage.after}/>
+        <Surroundings lines={passage.after} topic={card.topic}/>
       </article>
     }
   </div>
 }
 
-// The lines around are bare too, or they'd give away this answer and the next.
-view Surroundings(lines: [Line]) {
+// What the card asks for is bare in the lines around it too, or they'd give away the answer.
+view Surroundings(lines: [Line], topic: Topic) {
   for at, line in lines key at {
-    <p class="around"><InkedLine line={line} is_bare={true}/></p>
+    <p class="around"><InkedLine line={line} hiding={topic}/></p>
   }
 }

@@ -4,7 +4,7 @@ import ../rules/cards { Card }
 import ./ink { InkedLine }
 import ./skills { SkillScores }
 
-pub view Summary(done: [Card], on.again) {
+pub view Summary(done: [Card], exit: Href, on.again) {
   right = done.count(card => card.is_right())
 
   <section class="paper summary">
@@ -36,7 +36,7 @@ pub view Summary(done: [Card], on.again) {
     }
   </section>
   <footer class="actions">
-    <a class="button" href="/">"Back to the recipes"</a>
+    <a class="button" href={exit}>"Finish"</a>
     <button class="primary" autofocus on.click={if event.click_count < 2 { on.again() }}>
       "Another round"
     </button>

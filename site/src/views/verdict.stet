@@ -2,6 +2,10 @@
 import ../rules/cards { Card }
 import ../rules/corrections { correction, has_other_position }
 import ../rules/marking { Answer, Skill }
+import ../rules/meanings { meaning_of }
+import ../rules/pairs { confusion }
+import ../rules/syllable { Syllable }
+import ../state/library
 import ./ink { Inked }
 import ./sheet { Sheet }
 import ./skills { Pip, SkillScores }
@@ -51,7 +55,12 @@ view Marked(answer: Answer) {
   </span>
 }
 
-pub view Corrections(answers: [Answer]) {
+fn glossed(word: Syllable) -> Text {
+  spelling = word.spelling()
+  if meaning_of(spelling) is some(meaning) { "{spelling} ({meaning})" } else { spelling }
+}
+
+view Corrections(answers: [Answer]) {
   <ul class="corrections">
     for at, answer in answers key at {
       if answer.is_right() and not has_other_position(answer) { continue }
@@ -67,6 +76,13 @@ pub view Corrections(answers: [Answer]) {
           for skill in Skill.all {
             text = correction(answer, skill) else continue
             <p><b>"{skill.label}: "</b> {text}</p>
+          }
+          if confusion(answer, library.collection) is not none {
+            <p class="warning">
+              <b>"Lookalike: "</b>
+              "your recipes have both {glossed(answer.original)} and {glossed(answer.given)}. "
+              "They’ll come back side by side."
+            </p>
           }
         </div>
       </li>

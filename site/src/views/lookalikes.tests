@@ -1,0 +1,85 @@
+import test_tabs { BrowserTab, css, open_tab }
+import ../helpers { asked, open_with, tap_all }
+
+with test_tabs
+
+const stew = "Đổ nước dừa vào nồi.\nThêm dừa nạo cho béo.\nĂn với cơm."
+const sour = "Cắt dứa thành miếng.\nNấu với cá lóc cho chua."
+
+fn answer(tab: BrowserTab, text: Str) {
+  tab.type("The underlined words, with their marks", text)
+  tab.click("Check")
+}
+
+// The sentences come in either order.
+fn tell_apart(tab: BrowserTab) {
+  answer(tab, if asked(tab)[0].starts_with("Cắt") { "dứa dừa" } else { "dừa dứa" })
+  expect tab.is_visible("Đúng rồi! Just as it was written.")
+  tab.click("Next")
+}
+
+fn confuse_coconut() -> BrowserTab {
+  tab = open_with([stew, sour], "/recipes/r1/practice")
+  tab.click("Type it")
+  answer(tab, "đổ nước dứa vào nồi")
+  tab
+}
+
+test "the lookalikes are listed with their meanings and their sentences" {
+  tab = open_with([stew, sour], "/lookalikes")
+  expect tab.texts(css(".family")) == ["dua dừa coconut dứa pineapple"]
+  tab.click("dua")
+  expect tab.texts(css(".entry li p"))
+    == ["Đổ nước dừa vào nồi.", "Thêm dừa nạo cho béo.", "Cắt dứa thành miếng."]
+  expect tab.texts(css(".entry mark")) == ["dừa", "dừa", "dứa"]
+  expect tab.texts(css(".entry a")) == ["Món 1", "Món 1", "Món 2"]
+}
+
+test "a confused pair comes back in its own sentences, with the answer nowhere on show" {
+  tab = confuse_coconut()
+  expect tab.has_text(
+    css(".corrections"),
+    "your recipes have both dừa (coconut) and dứa (pineapple).",
+  )
+  tab.click("Next")
+  tab.click("Skip")
+
+  expect tab.is_visible("Same letters, different words")
+  expect asked(tab).size == 2 and asked(tab).has("Cắt dua thành miếng.")
+  expect tab.texts(css(".tile")) == ["dua", "dua"]
+  expect tab.has_text(css(".sheet"), "Đổ nước dua vào nồi.")
+  expect tab.has_text(css(".sheet"), "Thêm dua nạo cho béo.")
+}
+
+test "a title doesn't give the answer away either" {
+  tab = open_tab("/side-by-side/ca")
+  expect tab.texts(css(".sheet h2")) == ["Canh chua ca", "Canh chua ca"]
+  tap_all(tab, ["sắc"])
+  expect tab.texts(css(".tile"))[..2] == ["cá", "ca"]
+}
+
+test "a mix-up is listed until she has told the pair apart twice" {
+  tab = confuse_coconut()
+  tab.visit("/lookalikes")
+  expect tab.texts(css(".badge")) == ["1 mixed up", "Mixed up"]
+  tab.click("Sort out 1 mix-up")
+  tell_apart(tab)
+  tab.visit("/lookalikes/dua")
+  expect tab.texts(css(".alert"))
+    == ["You’ve mixed up dứa and dừa on 1 card. 1 right answer to go."]
+
+  tab.click("Practice side by side")
+  tell_apart(tab)
+  tab.click("Finish")
+  expect tab.texts(css(".badge")) == ["Sorted out"] and tab.is_visible("Try a few pairs")
+}
+
+test "a mix-up goes when one of its words does" {
+  tab = confuse_coconut()
+  tab.visit("/recipes/r2")
+  tab.click("Delete")
+  tab.click("Lookalikes")
+  expect tab.is_visible("Paste more recipes, and some are sure to turn up.")
+  tab.visit("/side-by-side")
+  expect tab.is_visible("Nothing was marked")
+}
