@@ -43,3 +43,12 @@ h1 {
   background: var(--pen);
   opacity: 1;
 }
+
+/* A long passage or a long list of corrections doesn't push the buttons off the screen. */
+.drill :global(.actions) {
+  position: sticky;
+  bottom: 0;
+  margin: -0.5rem -1rem;
+  padding: 0.5rem 1rem;
+  background: var(--table);
+}

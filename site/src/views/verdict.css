@@ -20,36 +20,27 @@
   margin-top: 2px;
 }
 
+/* It's as tall as the tabs that it replaces, so that the line stays where it was. */
 .verdict {
   display: flex;
   flex-wrap: wrap;
   align-items: center;
-  gap: 0.5rem 1rem;
-  padding: 0.9rem 1.25rem;
-  border: 1px solid var(--border);
-  border-radius: var(--radius);
-  background: var(--card);
-}
-
-.verdict.is-right {
-  border-color: var(--success-mark);
-}
-
-.verdict.is-right h2 {
-  color: var(--success);
-}
-
-.verdict > div {
-  flex: 1 1 16rem;
-}
-
-.verdict footer {
-  margin-left: auto;
+  justify-content: space-between;
+  gap: 0.25rem 1rem;
+  min-height: 38px;
 }
 
 h2 {
-  margin: 0 0 0.3rem;
+  margin: 0;
   font-size: 1.25rem;
+}
+
+.is-right h2 {
+  color: var(--success);
+}
+
+.corrections:empty {
+  display: none;
 }
 
 .corrections {

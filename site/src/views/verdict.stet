@@ -11,27 +11,25 @@ import ./sheet { Sheet }
 import ./skills { Pip, SkillScores }
 
 pub view Verdict(card: Card, on.next) {
+  <div id="verdict" class="verdict" class.is-right={card.is_right()}>
+    <h2>{headline(card)}</h2>
+    <SkillScores answers={card.answers()}/>
+  </div>
   <Sheet card={card}>
     view blank(at) { <Marked answer={card.blanks[at].answer}/> }
   </Sheet>
-  <section class="verdict" class.is-right={card.is_right()}>
-    <div id="verdict">
-      <h2>{headline(card)}</h2>
-      <SkillScores answers={card.answers()}/>
-    </div>
-    <footer class="actions">
-      // This takes the place of Check, so the second half of a double click mustn't press it.
-      <button
-        class="primary"
-        autofocus
-        aria-describedby="verdict"
-        on.click={if event.click_count < 2 { on.next() }}
-      >
-        "Next"
-      </button>
-    </footer>
-  </section>
   <Corrections answers={card.answers()}/>
+  <footer class="actions">
+    // This takes the place of Check, so the second half of a double click mustn't press it.
+    <button
+      class="primary"
+      autofocus
+      aria-describedby="verdict"
+      on.click={if event.click_count < 2 { on.next() }}
+    >
+      "Next"
+    </button>
+  </footer>
 }
 
 fn headline(card: Card) -> Text {

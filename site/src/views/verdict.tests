@@ -56,6 +56,13 @@ test "a round ends with its totals, and another can follow" {
   expect asked(tab) == ["Do nuoc dua vao noi."]
 }
 
+test "a double click on Check stops at the marks" {
+  tab = open_with([soup], "/recipes/r1/practice")
+  tap_all(tab, ["đ"])
+  tab.double_click("Check")
+  expect tab.is_visible("Next") and tab.is_visible(css(".steps[aria-label='1 of 3 checked']"))
+}
+
 test "a round that's all skipped has no score" {
   tab = open_with([soup], "/recipes/r1/practice")
   for _ in 0..3 { tab.click("Skip") }
