@@ -6,6 +6,7 @@ import ./views/home
 import ./views/layout { Layout, Missing }
 import ./views/lookalikes
 import ./views/practice
+import ./views/progress
 import ./views/recipe
 
 view NotFound(error: CallError) at else in Layout { <Missing>{error.message}</Missing> }

@@ -4,7 +4,10 @@ import json { Json }
 import ./cards { Card }
 import ./collection { Collection, Family }
 import ./lines { Line }
+import ./marking { Answer }
 import ./pairs { Pair, pairs_in }
+import ./reading { read_syllable }
+import ./syllable { has_same_letters }
 
 // How a line went when it was last asked. `turn` counts the cards that had been checked by then.
 pub data Attempt { is_right: Bool, turn: Int }
@@ -15,10 +18,15 @@ pub const passes_needed = 2
 // `times` counts the cards on which she confused the pair, and `turn` is when it last came up.
 pub data Mixup { times: Int, passes: Int, turn: Int }
 
+// The scores are of this many syllables, so that they follow her as she improves.
+pub const answers_kept = 500
+
+// `recent` has the latest syllables, each as the recipe has it and as she wrote it.
 pub data Progress {
   turn: Int = 0,
   lines: Map<Text, Attempt> = Map(),
   mixups: Map<Pair, Mixup> = Map(),
+  recent: List<(Text, Text)> = [],
 }
 
 pub Progress is Json
@@ -33,6 +41,9 @@ pub fn Progress.record(edit self, card: Card, confused: [Pair]) {
   }
 
   @turn += 1
+  @recent.append(card.answers().map(answer => (answer.original.written(), answer.given.written())))
+  @recent.remove_range(0, max(0, @recent.size - answers_kept))
+
   is_right = card.is_right()
   if card.topic is :line {
     for passage in card.passages {
@@ -49,6 +60,14 @@ pub fn Progress.record(edit self, card: Card, confused: [Pair]) {
     times = @mixups.get(pair)?.times else 0
     @mixups[pair] = Mixup { times: times + 1, passes: 0, turn: @turn }
   }
+}
+
+// An entry that can't be read was changed by hand, and is left out.
+pub fn Progress.recent_answers(self) -> List<Answer> {
+  @recent.filter_map(((written, typed)) => {
+    (original, given) = (try read_syllable(written), try read_syllable(typed))
+    if has_same_letters(original, given) { Answer { original, given } } else { none }
+  })
 }
 
 pub fn Progress.is_due(self, pair: Pair) -> Bool {

@@ -21,3 +21,5 @@ live chosen_method = storage.slot("method", Method.tapping)
 pub live method = @chosen_method.value
 
 pub fn choose_method(method: Method) { @chosen_method.set(method) }
+
+pub fn start_over() { @saved.set(Progress {}) }

@@ -1,6 +1,7 @@
 // The frame around every screen but the drill.
 import icons { Icon }
 import router
+import widgets/dialog
 import widgets/toasts
 import ../state/library
 import ../state/notebook
@@ -27,10 +28,15 @@ pub view Layout(children: view()) {
             <span class="badge warning">{@due}<span class="sr-only">" mixed up"</span></span>
           }
         </a>
+        <a href="/progress" aria-current={if @section == "progress" { "page" }}>
+          <Icon name={icons.chart_no_axes_column}/>
+          "Progress"
+        </a>
       </nav>
     </header>
     <main class="page">children()</main>
     <toasts.ToastList/>
+    <dialog.ConfirmDialog/>
   </div>
 }
 

@@ -1,0 +1,3 @@
+.spelled {
+  font-size: 1.3rem;
+}

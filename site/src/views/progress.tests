@@ -1,0 +1,92 @@
+import test_tabs { BrowserTab, css, open_tab }
+import ../helpers { open_with, soup }
+
+with test_tabs
+
+// The originals are "Đổ nước dừa vào nồi" and "Cho cá và cà chua", and the first is answered twice.
+fn practice() -> BrowserTab {
+  tab = open_with([soup], "/recipes/r1/practice")
+  tab.click("Type it")
+  for text in ["Dổ nuóc dừa vào nổi", "cho cá vả cá chua"] {
+    tab.type(css("#typed"), text)
+    tab.click("Check")
+    tab.click("Next")
+  }
+
+  tab.reload()
+  tab.type(css("#typed"), "Đổ nước dừa vào nối")
+  tab.click("Check")
+  tab.visit("/progress")
+  tab
+}
+
+test "shapes, tones, crossed d's and lookalikes are scored separately" {
+  tab = practice()
+  expect tab.is_visible("From your last 15 syllables.")
+  expect tab.texts(css(".totals li")) == [
+    "Vowel shape 93% 14 of 15",
+    "Tone 73% 11 of 15",
+    "Crossed d 75% 3 of 4",
+    "Lookalikes 50% 1 of 2",
+  ]
+}
+
+test "each tone and letter has its score and her usual slip" {
+  tab = practice()
+  expect tab.texts(css(".tones li")) == [
+    "a ngang 2 of 2",
+    "á sắc 3 of 3",
+    "à huyền 4 of 8 Usual slip: hỏi",
+    "ả hỏi 2 of 2",
+    "ã ngã Not met yet",
+    "ạ nặng Not met yet",
+  ]
+
+  expect tab.texts(css(".letters li")) == [
+    "a 8 of 8",
+    "ă Not met yet",
+    "â Not met yet",
+    "e Not met yet",
+    "ê Not met yet",
+    "o 3 of 3",
+    "ô 4 of 4",
+    "ơ 1 of 2 Usual slip: o",
+    "u 1 of 1",
+    "ư 3 of 4 Usual slip: u",
+    "d 2 of 2",
+    "đ 1 of 2 Usual slip: d",
+  ]
+}
+
+test "the missed words are listed, the most missed first" {
+  tab = practice()
+  expect tab.texts(css("tbody tr")) == [
+    "nồi nối Tone 2 2",
+    "đổ Dổ Crossed d 1 2",
+    "nước nuóc Vowel shape 1 2",
+    "và vả Tone 1 1",
+    "cà cá Tone 1 1",
+  ]
+}
+
+test "starting over asks first, and keeps the recipes" {
+  tab = practice()
+  tab.click("Start over")
+  tab.click("Cancel")
+  expect tab.count(css(".totals li")) == 4
+  tab.click("Start over")
+  tab.click("Erase")
+  tab.click("Choose a recipe")
+  expect tab.texts(css(".dish small")) == ["0 of 3 lines restored"]
+    and tab.count(css(".badge")) == 0
+}
+
+test "answers from two tabs are all counted" {
+  first = open_with([soup], "/recipes/r1/practice")
+  second = open_tab("/recipes/r1/practice")
+  for tab in [first, second] { tab.press("d") }
+  for tab in [first, second] { tab.press("enter") }
+
+  first.visit("/progress")
+  expect first.is_visible("From your last 10 syllables.")
+}
