@@ -37,9 +37,12 @@ h2,
   gap: 0.5rem;
 }
 
+.actions > :is(button, .button) {
+  min-height: 2.75rem;
+}
+
 .actions .primary {
   min-width: 8rem;
-  min-height: 2.75rem;
 }
 
 /* A card from the recipe box. */

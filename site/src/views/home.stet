@@ -59,7 +59,7 @@ view Welcome() {
     </div>
     <figure class="paper">
       <figcaption>
-        "The recipe says to fetch " <b lang="vi">"dua"</b> ". But which?"
+        "Go and fetch the " <b lang="vi">"dua"</b> ". Which one?"
       </figcaption>
       <dl>
         for (word, meaning) in dua key word {

@@ -17,3 +17,11 @@ h3 {
 .keys-button {
   margin-right: auto;
 }
+
+.viet {
+  font-size: 1.1rem;
+}
+
+.key-columns :global(dl) {
+  margin: 0;
+}

@@ -17,7 +17,7 @@ const telex = [
   mark('r', "ả, hỏi"),
   mark('x', "ã, ngã"),
   mark('j', "ạ, nặng"),
-  mark('z', "No tone"),
+  mark('z', "a, ngang"),
   mark('a', "â"),
   mark('e', "ê"),
   mark('o', "ô"),
@@ -31,7 +31,7 @@ const vni = [
   mark('3', "ả, hỏi"),
   mark('4', "ã, ngã"),
   mark('5', "ạ, nặng"),
-  mark('0', "No tone"),
+  mark('0', "a, ngang"),
   mark('6', "â, ê or ô"),
   mark('7', "ư or ơ"),
   mark('8', "ă"),
@@ -42,6 +42,12 @@ const moves = [
   Command { id: Move.previous, label: "Previous word", keys: "left" },
   Command { id: Move.next, label: "Next word", keys: "right" },
   Command { id: Move.clear, label: "Clear the word", keys: "backspace" },
+]
+
+// These two are heard by the line itself, so that they still press a button that has the focus.
+const line_keys = [
+  Command { id: (), label: "Next word", keys: "space" },
+  Command { id: (), label: "Check", keys: "enter" },
 ]
 
 pub const commands = telex[..] + vni + moves
@@ -57,16 +63,22 @@ pub view KeysButton() {
 
 view KeyHelp(on.close) {
   <dialog.Dialog class="key-help" aria-label="Keys" on.close={on.close()}>
-    <h2>"Keys"</h2>
+    <header class="heading">
+      <h2>"Keys"</h2>
+      <button type="button" on.click={on.close()}>"Close"</button>
+    </header>
     <p>
       "These are the keys of a real Vietnamese keyboard, so they’ll work in a message home too. "
-      "While tapping, press one again to take its mark off, and Space for the next word. Enter checks."
+      "While you’re tapping, a second press takes the mark off again."
     </p>
     <div class="key-columns">
       <section><h3>"Telex"</h3><shortcuts.Sheet class="viet" commands={telex}/></section>
       <section><h3>"VNI"</h3><shortcuts.Sheet class="viet" commands={vni}/></section>
-      <section><h3>"While tapping"</h3><shortcuts.Sheet commands={moves}/></section>
+      <section>
+        <h3>"While tapping"</h3>
+        <shortcuts.Sheet commands={moves}/>
+        <shortcuts.Sheet commands={line_keys}/>
+      </section>
     </div>
-    <footer><button type="button" autofocus on.click={on.close()}>"Close"</button></footer>
   </dialog.Dialog>
 }

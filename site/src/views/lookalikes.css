@@ -74,6 +74,10 @@ dd,
   margin: 0 auto;
 }
 
+.alert {
+  margin: 0;
+}
+
 mark {
   padding: 0 0.15em;
   border-radius: 0.2em;

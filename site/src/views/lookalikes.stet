@@ -78,7 +78,7 @@ view FamilySentences(family: Family) {
       <p class="alert viet" class.warning={notebook.progress.is_due(pair)}>
         "You’ve mixed up {pair.first} and {pair.second} on {mixup.times.with_noun("card", "cards")}. "
         if notebook.progress.is_due(pair) {
-          "{(passes_needed - mixup.passes).with_noun("right answer", "right answers")} to go."
+          "Tell them apart {(passes_needed - mixup.passes).with_noun("more time", "more times")}."
         } else {
           "That’s sorted out now."
         }

@@ -66,7 +66,7 @@ test "a mix-up is listed until she has told the pair apart twice" {
   tell_apart(tab)
   tab.visit("/lookalikes/dua")
   expect tab.texts(css(".alert"))
-    == ["You’ve mixed up dứa and dừa on 1 card. 1 right answer to go."]
+    == ["You’ve mixed up dứa and dừa on 1 card. Tell them apart 1 more time."]
 
   tab.click("Practice side by side")
   tell_apart(tab)

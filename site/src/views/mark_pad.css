@@ -116,14 +116,11 @@ button[aria-pressed="true"] {
   }
 
   .tones .keys {
-    grid-template-columns: repeat(3, minmax(0, 1fr));
+    gap: 0.25rem;
   }
 
   .tones button {
-    height: 4rem;
-  }
-
-  .preview {
-    font-size: 1.45rem;
+    grid-template-columns: auto;
+    height: 5.25rem;
   }
 }

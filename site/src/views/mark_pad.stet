@@ -25,7 +25,12 @@ pub view MarkPad(syllable: Syllable, on.write: Syllable, on.finish) {
             aria-pressed={syllable.tone == tone}
             on.click={choose(tone)}
           >
-            <span class="preview" lang="vi"><Inked syllable={syllable.with_tone(tone)}/></span>
+            <span class="preview wide-only" lang="vi">
+              <Inked syllable={syllable.with_tone(tone)}/>
+            </span>
+            <span class="preview narrow-only" lang="vi">
+              <Inked syllable={toned_vowel(syllable, tone)}/>
+            </span>
             <Contour tone={tone}/>
             <small lang="vi">{tone.title}</small>
           </button>
@@ -33,6 +38,11 @@ pub view MarkPad(syllable: Syllable, on.write: Syllable, on.finish) {
       </div>
     </fieldset>
   </div>
+}
+
+// A phone has room for just the vowel that takes the tone.
+fn toned_vowel(syllable: Syllable, tone: Tone) -> Syllable {
+  Syllable { letters: [syllable.letters[syllable.with_tone(tone).tone_at]], tone }
 }
 
 view Signs(skill: Skill, syllable: Syllable, on.write: Syllable) {

@@ -1,3 +1,7 @@
 .spelled {
   font-size: 1.3rem;
 }
+
+.paper {
+  --row-background: var(--card);
+}

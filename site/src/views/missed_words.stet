@@ -1,6 +1,7 @@
 // The table of the words that she has missed lately.
 import fields
-import extra/data_table { DataTable, column }
+import unicode
+import extra/data_table { column }
 import ../rules/marking { Answer, Skill }
 import ../rules/report { MissedWord, missed_words }
 import ./ink { InkedText }
@@ -12,7 +13,7 @@ fn row_of(word: MissedWord) -> Row {
   wrong = Skill.all.filter(skill => word.last.outcome(skill) == :wrong)
   Row {
     word: word.spelling,
-    written: word.last.given.written(),
+    written: unicode.lower(word.last.given.written()),
     wrong: wrong.map(skill => skill.label).join(", "),
     missed: word.missed,
     asked: word.asked,
@@ -33,14 +34,17 @@ pub view MissedWords(answers: [Answer]) {
   if @rows.is_empty() { return }
   <section class="stack">
     <header class="heading"><h2>"Words to watch"</h2></header>
-    <DataTable table={@table} label="Words to watch">
-      view cell(row, field) {
-        match field {
-          "word" => <span class="spelled" lang="vi"><InkedText text={row.word}/></span>
-          "written" => <span class="spelled muted" lang="vi">{row.written}</span>
-          else => "{@table.cell_text(row, field)}"
+    <div class="card paper stack">
+      <data_table.Table table={@table} label="Words to watch">
+        view cell(row, field) {
+          match field {
+            "word" => <span class="spelled" lang="vi"><InkedText text={row.word}/></span>
+            "written" => <span class="spelled muted" lang="vi">{row.written}</span>
+            else => "{@table.cell_text(row, field)}"
+          }
         }
-      }
-    </DataTable>
+      </data_table.Table>
+      if @table.page_count > 1 { <data_table.Footer table={@table}/> }
+    </div>
   </section>
 }

@@ -50,5 +50,17 @@ h1 {
   bottom: 0;
   margin: -0.5rem -1rem;
   padding: 0.5rem 1rem;
+  border: 0;
   background: var(--table);
+}
+
+@media (max-width: 40rem) {
+  .drill {
+    gap: 0.6rem;
+    padding-block: 0.4rem 0.5rem;
+  }
+
+  h1 {
+    font-size: 1rem;
+  }
 }

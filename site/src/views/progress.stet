@@ -1,13 +1,14 @@
 // Her scores, kept apart for each kind of mark.
 import widgets/dialog
-import ../rules/letters { Tone }
+import ../rules/letters { Letter, Tone }
 import ../rules/marking { Answer, Skill }
 import ../rules/report { letter_report, letters_of, lookalike_score, tone_report }
 import ../rules/scores { Score, skill_score }
+import ../rules/syllable { Syllable }
 import ../state/library
 import ../state/notebook
 import ./contour { Contour }
-import ./ink { InkedText }
+import ./ink { Inked }
 import ./layout { Layout }
 import ./meter { Meter }
 import ./missed_words { MissedWords }
@@ -77,7 +78,11 @@ view Tones(answers: [Answer]) {
     <ul class="tiles details tones">
       for tone in Tone.all {
         report = tone_report(answers, tone)
-        <Detail glyph="a{tone.accent}" score={report.score} instead={report.instead?.title}>
+        <Detail
+          glyph={Syllable { letters: [Letter { base: 'a' }], tone }}
+          score={report.score}
+          instead={report.instead?.title}
+        >
           <p class="name"><span lang="vi">{tone.title}</span><Contour tone={tone}/></p>
         </Detail>
       }
@@ -91,15 +96,19 @@ view Letters(answers: [Answer]) {
     <ul class="tiles details letters">
       for letter in letters_of(:shape) + letters_of(:crossing) key letter {
         report = letter_report(answers, letter)
-        <Detail glyph={letter.written()} score={report.score} instead={report.instead?.written()}/>
+        <Detail
+          glyph={Syllable { letters: [letter] }}
+          score={report.score}
+          instead={report.instead?.written()}
+        />
       }
     </ul>
   </section>
 }
 
-view Detail(glyph: Str, score: Score, instead: Str?, children: view()) {
+view Detail(glyph: Syllable, score: Score, instead: Str?, children: view()) {
   <li class="paper">
-    <header><h3 lang="vi"><InkedText text={glyph}/></h3>children()</header>
+    <header><h3 lang="vi"><Inked syllable={glyph}/></h3>children()</header>
     <Meter score={score}/>
     <small>{fraction(score)}</small>
     if instead is some(slip) {

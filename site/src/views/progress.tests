@@ -62,7 +62,7 @@ test "the missed words are listed, the most missed first" {
   tab = practice()
   expect tab.texts(css("tbody tr")) == [
     "nồi nối Tone 2 2",
-    "đổ Dổ Crossed d 1 2",
+    "đổ dổ Crossed d 1 2",
     "nước nuóc Vowel shape 1 2",
     "và vả Tone 1 1",
     "cà cá Tone 1 1",

@@ -57,4 +57,14 @@ h2 {
   .around {
     font-size: 1.05rem;
   }
+
+  .is-pair h2 {
+    margin-bottom: 0.1rem;
+    font-size: 1rem;
+  }
+
+  .is-pair .asked {
+    margin: 0.1rem 0;
+    line-height: 1.5;
+  }
 }
