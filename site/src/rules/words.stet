@@ -14,15 +14,16 @@ pub fn Word.bare(self) -> Text { @syllable?.bare() else unicode.lower(@text) }
 
 pub fn Word.spelling(self) -> Text { @syllable?.spelling() else unicode.lower(@text) }
 
-// Text that has no letters gives one word, whose `text` is empty.
+// A word begins with a letter, since the mark that follows an emoji isn't one. Text that has no
+// letters gives one word, whose `text` is empty.
 pub fn split_words(text: Str) -> List<Word> {
   tested claim result.map(word => word.whole()).join("") == text
 
   var words = List<Word>()
-  var (before, rest) = unicode.split_prefix_where(text, c => not is_in_word(c))
+  var (before, rest) = unicode.split_prefix_where(text, c => not unicode.is_letter(c))
   while words.is_empty() or not rest.is_empty() {
     (letters, tail) = unicode.split_prefix_where(rest, is_in_word)
-    (gap, next) = unicode.split_prefix_where(tail, c => not is_in_word(c))
+    (gap, next) = unicode.split_prefix_where(tail, c => not unicode.is_letter(c))
 
     (after, leading) = if next.is_empty() { (gap, "") } else { split_gap(gap) }
     words.push(Word { before, text: letters, after, syllable: vietnamese_syllable(letters) })

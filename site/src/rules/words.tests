@@ -16,3 +16,7 @@ test "a combining accent doesn't end a word" {
 }
 
 test "text with no letters is kept" { expect split_words("*** 12") == [Word { before: "*** 12" }] }
+
+test "an emoji isn't a word" {
+  expect split_words("✔\u{fe0f} 1\u{fe0f}\u{20e3}Rửa cá").map(word => word.text) == ["Rửa", "cá"]
+}
