@@ -9,8 +9,10 @@ import ./pairs { Pair, pairs_in }
 import ./reading { read_syllable }
 import ./syllable { has_same_letters }
 
-// How a line went when it was last asked. `turn` counts the cards that had been checked by then.
-pub data Attempt { is_right: Bool, turn: Int }
+pub type Standing = untried | missed | restored
+
+// How a line stands, and when it last came up. A turn is a card that's checked or skipped.
+pub data Attempt { standing: Standing, turn: Int }
 
 // A pair that she has confused keeps coming back until she has told it apart this often in a row.
 pub const passes_needed = 2
@@ -45,10 +47,9 @@ pub fn Progress.record(edit self, card: Card, confused: [Pair]) {
   @recent.remove_range(0, max(0, @recent.size - answers_kept))
 
   is_right = card.is_right()
-  if card.topic is :line {
-    for passage in card.passages {
-      @lines[passage.line.spelling] = Attempt { is_right, turn: @turn }
-    }
+  if card.topic is :line and card.passages.first() is some(passage) {
+    standing = if is_right { Standing.restored } else { :missed }
+    @lines[passage.line.spelling] = Attempt { standing, turn: @turn }
   }
 
   for pair, edit mixup in @mixups {
@@ -59,6 +60,22 @@ pub fn Progress.record(edit self, card: Card, confused: [Pair]) {
   for pair in confused {
     times = @mixups.get(pair)?.times else 0
     @mixups[pair] = Mixup { times: times + 1, passes: 0, turn: @turn }
+  }
+}
+
+// A card that's skipped goes to the back of the queue, so that it can't keep the others waiting.
+pub fn Progress.skip(edit self, card: Card) {
+  claim @recent == old @recent
+  claim every line: Line { @standing(line) == old @standing(line) }
+  claim every pair: Pair { @is_due(pair) == old @is_due(pair) }
+
+  @turn += 1
+  if card.topic is :line and card.passages.first() is some(passage) {
+    @lines[passage.line.spelling] = Attempt { standing: @standing(passage.line), turn: @turn }
+  }
+
+  for pair, edit mixup in @mixups {
+    if pair.is_on(card) { mixup.turn = @turn }
   }
 }
 
@@ -80,11 +97,8 @@ pub fn Progress.due_pairs(self, collection: Collection) -> List<Pair> {
   due.sorted_by(pair => @mixups.get(pair)?.turn else 0)
 }
 
-pub type Standing = unseen | missed | restored
-
 pub fn Progress.standing(self, line: Line) -> Standing {
-  attempt = @lines.get(line.spelling) else return :unseen
-  if attempt.is_right { :restored } else { :missed }
+  @lines.get(line.spelling)?.standing else :untried
 }
 
 // It's 0 for a line that she hasn't seen.

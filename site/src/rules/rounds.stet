@@ -36,13 +36,13 @@ pub fn Round.new(subject: Subject, collection: Collection, progress: Progress) -
   Round { done: [], waiting: cards }
 }
 
-// Takes the lines that she hasn't seen, then those that she missed, and then those that she
-// restored longest ago. They're asked in the recipe's order.
+// Takes the lines that have waited longest, beginning with those that aren't restored. They're
+// asked in the recipe's order.
 fn line_cards(id: Str, collection: Collection, progress: Progress) -> List<Card> {
   dish = collection.position_of(id) else return []
   var places = collection.asked[dish].sorted_by(place => {
     line = collection.line_at(place)
-    (Int(progress.standing(line)), progress.last_turn(line))
+    (progress.standing(line) == :restored, progress.last_turn(line))
   })
 
   places.truncate(lines_per_round)

@@ -116,3 +116,19 @@ test "a round of lookalikes has those that are due, oldest first, or else five f
   // Only the first sample has both cá and cà, and it has no bò.
   expect topics(Round(:lookalikes, Collection.of(samples()[..1]), progress)) == ["ca"]
 }
+
+test "what's skipped goes behind what hasn't come up" {
+  collection = Collection.of(samples())
+  var progress = Progress {}
+  for card in Round(:dish("canh-chua"), collection, progress).waiting { progress.skip(card) }
+  expect openings(Round(:dish("canh-chua"), collection, progress))
+    == ["Phi", "Nước", "Cho", "Nêm", "Mẹ"]
+
+  for (bare, slip) in [("bo", ("bò", "bỏ")), ("ca", ("cá", "cà"))] {
+    var round = Round(:family(bare), collection, progress)
+    play(edit round, edit progress, collection, slips: [slip])
+  }
+
+  progress.skip(Round(:lookalikes, collection, progress).waiting[0])
+  expect topics(Round(:lookalikes, collection, progress)) == ["ca", "bo"]
+}

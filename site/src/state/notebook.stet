@@ -13,6 +13,10 @@ pub fn record(card: Card, confused: [Pair]) {
   @saved.change(progress => progress.record(card, confused))
 }
 
+pub fn skip(card: Card) { @saved.change(progress => progress.skip(card)) }
+
+pub fn start_over() { @saved.set(Progress {}) }
+
 pub type Method = tapping | typing
 Method is Json
 
@@ -21,5 +25,3 @@ live chosen_method = storage.slot("method", Method.tapping)
 pub live method = @chosen_method.value
 
 pub fn choose_method(method: Method) { @chosen_method.set(method) }
-
-pub fn start_over() { @saved.set(Progress {}) }

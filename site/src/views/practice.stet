@@ -47,6 +47,11 @@ view Drill(subject: Subject) {
     @checked = card
   }
 
+  fn skip(card: Card) {
+    notebook.skip(card)
+    @round.skip()
+  }
+
   <title>"Practice"</title>
 
   // Enter both checks and goes on, so if it's held down it would rush past the marks.
@@ -65,7 +70,7 @@ view Drill(subject: Subject) {
         key={(@round.done.size, @round.waiting.size)}
         dealt={card}
         on.check={check(value)}
-        on.skip={@round.skip()}
+        on.skip={skip(card)}
       />
     } else {
       <Summary done={@round.done} exit={@exit} on.again={@round = deal(subject)}/>
