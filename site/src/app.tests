@@ -1,5 +1,7 @@
+import random
 import test_tabs { css, open_tab }
 import ./helpers { open_with, soup }
+import ./rules/recipes { samples }
 
 with test_tabs
 
@@ -25,4 +27,30 @@ test "no session of random steps breaks the page" {
   set_time_limit(120s)
   tab = open_tab(each("/", "/recipes/canh-chua/practice", "/side-by-side", "/recipes/pho-bo/edit"))
   tab.run_random_steps(80)
+}
+
+// Recipes of thirty lines each, made of the samples' words.
+fn cookbook(size: Int) -> List<Text> {
+  var rng = random.new(1)
+  words = samples().flat_map(recipe => recipe.text.words().list().map(word => Text(word)))
+  List.filled_by(size, _ => List.filled_by(30, _ => rng.sample(words, 9).join(" ")).join("\n"))
+}
+
+test "a cookbook of a hundred recipes can be practiced and added to" {
+  set_time_limit(120s)
+  tab = open_with(cookbook(100), "/")
+  expect tab.count(css(".dish")) == 100
+  tab.click("Practice Món 100")
+  expect tab.count(css(".tile")) == 9
+  tab.click(css(".tones button[aria-label^='sắc']"))
+  expect tab.is_enabled("Check")
+  tab.click("Check")
+  expect tab.is_visible("Next")
+  tab.visit("/new")
+  expect tab.is_visible("Save")
+  tab.type("Name of the dish", "Canh")
+  tab.paste("Recipe", soup)
+  expect tab.is_visible("3 lines to restore.")
+  tab.click("Save")
+  expect tab.is_visible("0 of 3 lines restored")
 }
