@@ -30,7 +30,7 @@ pub fn Collection.of(recipes: [Recipe]) -> Collection {
 }
 
 // Many fonts draw combining accents badly, so the text is composed, which changes no letter.
-fn dish_of(recipe: Recipe) -> Dish {
+pub fn dish_of(recipe: Recipe) -> Dish {
   Dish {
     id: recipe.id,
     title: Line.of(split_words(unicode.nfc(recipe.title))),
@@ -39,7 +39,7 @@ fn dish_of(recipe: Recipe) -> Dish {
 }
 
 // A line with no marks has nothing to restore, and may only be one that was typed in a hurry.
-fn places_to_ask(dishes: [Dish], dish: Size) -> List<Place> {
+pub fn places_to_ask(dishes: [Dish], dish: Size) -> List<Place> {
   var places = List<Place>()
   for at, line in dishes[dish].lines {
     place = Place { dish, line: at }

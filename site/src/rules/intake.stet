@@ -1,16 +1,18 @@
 // Says whether a pasted text can be practiced.
 import unicode
-import ./collection { Collection }
-import ./passages { min_words_shown }
+import ./collection { dish_of, places_to_ask }
+import ./passages { Dish, min_words_shown }
 import ./recipes { Recipe }
 
 // `left_out` counts the lines that won't be asked.
 pub type Intake = blank | unmarked | too_short | ready(asked: Size, left_out: Size)
 
-pub fn intake_of(text: Str) -> Intake {
+// `others` are the rest of her recipes, since a line isn't asked if it could be taken for one of
+// theirs.
+pub fn intake_of(text: Str, others: [Dish] = []) -> Intake {
   if unicode.trim(text).is_empty() { return :blank }
-  collection = Collection.of([Recipe { id: "", title: "", text }])
-  (lines, asked) = (collection.dishes[0].lines, collection.asked[0].size)
+  dishes = others + [dish_of(Recipe { id: "", title: "", text })]
+  (lines, asked) = (dishes[others.size].lines, places_to_ask(dishes, others.size).size)
   if not lines.any(line => line.has_marks()) { return :unmarked }
   if asked == 0 { :too_short } else { :ready(asked, lines.size - asked) }
 }

@@ -28,7 +28,8 @@ view Editor(heading: Str, recipe: Recipe) {
   var text = recipe.text
   var was_refused = false
 
-  live intake = intake_of(@text)
+  live others = library.collection.dishes.filter(dish => dish.id != recipe.id)
+  live intake = intake_of(@text, others: @others)
   live has_title = not unicode.trim(@title).is_empty()
 
   task guard_typing {

@@ -65,3 +65,13 @@ test "a round in another tab is marked by the corrected text" {
   restore_first_line(drill)
   expect drill.texts(css(".is-wrong .original")) == ["dứa"]
 }
+
+test "the count leaves out a line that could be taken for another recipe's, but not for its old self" {
+  tab = open_with([soup], "/new")
+  tab.type("Recipe", soup.replace("dừa", "dứa"))
+  expect tab.texts(css("#intake")) == ["2 lines to restore, and 1 that won’t be asked."]
+
+  other = open_tab("/recipes/r1/edit")
+  other.type("Recipe", soup.replace("dừa", "dứa"))
+  expect other.texts(css("#intake")) == ["3 lines to restore."]
+}
