@@ -6,6 +6,7 @@ import ../rules/recipes { Recipe, samples }
 live saved = storage.slot<List<Recipe>>("recipes", samples(), area: :unsent)
 
 pub live recipes = @saved.value
+pub live is_unreadable = @saved.is_unreadable
 pub live collection = Collection.of(@recipes)
 pub live missing_samples = samples().filter(sample => find(sample.id) is none)
 

@@ -23,6 +23,11 @@ view Home() at "/" in Layout {
         <a class="button" href="/new"><Icon name={icons.clipboard_paste}/>"Paste a recipe"</a>
       </div>
     </header>
+    if library.is_unreadable {
+      <p class="alert danger" role="alert">
+        "Your saved recipes couldn’t be read, so these are the samples."
+      </p>
+    }
     if library.recipes.is_empty() {
       <p class="empty">
         "There are none yet. Paste one in, with its marks, or bring back the samples."

@@ -32,3 +32,17 @@ test "an address that's wrong leads back to the recipes" {
   tab.click("Back to the recipes")
   expect tab.address() == "/"
 }
+
+test "she's told if her recipes can't be read, or can't be saved" {
+  tab = open_tab("/")
+  tab.store(:unsent, "recipes", "[oops")
+  expect tab.is_visible("Your saved recipes couldn’t be read, so these are the samples.")
+
+  tab.set_storage_full(true)
+  tab.click("Paste a recipe")
+  tab.type("Name of the dish", "Canh")
+  tab.type("Recipe", soup)
+  tab.click("Save")
+  expect tab.is_visible("Your changes couldn't be saved on this device.")
+  expect tab.is_visible("0 of 3 lines restored")
+}
