@@ -132,3 +132,28 @@ test "what's skipped goes behind what hasn't come up" {
   progress.skip(Round(:lookalikes, collection, progress).waiting[0])
   expect topics(Round(:lookalikes, collection, progress)) == ["ca", "bo"]
 }
+
+test "a recipe's round ends with two of the pairs that are due, and no more" {
+  collection = Collection.of(samples())
+  var progress = Progress {}
+  for (bare, slip) in [("bo", ("bò", "bỏ")), ("ca", ("cá", "cà")), ("do", ("đổ", "đỏ"))] {
+    var round = Round(:family(bare), collection, progress)
+    play(edit round, edit progress, collection, slips: [slip])
+  }
+
+  expect topics(Round(:dish("che-chuoi"), collection, progress))[5..] == ["bo", "ca"]
+}
+
+test "a line isn't a pass for a pair that's in it, and a pair doesn't restore its lines" {
+  collection = collection_of(["Bỏ thịt bò vào nồi nấu năm phút"])
+  var progress = Progress {}
+  var round = Round(:dish("1"), collection, progress)
+  play(edit round, edit progress, collection, slips: [("bò", "bỏ")])
+  play(edit round, edit progress, collection)
+  expect progress.standing(collection.dishes[0].lines[0]) == :missed
+
+  round = Round(:dish("1"), collection, progress)
+  play(edit round, edit progress, collection)
+  expect progress.standing(collection.dishes[0].lines[0]) == :restored
+  expect progress.due_pairs(collection).size == 1
+}

@@ -20,3 +20,7 @@ test "text with no letters is kept" { expect split_words("*** 12") == [Word { be
 test "an emoji isn't a word" {
   expect split_words("✔\u{fe0f} 1\u{fe0f}\u{20e3}Rửa cá").map(word => word.text) == ["Rửa", "cá"]
 }
+
+test "the words of any text join up to that text" (text: Text) {
+  expect split_words("{text} cá {text}").map(word => word.whole()).join("") == "{text} cá {text}"
+}

@@ -83,3 +83,17 @@ test "a mix-up goes when one of its words does" {
   tab.visit("/side-by-side")
   expect tab.is_visible("Nothing was marked")
 }
+
+test "the families that are mixed up come first, and then the largest" {
+  tab = open_tab("/recipes/canh-chua/practice")
+  tab.click("Type it")
+  answer(tab, "một con cà lóc cắt khúc")
+  tab.visit("/lookalikes")
+  expect tab.texts(css(".family a"))[..4] == ["ca", "dua", "nam", "me"]
+  expect tab.count(css(".family")) == 30 and tab.has_text(css("hgroup"), "have 30 sets of words")
+}
+
+test "a common word shows four of its sentences, and counts the rest" {
+  tab = open_with([stew.replace(".", " dừa.\nNạo dừa."), sour], "/lookalikes/dua")
+  expect tab.count(css(".entry li p")) == 5 and tab.is_visible("and 2 more")
+}

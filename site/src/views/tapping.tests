@@ -77,3 +77,11 @@ test "the help lists the keys, which do nothing while it's open" {
   press_all(tab, "d")
   expect asked(tab) == ["Đo nuoc dua vao noi."]
 }
+
+test "the buttons show which marks the word has, and on a phone, which vowel takes the tone" {
+  tab = open_with([soup], "/recipes/r1/practice")
+  tab.resize(390, 800)
+  press_all(tab, "right w s")
+  expect tab.texts(css(".pad [aria-pressed=true]")) == ["ư", "ơ", "ớ sắc"]
+  expect tab.texts(css(".preview")) == ["ơ", "ớ", "ờ", "ở", "ỡ", "ợ"]
+}

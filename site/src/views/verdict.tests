@@ -1,4 +1,4 @@
-import test_tabs { BrowserTab, css }
+import test_tabs { BrowserTab, css, open_tab }
 import ../helpers { asked, open_with, soup, tap_all }
 
 with test_tabs
@@ -47,6 +47,7 @@ test "a round ends with its totals, and another can follow" {
   tap_all(tab, ["huyền", "đ", "ư", "ơ", "huyền", "ơ", "sắc", "ô", "sắc"])
   tab.click("Check")
   expect tab.is_visible(css(".steps[aria-label='2 of 2 checked']"))
+  expect tab.is_visible(css(".step-wrong + .step-right"))
   tab.click("Next")
   expect tab.texts(css(".summary h2")) == ["1 of 2 just as written"]
   expect tab.texts(css(".scores strong")) == ["8 of 9", "8 of 9", "2 of 3"]
@@ -67,4 +68,11 @@ test "a round that's all skipped has no score" {
   tab = open_with([soup], "/recipes/r1/practice")
   for _ in 0..3 { tab.click("Skip") }
   expect tab.is_visible("Nothing was marked")
+}
+
+test "another round goes on past the lines that were skipped" {
+  tab = open_tab("/recipes/canh-chua/practice")
+  for _ in 0..5 { tab.click("Skip") }
+  tab.click("Another round")
+  expect asked(tab) == ["Phi toi cho thom roi do nuoc vao noi."]
 }
