@@ -69,7 +69,7 @@ view Corrections(answers: [Answer]) {
         </p>
         <div class="viet">
           if answer.is_right() {
-            <p>"That counts too. The tone mark can sit on either vowel here."</p>
+            <p>"That counts too. Yours is a customary place for the tone mark."</p>
           }
           for skill in Skill.all {
             text = correction(answer, skill) else continue

@@ -36,7 +36,7 @@ test "the other customary position counts, and the original is still what's show
   tab.click("Check")
   expect tab.is_visible("Đúng rồi! Just as it was written.")
   expect tab.texts(css(".corrections li"))
-    == ["Hoà you wrote Hòa That counts too. The tone mark can sit on either vowel here."]
+    == ["Hoà you wrote Hòa That counts too. Yours is a customary place for the tone mark."]
 }
 
 test "a round ends with its totals, and another can follow" {
