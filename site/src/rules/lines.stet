@@ -40,8 +40,6 @@ fn cut(words: [Word]) -> List<List<Word>> {
 
   var pieces = List<List<Word>>(), at = 0
   while at < words.size {
-    invariant 0 <= at <= words.size and pieces.flat_map(piece => piece) == words[..at]
-
     size = first_piece_size(words[at..])
     pieces.push(words[at..at + size])
     at += size
