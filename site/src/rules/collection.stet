@@ -4,7 +4,6 @@ import ./lines { Line, split_lines }
 import ./passages { Dish, Passage, Place, passage_at, reach_for }
 import ./recipes { Recipe }
 import ./syllable { Syllable }
-import ./words { split_words }
 
 // A word, and the lines that it can be asked in.
 pub data Entry { key spelling: Text, places: List<Place> }
@@ -33,7 +32,7 @@ pub fn Collection.of(recipes: [Recipe]) -> Collection {
 pub fn dish_of(recipe: Recipe) -> Dish {
   Dish {
     id: recipe.id,
-    title: Line.of(split_words(unicode.nfc(recipe.title))),
+    title: Line.of(unicode.nfc(recipe.title)),
     lines: split_lines(unicode.nfc(recipe.text)),
   }
 }

@@ -1,25 +1,43 @@
 // Cuts a recipe into lines that are short enough to restore in one go.
 import unicode
-import ./words { Word, split_words }
+import ./words { Word, split_words, starts_with_letter }
 
 pub const max_line_words = 16
 
 // A shorter piece, such as "Bước 1.", isn't cut off to stand alone.
 const min_piece_words = 3
 
-// `bare` and `spelling` are for comparing lines, and leave out capitals, digits and punctuation.
-pub data Line { words: List<Word>, bare: Text, spelling: Text, word_count: Size }
+// All of a line is worked out from its `text`. `bare` and `spelling` are for comparing lines, and
+// leave out capitals, digits and punctuation.
+pub type Line {
+  pub readonly text: Text,
+  pub readonly words: List<Word>,
+  pub readonly bare: Text,
+  pub readonly spelling: Text,
+  pub readonly word_count: Size,
+}
+  claim @words == split_words(@text)
+  claim @bare == @words.map(word => word.bare()).join(" ")
+  claim @spelling == @words.map(word => word.spelling()).join(" ")
+  claim @word_count == @words.count(word => starts_with_letter(word.text))
 
-pub fn Line.of(take words: List<Word>) -> Line {
+pub fn Line.of(text: Str) -> Line {
+  claim result.text == text
+
+  with_words(text, split_words(text))
+}
+
+fn with_words(text: Str, take words: List<Word>) -> Line {
+  proved require words == split_words(text)
+
   Line {
+    text,
     bare: words.map(word => word.bare()).join(" "),
     spelling: words.map(word => word.spelling()).join(" "),
     word_count: words.count(word => not word.text.is_empty()),
     words,
   }
 }
-
-pub fn Line.text(self) -> Text { unicode.trim(@words.map(word => word.whole()).join("")) }
 
 pub fn Line.has_marks(self) -> Bool { @words.any(word => word.syllable?.has_marks() else false) }
 
@@ -28,7 +46,15 @@ pub fn split_lines(text: Str) -> List<Line> {
   for paragraph in unicode.split_where(text, c => c is '\n' | '\r' | '\u{2028}' | '\u{2029}') {
     trimmed = unicode.trim(paragraph)
     if trimmed.is_empty() { continue }
-    for words in take cut(split_words(trimmed)) { lines.push(Line.of(words)) }
+    words = split_words(trimmed)
+    if first_piece_size(words) == words.size {
+      lines.push(with_words(trimmed, words))
+      continue
+    }
+
+    for piece in cut(words) {
+      lines.push(Line.of(unicode.trim(piece.map(word => word.whole()).join(""))))
+    }
   }
 
   lines

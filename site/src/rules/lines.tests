@@ -1,4 +1,4 @@
-fn texts(text: Str) -> List<Text> { split_lines(text).map(line => line.text()) }
+fn texts(text: Str) -> List<Text> { split_lines(text).map(line => line.text) }
 
 test "blank lines are dropped, however lines end" {
   expect texts("  Muối \r\n\r\n\u{a0}\nTiêu\rỚt\u{2028}Tỏi") == ["Muối", "Tiêu", "Ớt", "Tỏi"]

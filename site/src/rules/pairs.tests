@@ -26,7 +26,7 @@ test "every pair in the samples is dealt with both of its words" {
 
 fn sentences(text: Str, seed: Int) -> List<Text> {
   card = pair("bo", "bò", "bỏ").card(collection_of([text]), seed)
-  card.passages.map(passage => passage.line.text())
+  card.passages.map(passage => passage.line.text)
 }
 
 test "the words get a sentence each if they can, in either order" {

@@ -1,6 +1,7 @@
 // Chooses the lines to show around one that's asked. Bare letters can stand for many words, so a
 // line can only be restored by someone who knows which line it is.
 import ./lines { Line }
+import ./words { starts_with_letter }
 
 pub const min_words_shown = 8
 
@@ -23,6 +24,16 @@ pub type Passage {
   claim count_words(@before) + @line.word_count + count_words(@after) >= min_words_shown
 
 fn count_words(lines: [Line]) -> Int { lines.sum(line => line.word_count) }
+
+// The eight are words of the lines themselves. Numbers, punctuation and emoji aren't among them.
+pub proof fn eight_words_are_shown(passage: Passage) {
+  claim passage.before.sum(words_in) + words_in(passage.line) + passage.after.sum(words_in) >= 8
+
+  sum_same(passage.before, words_in, line => line.word_count)
+  sum_same(passage.after, words_in, line => line.word_count)
+}
+
+spec fn words_in(line: Line) -> Int { line.words.count(word => starts_with_letter(word.text)) }
 
 pub fn has_place(dishes: [Dish], place: Place) -> Bool {
   place.dish < dishes.size and place.line < dishes[place.dish].lines.size
@@ -81,11 +92,22 @@ pub fn reach_for(dishes: [Dish], place: Place) -> Int? {
     every reach in 1..=max_reach { not is_enough(dishes, place, reach) }
   }
 
+  // A line isn't held back if it and the two beside it have eight words, and it has no rival.
+  spec own = dishes[place.dish].lines
+  spec beside = own[max(0, place.line - 1)..min(own.size, place.line + 2)]
+  claim if count_words(beside) >= 8 and not has_rival(dishes, own[place.line]) { result == 1 }
+
   for reach in 1..=max_reach {
     if is_enough(dishes, place, reach) { return reach }
   }
 
   none
+}
+
+spec fn has_rival(dishes: [Dish], line: Line) -> Bool {
+  any dish in dishes {
+    any other in dish.lines { other.bare == line.bare and other.spelling != line.spelling }
+  }
 }
 
 fn is_enough(dishes: [Dish], place: Place, reach: Int) -> Bool {

@@ -3,7 +3,7 @@ import ./helpers { collection_of }
 // The lines on show for a line of the first recipe.
 fn shown(texts: [Str], line: Size) -> List<Text>? {
   passage = try passage_at(collection_of(texts).dishes, Place { dish: 0, line })
-  (passage.before + [passage.line] + passage.after).map(it => it.text())
+  (passage.before + [passage.line] + passage.after).map(it => it.text)
 }
 
 test "even a long line has a neighbor on each side" {

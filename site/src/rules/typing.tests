@@ -56,7 +56,7 @@ test "every line of the samples can be typed in every way" {
   collection = Collection.of(samples())
   for place in collection.asked.flat_map(places => places) {
     card = Card(:line, [collection.passage(place)])
-    text = collection.line_at(place).text()
+    text = collection.line_at(place).text
     telex = card.answers().map(answer => keystrokes(answer.original, false)).join(" ")
     vni = card.answers().map(answer => keystrokes(answer.original, true)).join(" ")
     for way in [text, unicode.nfd(text), unicode.upper(text), telex, vni] {

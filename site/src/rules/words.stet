@@ -17,13 +17,26 @@ pub fn Word.spelling(self) -> Text { @syllable?.spelling() else unicode.lower(@t
 // A word begins with a letter, since the mark that follows an emoji isn't one. Text that has no
 // letters gives one word, whose `text` is empty.
 pub fn split_words(text: Str) -> List<Word> {
-  tested claim result.map(word => word.whole()).join("") == text
+  claim result.map(word => word.whole()).join("") == text
+  claim not result.is_empty()
+  claim every word in result { word.syllable == vietnamese_syllable(word.text) }
+
+  // No letter is passed off as punctuation, and nothing else is passed off as a word.
+  claim every word in result { has_no_letters(word.before) and has_no_letters(word.after) }
+  claim every word in result { word.text.is_empty() or starts_with_letter(word.text) }
+  claim every word in result {
+    every c in word.text.chars { is_in_word(c) }
+  }
 
   var words = List<Word>()
-  var (before, rest) = unicode.split_prefix_where(text, c => not unicode.is_letter(c))
+  var (before, rest) = span(text, c => not unicode.is_letter(c))
   while words.is_empty() or not rest.is_empty() {
-    (letters, tail) = unicode.split_prefix_where(rest, is_in_word)
-    (gap, next) = unicode.split_prefix_where(tail, c => not unicode.is_letter(c))
+    invariant words.map(word => word.whole()).join("") + before + rest == text
+    invariant words.is_empty() or not rest.is_empty() or before.is_empty()
+    invariant has_no_letters(before) and (rest.is_empty() or starts_with_letter(rest))
+
+    (letters, tail) = span(rest, is_in_word)
+    (gap, next) = span(tail, c => not unicode.is_letter(c))
 
     (after, leading) = if next.is_empty() { (gap, "") } else { split_gap(gap) }
     words.push(Word { before, text: letters, after, syllable: vietnamese_syllable(letters) })
@@ -33,11 +46,44 @@ pub fn split_words(text: Str) -> List<Word> {
   words
 }
 
+spec fn has_no_letters(text: Str) -> Bool {
+  every c in text.chars { not unicode.is_letter(c) }
+}
+
+pub spec fn starts_with_letter(text: Str) -> Bool {
+  text.chars.remaining().first() is some(c) and unicode.is_letter(c)
+}
+
 // What comes after the first spaces goes with the next word, as the 2 of "tỏi, 2 trái ớt" does.
 fn split_gap(gap: Str) -> (Str, Str) {
-  (_, spaced) = unicode.split_prefix_where(gap, c => not c.is_space())
-  (_, leading) = unicode.split_prefix_where(spaced, c => c.is_space())
+  claim result.0 + result.1 == gap
+  claim if has_no_letters(gap) { has_no_letters(result.0) and has_no_letters(result.1) }
+
+  (_, spaced) = span(gap, c => not c.is_space())
+  (_, leading) = span(spaced, c => c.is_space())
   (gap[..gap.size - leading.size], leading)
+}
+
+// This is unicode.split_prefix_where, which doesn't tell a proof what's in the prefix.
+fn span(text: Str, is_kept: fn(Char) -> Bool) -> (Str, Str) {
+  claim result.0 + result.1 == text
+  claim result.0.chars.remaining() + result.1.chars.remaining() == text.chars.remaining()
+  claim every c in result.0.chars { is_kept(c) }
+  claim if result.1.chars.remaining().first() is some(c) { not is_kept(c) }
+
+  var size = 0
+  spec var seen = List<Char>()
+  for c in text.chars {
+    invariant 0 <= size <= text.size and text.is_boundary(size) and _rest == text[size..]
+    invariant every kept in seen { is_kept(kept) }
+    invariant seen + _rest.chars.remaining() == text.chars.remaining()
+
+    if not is_kept(c) { break }
+    size += c.utf8_size()
+    spec seen = seen + [c]
+  }
+
+  (text[..size], text[size..])
 }
 
 // Soft hyphens and zero-width characters come along with text that's copied from the web.

@@ -55,7 +55,7 @@ view Welcome() {
           <a class="button primary" href="/recipes/{dish.id}/practice">
             <span>
               if notebook.progress.turn == 0 { "Start with " } else { "Go on with " }
-              <span lang="vi">{dish.title.text()}</span>
+              <span lang="vi">{dish.title.text}</span>
             </span>
             <Icon name={icons.arrow_right}/>
           </a>
@@ -98,7 +98,7 @@ view DishCard(at: Size) {
         <a
           class="button small"
           href="/recipes/{dish.id}/practice"
-          aria-label="Practice {dish.title.text()}"
+          aria-label="Practice {dish.title.text}"
         >
           "Practice"
         </a>

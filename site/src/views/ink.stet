@@ -2,7 +2,6 @@
 import ../rules/cards { Topic }
 import ../rules/lines { Line }
 import ../rules/syllable { Syllable }
-import ../rules/words { split_words }
 
 pub view Inked(syllable: Syllable) {
   for at, letter in syllable.letters key at {
@@ -28,4 +27,4 @@ pub view InkedLine(line: Line, hiding: Topic? = none) {
   }
 }
 
-pub view InkedText(text: Str) { <InkedLine line={Line.of(split_words(text))}/> }
+pub view InkedText(text: Str) { <InkedLine line={Line.of(text)}/> }

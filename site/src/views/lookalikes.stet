@@ -110,7 +110,7 @@ view Sentences(entry: Entry) {
               {word.after}
             }
           </p>
-          <a href="/recipes/{dish.id}">{dish.title.text()}</a>
+          <a href="/recipes/{dish.id}">{dish.title.text}</a>
         </li>
       }
       if entry.places.size > shown.size {

@@ -34,7 +34,7 @@ view Recipe(at: Size) {
   dish = library.collection.dishes.get(at) else return
   score = dish_score(library.collection, notebook.progress, at)
 
-  <title>{dish.title.text()}</title>
+  <title>{dish.title.text}</title>
   <div class="recipe">
     <header class="heading">
       <h1 lang="vi"><InkedLine line={dish.title}/></h1>
