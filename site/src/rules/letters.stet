@@ -48,10 +48,14 @@ pub fn Letter.signs(self) -> List<Sign> {
   [Sign.plain, :breve, :hat, :horn, :bar].filter(sign => can_take(@base, sign))
 }
 
+pub fn Letter.bare(self) -> Char {
+  if @is_capital { @base.upper_ascii() } else { @base }
+}
+
 // The letter as one character, with `tone` on it.
 pub fn Letter.written(self, tone: Tone = :level) -> Text {
-  body = if @sign == :bar { 'đ' } else { @base }
-  cased = if @is_capital { unicode.upper_char(body) } else { body }
+  if @sign == :plain and tone == :level { return "{@bare()}" }
+  cased = if @sign != :bar { @bare() } else if @is_capital { 'Đ' } else { 'đ' }
   unicode.nfc("{cased}{@sign.accent}{tone.accent}")
 }
 

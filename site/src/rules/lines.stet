@@ -1,5 +1,7 @@
 // Cuts a recipe into lines that are short enough to restore in one go.
 import unicode
+import ./reading { decomposed, less_marks }
+import ./syllable { text_of }
 import ./words { Word, split_words, starts_with_letter }
 
 pub const max_line_words = 16
@@ -17,6 +19,8 @@ pub type Line {
   pub readonly word_count: Size,
 }
   claim @words == split_words(@text)
+  claim @words.map(word => word.whole()).join("") == @text
+  claim every word in @words { word.is_read_from_its_text() }
   claim @bare == @words.map(word => word.bare()).join(" ")
   claim @spelling == @words.map(word => word.spelling()).join(" ")
   claim @word_count == @words.count(word => starts_with_letter(word.text))
@@ -24,12 +28,7 @@ pub type Line {
 pub fn Line.of(text: Str) -> Line {
   claim result.text == text
 
-  with_words(text, split_words(text))
-}
-
-fn with_words(text: Str, take words: List<Word>) -> Line {
-  proved require words == split_words(text)
-
+  words = split_words(text)
   Line {
     text,
     bare: words.map(word => word.bare()).join(" "),
@@ -41,18 +40,28 @@ fn with_words(text: Str, take words: List<Word>) -> Line {
 
 pub fn Line.has_marks(self) -> Bool { @words.any(word => word.syllable?.has_marks() else false) }
 
+// When a line is drawn bare, only its syllables change, and each is what was pasted there, less its
+// marks.
+pub proof fn bare_is_the_original_less_its_marks(line: Line) {
+  claim every word in line.words {
+    if word.syllable is some(syllable) {
+      syllable.stripped().written() == text_of(less_marks(decomposed(word.text)))
+    }
+  }
+}
+
 pub fn split_lines(text: Str) -> List<Line> {
   var lines = List<Line>()
   for paragraph in unicode.split_where(text, c => c is '\n' | '\r' | '\u{2028}' | '\u{2029}') {
     trimmed = unicode.trim(paragraph)
     if trimmed.is_empty() { continue }
-    words = split_words(trimmed)
-    if first_piece_size(words) == words.size {
-      lines.push(with_words(trimmed, words))
+    line = Line.of(trimmed)
+    if first_piece_size(line.words) == line.words.size {
+      lines.push(line)
       continue
     }
 
-    for piece in cut(words) {
+    for piece in cut(line.words) {
       lines.push(Line.of(unicode.trim(piece.map(word => word.whole()).join(""))))
     }
   }

@@ -7,8 +7,21 @@ import ./syllable { Syllable }
 // Returns none for a word that can't be one Vietnamese syllable, such as "ml", "café" or
 // "jalapeño".
 pub fn read_syllable(word: Str) -> Syllable? {
+  claim if result is some(read) {
+    read.letters.map(letter => letter.bare()) == less_marks(decomposed(word))
+  }
+
+  // Each letter has the shape and the tone whose accents follow it, in whatever order, and no
+  // others.
+  claim if result is some(read) { has_marks_of(read, decomposed(word)) }
+
   var syllable = Syllable { letters: [] }
-  for c in decomposed(word) {
+  chars = decomposed(word)
+  for at, c in chars {
+    invariant syllable.letters.map(letter => letter.bare()) == less_marks(chars[..at])
+    invariant has_marks_of(syllable, chars[..at])
+    invariant syllable.tone == :level or 0 <= syllable.tone_at < syllable.letters.size
+
     if letter_of(c) is some(letter) {
       syllable.letters.push(letter)
     } else if not add_accent(edit syllable, c) {
@@ -19,9 +32,60 @@ pub fn read_syllable(word: Str) -> Syllable? {
   if has_one_run_of_vowels(syllable.letters) { syllable } else { none }
 }
 
+// What's left when the accents are taken off and each d is uncrossed.
+pub spec fn less_marks(chars: [Char]) -> [Char] {
+  chars.filter(c => c is not '\u{300}'..='\u{36f}').map(c => match c {
+    'đ' | 'ð' | 'ɖ' => 'd'
+    'Đ' | 'Ð' | 'Ɖ' => 'D'
+    else => c
+  })
+}
+
+spec fn has_marks_of(syllable: Syllable, chars: [Char]) -> Bool {
+  every at, letter in syllable.letters {
+    is_marked_by(letter.sign, syllable.tone_on(at), parts_of(chars, at))
+  }
+}
+
+// The characters that write the letter at `at`: its own, and the accents that follow it.
+spec fn parts_of(chars: [Char], at: Int) -> [Char] {
+  claim if at >= less_marks(chars).size { result.is_empty() }
+
+  last = chars.last() else return []
+  parts_of(chars[..chars.size - 1], at) + if less_marks(chars).size == at + 1 { [last] } else { [] }
+}
+
+spec fn is_marked_by(sign: Sign, tone: Tone, parts: [Char]) -> Bool {
+  (sign == :hat) == parts.has('\u{302}')
+    and (sign == :breve) == parts.any(c => c is '\u{306}' | '\u{30c}')
+    and (sign == :horn) == parts.has('\u{31b}')
+    and (sign == :bar)
+      == parts.any(c => c is 'đ' | 'ð' | 'ɖ' | 'Đ' | 'Ð' | 'Ɖ' | '\u{335}' | '\u{336}')
+    and (tone == :rising) == parts.has('\u{301}')
+    and (tone == :falling) == parts.has('\u{300}')
+    and (tone == :dipping) == parts.has('\u{309}')
+    and (tone == :broken) == parts.has('\u{303}')
+    and (tone == :heavy) == parts.has('\u{323}')
+}
+
 // The word with each accent as a character of its own, and without any that are invisible.
 pub fn decomposed(word: Str) -> List<Char> {
-  unicode.nfkd(word).char_list().filter(c => not unicode.is_default_ignorable(c))
+  spec visible = unicode.nfd(word).char_list().filter(c => not unicode.is_default_ignorable(c))
+  claim result.size == visible.size
+  claim every at, c in visible { result[at] == c or is_styled(c, result[at]) }
+
+  unicode.nfd(word).char_list().filter(c => not unicode.is_default_ignorable(c)).map(unstyled)
+}
+
+spec fn is_styled(c: Char, plain: Char) -> Bool {
+  unicode.category(c) is :uppercase_letter | :lowercase_letter
+    and unicode.nfkd("{c}").char_list() == [plain]
+}
+
+// A full-width ｃ or a bold 𝐜 is still a c. A raised letter isn't, since the º of 180ºC is no o.
+fn unstyled(c: Char) -> Char {
+  if c < 'ſ' or unicode.category(c) is not (:uppercase_letter | :lowercase_letter) { return c }
+  if unicode.nfkd("{c}").char_list() is [plain] { plain } else { c }
 }
 
 // Icelandic's eth and the African D look like Đ, and turn up in its place in pasted text.
@@ -44,6 +108,15 @@ table sign_of(accent: Char) -> Sign? {
   else                   => none
 }
 
+table tone_of(accent: Char) -> Tone? {
+  '\u{301}' => :rising
+  '\u{300}' => :falling
+  '\u{309}' => :dipping
+  '\u{303}' => :broken
+  '\u{323}' => :heavy
+  else      => none
+}
+
 // Puts a combining accent on the last letter. Returns false if Vietnamese can't have it there.
 pub fn add_accent(edit syllable: Syllable, accent: Char) -> Bool {
   if syllable.letters.is_empty() { return false }
@@ -59,7 +132,7 @@ pub fn add_accent(edit syllable: Syllable, accent: Char) -> Bool {
     return true
   }
 
-  tone = Tone.all.first_where(tone => tone.accent == "{accent}") else return false
+  tone = tone_of(accent) else return false
   if not letter.is_vowel() or syllable.tone_on(at) != syllable.tone { return false }
   if syllable.tone != :level and syllable.tone != tone { return false }
   (syllable.tone, syllable.tone_at) = (tone, at)

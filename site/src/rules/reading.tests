@@ -49,6 +49,9 @@ test "a word that can't be one syllable isn't read as one" {
     "ü",
     "\u{301}a",
     "汤",
+    "ºC",
+    "ᵒC",
+    "ª",
   ] {
     expect read_syllable(text) is none
   }
@@ -56,4 +59,26 @@ test "a word that can't be one syllable isn't read as one" {
 
 test "whatever is read is written back as the same syllable" (text: Text) {
   if read_syllable(text) is some(syllable) { expect word(syllable.written()) == syllable }
+}
+
+// The d's, the long s, and the letters in other typefaces.
+fn is_a_stand_in(c: Char) -> Bool {
+  "đðɖĐÐƉſẛ".char_list().has(c)
+    or c is '\u{2102}'..='\u{2149}' | '\u{ff21}'..='\u{ff5a}' | '\u{1d400}'..='\u{1d6a3}'
+    or unicode.is_default_ignorable(c)
+}
+
+test "no other character in Unicode is drawn bare as anything but itself, less its accents" {
+  set_time_limit(120s)
+  var changed = ""
+  for code in 0..=0x10ffff {
+    c = Char.of(u32(code)) else continue
+    read = read_syllable("a{c}") else continue
+    kept = unicode.nfd("a{c}").char_list().filter(it => unicode.mark_category(it) is none)
+    if read.stripped().written().char_list() != kept and not is_a_stand_in(c) {
+      changed.push_char(c)
+    }
+  }
+
+  expect changed == ""
 }

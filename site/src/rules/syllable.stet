@@ -14,6 +14,7 @@ pub fn Syllable.has_marks(self) -> Bool {
 pub fn Syllable.stripped(self) -> Syllable {
   claim not result.has_marks()
   claim has_same_letters(result, self)
+  claim result.letters.map(letter => letter.bare()) == @letters.map(letter => letter.bare())
 
   Syllable { letters: @letters.map(letter => Letter { ..letter, sign: :plain }) }
 }
@@ -27,10 +28,23 @@ pub fn Syllable.tone_on(self, at: Int) -> Tone {
 }
 
 pub fn Syllable.written(self) -> Text {
+  spec bare = @letters.map(letter => letter.bare())
+  claim if not @has_marks() { result == text_of(bare) }
+
   var text = ""
-  for at, letter in @letters { text.add(letter.written(tone: @tone_on(at))) }
+  for at, letter in @letters {
+    invariant @has_marks() or text == text_of(bare[..at])
+
+    prove @has_marks() or letter.written(tone: @tone_on(at)) == "{bare[at]}"
+    text.add(letter.written(tone: @tone_on(at)))
+  }
 
   text
+}
+
+pub spec fn text_of(chars: [Char]) -> [u8] {
+  last = chars.last() else return []
+  text_of(chars[..chars.size - 1]) + "{last}"
 }
 
 // The one way that this word is written wherever words are compared. Capitals and the position of

@@ -6,7 +6,7 @@ import ./keys { Stroke, stroke_of, struck }
 import ./letters { Letter }
 import ./reading { add_accent, decomposed, letter_of }
 import ./syllable { Syllable, has_same_letters }
-import ./words { Word, is_in_word }
+import ./words { Word, is_in_word, is_letter }
 
 // `filled` counts the blanks that have been typed. Reading stops at a `stray`, which is a word that
 // has other letters than the next blank. That's a typo, and not a mistake to hold against her.
@@ -32,7 +32,7 @@ pub fn fill(take card: Card, text: Str) -> Typed {
 fn typed_words(text: Str) -> List<Text> {
   var words = List<Text>()
   for piece in unicode.split_where(text, c => not (is_in_word(c) or c.is_digit())) {
-    (_, word) = unicode.split_prefix_where(piece, c => not unicode.is_letter(c))
+    (_, word) = unicode.split_prefix_where(piece, c => not is_letter(c))
     if not word.is_empty() { words.push(word) }
   }
 

@@ -14,12 +14,18 @@ pub fn Word.bare(self) -> Text { @syllable?.bare() else unicode.lower(@text) }
 
 pub fn Word.spelling(self) -> Text { @syllable?.spelling() else unicode.lower(@text) }
 
+// Whatever reads as a syllable with marks is one, and a word is never taken for another syllable.
+pub spec fn Word.is_read_from_its_text(self) -> Bool {
+  read = read_syllable(@text)
+  @syllable == read or (@syllable is none and read is some(bare) and not bare.has_marks())
+}
+
 // A word begins with a letter, since the mark that follows an emoji isn't one. Text that has no
 // letters gives one word, whose `text` is empty.
 pub fn split_words(text: Str) -> List<Word> {
   claim result.map(word => word.whole()).join("") == text
   claim not result.is_empty()
-  claim every word in result { word.syllable == vietnamese_syllable(word.text) }
+  claim every word in result { word.is_read_from_its_text() }
 
   // No letter is passed off as punctuation, and nothing else is passed off as a word.
   claim every word in result { has_no_letters(word.before) and has_no_letters(word.after) }
@@ -29,14 +35,14 @@ pub fn split_words(text: Str) -> List<Word> {
   }
 
   var words = List<Word>()
-  var (before, rest) = span(text, c => not unicode.is_letter(c))
+  var (before, rest) = span(text, c => not is_letter(c))
   while words.is_empty() or not rest.is_empty() {
     invariant words.map(word => word.whole()).join("") + before + rest == text
     invariant words.is_empty() or not rest.is_empty() or before.is_empty()
     invariant has_no_letters(before) and (rest.is_empty() or starts_with_letter(rest))
 
     (letters, tail) = span(rest, is_in_word)
-    (gap, next) = span(tail, c => not unicode.is_letter(c))
+    (gap, next) = span(tail, c => not is_letter(c))
 
     (after, leading) = if next.is_empty() { (gap, "") } else { split_gap(gap) }
     words.push(Word { before, text: letters, after, syllable: vietnamese_syllable(letters) })
@@ -47,11 +53,11 @@ pub fn split_words(text: Str) -> List<Word> {
 }
 
 spec fn has_no_letters(text: Str) -> Bool {
-  every c in text.chars { not unicode.is_letter(c) }
+  every c in text.chars { not is_letter(c) }
 }
 
 pub spec fn starts_with_letter(text: Str) -> Bool {
-  text.chars.remaining().first() is some(c) and unicode.is_letter(c)
+  text.chars.remaining().first() is some(c) and is_letter(c)
 }
 
 // What comes after the first spaces goes with the next word, as the 2 of "tỏi, 2 trái ớt" does.
@@ -86,9 +92,14 @@ fn span(text: Str, is_kept: fn(Char) -> Bool) -> (Str, Str) {
   (text[..size], text[size..])
 }
 
+// Unicode calls º a letter, but in a recipe it's a degree sign. Nor is a filler that can't be seen.
+pub fn is_letter(c: Char) -> Bool {
+  unicode.is_letter(c) and c != 'º' and not unicode.is_default_ignorable(c)
+}
+
 // Soft hyphens and zero-width characters come along with text that's copied from the web.
 pub fn is_in_word(c: Char) -> Bool {
-  unicode.is_letter(c)
+  is_letter(c)
     or unicode.mark_category(c) is not none
     or c is '\u{ad}' | '\u{200b}' | '\u{200d}' | '\u{2060}'
 }

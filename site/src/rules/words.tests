@@ -21,6 +21,15 @@ test "an emoji isn't a word" {
   expect split_words("✔\u{fe0f} 1\u{fe0f}\u{20e3}Rửa cá").map(word => word.text) == ["Rửa", "cá"]
 }
 
+test "a degree sign isn't a letter, however it's written" {
+  expect syllables("Nướng 180°C, 180ºC, 180º hay 180ᵒC") == ["Nướng", "hay"]
+  expect split_words("180º") == [Word { before: "180º" }]
+}
+
+test "an invisible filler parts two words, and isn't one itself" {
+  expect split_words("\u{3164} cá\u{3164}kho").map(word => word.text) == ["cá", "kho"]
+}
+
 test "the words of any text join up to that text" (text: Text) {
   expect split_words("{text} cá {text}").map(word => word.whole()).join("") == "{text} cá {text}"
 }

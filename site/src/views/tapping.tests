@@ -14,6 +14,16 @@ test "a line is asked bare, with its title and its neighbors" {
   expect tab.texts(css(".tile")) == ["Cho", "ca", "va", "ca", "chua"]
 }
 
+test "only the marks are taken off a line, whether it's asked or beside one that is" {
+  line = "B1: Nướng ĐÙI gà ở 180ºC (350°F), ½ giờ & 1h30′ cho pâté ✔"
+  bare = "B1: Nuong DUI ga o 180ºC (350°F), ½ gio & 1h30′ cho pâté ✔"
+  tab = open_with(["{line}\n{soup}"], "/recipes/r1/practice")
+  expect asked(tab) == [bare]
+  expect tab.texts(css(".tile")) == ["Nuong", "DUI", "ga", "o", "gio", "cho"]
+  tab.click("Skip")
+  expect tab.texts(css(".around"))[0] == bare
+}
+
 test "each kind of mark is chosen by itself, and a tone moves on to the next word" {
   tab = open_with([soup], "/recipes/r1/practice")
   expect tab.is_disabled("Check")
