@@ -1,5 +1,6 @@
 // All that's worked out from the recipes: which lines can be asked, and which words look alike.
 import unicode
+import ./encodings { are_equivalent, equivalent_texts_compose_alike }
 import ./lines { Line, split_lines }
 import ./passages { Dish, Passage, Place, passage_at, reach_for }
 import ./recipes { Recipe }
@@ -35,6 +36,16 @@ pub fn dish_of(recipe: Recipe) -> Dish {
     title: Line.of(unicode.nfc(recipe.title)),
     lines: split_lines(unicode.nfc(recipe.text)),
   }
+}
+
+// However a recipe is encoded, it has the same lines, and so the same cards and lookalikes.
+pub proof fn equivalent_recipes_make_one_dish(a: Recipe, b: Recipe) {
+  require a.id == b.id and are_equivalent(a.title, b.title) and are_equivalent(a.text, b.text)
+
+  claim dish_of(a) == dish_of(b)
+
+  equivalent_texts_compose_alike(a.title, b.title)
+  equivalent_texts_compose_alike(a.text, b.text)
 }
 
 // A line with no marks has nothing to restore, and may only be one that was typed in a hurry.

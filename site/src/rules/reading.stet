@@ -1,71 +1,49 @@
 // Reads a word into its letters, signs and tone, so that nothing else has to care how it was
 // encoded.
 import unicode
+import ./encodings { are_equivalent, equivalent_texts_decompose_alike }
 import ./letters { Letter, Sign, Tone, can_take }
 import ./syllable { Syllable }
 
+part proofs/reading
+
 // Returns none for a word that can't be one Vietnamese syllable, such as "ml", "café" or
 // "jalapeño".
-pub fn read_syllable(word: Str) -> Syllable? {
-  claim if result is some(read) {
-    read.letters.map(letter => letter.bare()) == less_marks(decomposed(word))
+pub fn read_syllable(word: Str) -> Syllable? { read_chars(decomposed(word)) }
+
+fn read_chars(chars: [Char]) -> Syllable? {
+  // It has the letters that were written, each with the marks that follow it and no others.
+  claim if result is some(read) { has_letters_of(read, chars) and has_marks_of(read, chars) }
+
+  // No way of spelling a syllable is turned down.
+  claim every meant: Syllable {
+    if spells(chars, meant) { result is not none }
   }
 
-  // Each letter has the shape and the tone whose accents follow it, in whatever order, and no
-  // others.
-  claim if result is some(read) { has_marks_of(read, decomposed(word)) }
-
   var syllable = Syllable { letters: [] }
-  chars = decomposed(word)
   for at, c in chars {
-    invariant syllable.letters.map(letter => letter.bare()) == less_marks(chars[..at])
-    invariant has_marks_of(syllable, chars[..at])
+    invariant has_letters_of(syllable, chars[..at]) and has_marks_of(syllable, chars[..at])
     invariant syllable.tone == :level or 0 <= syllable.tone_at < syllable.letters.size
 
+    spec so_far = syllable
     if letter_of(c) is some(letter) {
       syllable.letters.push(letter)
     } else if not add_accent(edit syllable, c) {
+      prove every meant: Syllable { not spells(chars, meant) } by {
+        accents_fit(chars, at, so_far, meant)
+      }
+
       return none
     }
   }
 
-  if has_one_run_of_vowels(syllable.letters) { syllable } else { none }
-}
-
-// What's left when the accents are taken off and each d is uncrossed.
-pub spec fn less_marks(chars: [Char]) -> [Char] {
-  chars.filter(c => c is not '\u{300}'..='\u{36f}').map(c => match c {
-    'đ' | 'ð' | 'ɖ' => 'd'
-    'Đ' | 'Ð' | 'Ɖ' => 'D'
-    else => c
-  })
-}
-
-spec fn has_marks_of(syllable: Syllable, chars: [Char]) -> Bool {
-  every at, letter in syllable.letters {
-    is_marked_by(letter.sign, syllable.tone_on(at), parts_of(chars, at))
+  prove every meant: Syllable {
+    if spells(chars, meant) { has_one_run_of_vowels(syllable.letters) }
+  } by {
+    bases_match(syllable.letters, meant.letters)
   }
-}
 
-// The characters that write the letter at `at`: its own, and the accents that follow it.
-spec fn parts_of(chars: [Char], at: Int) -> [Char] {
-  claim if at >= less_marks(chars).size { result.is_empty() }
-
-  last = chars.last() else return []
-  parts_of(chars[..chars.size - 1], at) + if less_marks(chars).size == at + 1 { [last] } else { [] }
-}
-
-spec fn is_marked_by(sign: Sign, tone: Tone, parts: [Char]) -> Bool {
-  (sign == :hat) == parts.has('\u{302}')
-    and (sign == :breve) == parts.any(c => c is '\u{306}' | '\u{30c}')
-    and (sign == :horn) == parts.has('\u{31b}')
-    and (sign == :bar)
-      == parts.any(c => c is 'đ' | 'ð' | 'ɖ' | 'Đ' | 'Ð' | 'Ɖ' | '\u{335}' | '\u{336}')
-    and (tone == :rising) == parts.has('\u{301}')
-    and (tone == :falling) == parts.has('\u{300}')
-    and (tone == :dipping) == parts.has('\u{309}')
-    and (tone == :broken) == parts.has('\u{303}')
-    and (tone == :heavy) == parts.has('\u{323}')
+  if has_one_run_of_vowels(syllable.letters) { syllable } else { none }
 }
 
 // The word with each accent as a character of its own, and without any that are invisible.
@@ -119,6 +97,8 @@ table tone_of(accent: Char) -> Tone? {
 
 // Puts a combining accent on the last letter. Returns false if Vietnamese can't have it there.
 pub fn add_accent(edit syllable: Syllable, accent: Char) -> Bool {
+  claim result == fits(old syllable, accent)
+
   if syllable.letters.is_empty() { return false }
   at = syllable.letters.size - 1
   letter = syllable.letters[at]
@@ -143,4 +123,83 @@ fn has_one_run_of_vowels(letters: [Letter]) -> Bool {
   first = letters.find_where(letter => letter.is_vowel()) else return false
   last = letters.find_last_where(letter => letter.is_vowel()) else return false
   letters[first..=last].all(letter => letter.is_vowel())
+}
+
+// Composed, decomposed or a mix of the two, it's one word.
+pub proof fn equivalent_words_read_alike(a: Str, b: Str) {
+  require are_equivalent(a, b)
+
+  claim read_syllable(a) == read_syllable(b)
+
+  equivalent_texts_decompose_alike(a, b)
+}
+
+// That goes beyond what Unicode calls the same, to a tone before its hat and to Ð for Đ.
+pub proof fn every_spelling_is_read(word: Str, meant: Syllable) {
+  require spells(decomposed(word), meant)
+
+  claim read_syllable(word) is some(read)
+    and read.letters.size == meant.letters.size
+    and every at, letter in meant.letters {
+      read.letters[at] == letter and read.tone_on(at) == meant.tone_on(at)
+    }
+
+  if read_syllable(word) is some(read) { bases_match(read.letters, meant.letters) }
+}
+
+// Whether these are the syllable's letters, each followed by its accents in any order.
+spec fn spells(chars: [Char], syllable: Syllable) -> Bool {
+  has_one_run_of_vowels(syllable.letters)
+    and (every at, letter in syllable.letters {
+      letter.is_vowel() or syllable.tone_on(at) == :level
+    })
+    and (every at, c in chars { letter_of(c) is not none or (at > 0 and is_accent(c)) })
+    and has_letters_of(syllable, chars)
+    and has_marks_of(syllable, chars)
+}
+
+spec fn is_accent(c: Char) -> Bool { sign_of(c) is not none or tone_of(c) is not none }
+
+spec fn has_letters_of(syllable: Syllable, chars: [Char]) -> Bool {
+  is_latin(syllable.letters) and syllable.letters.map(letter => letter.bare()) == less_marks(chars)
+}
+
+spec fn is_latin(letters: [Letter]) -> Bool {
+  every letter in letters { letter.base is 'a'..='z' }
+}
+
+// What's left when the accents are taken off and each d is uncrossed.
+pub spec fn less_marks(chars: [Char]) -> [Char] {
+  chars.filter(c => c is not '\u{300}'..='\u{36f}').map(c => match c {
+    'đ' | 'ð' | 'ɖ' => 'd'
+    'Đ' | 'Ð' | 'Ɖ' => 'D'
+    else => c
+  })
+}
+
+spec fn has_marks_of(syllable: Syllable, chars: [Char]) -> Bool {
+  every at, letter in syllable.letters {
+    is_marked_by(letter.sign, syllable.tone_on(at), parts_of(chars, at))
+  }
+}
+
+// The characters that write the letter at `at`: its own, and the accents that follow it.
+spec fn parts_of(chars: [Char], at: Int) -> [Char] {
+  claim if at >= less_marks(chars).size { result.is_empty() }
+
+  last = chars.last() else return []
+  parts_of(chars[..chars.size - 1], at) + if less_marks(chars).size == at + 1 { [last] } else { [] }
+}
+
+spec fn is_marked_by(sign: Sign, tone: Tone, parts: [Char]) -> Bool {
+  (sign == :hat) == parts.has('\u{302}')
+    and (sign == :breve) == parts.any(c => c is '\u{306}' | '\u{30c}')
+    and (sign == :horn) == parts.has('\u{31b}')
+    and (sign == :bar)
+      == parts.any(c => c is 'đ' | 'ð' | 'ɖ' | 'Đ' | 'Ð' | 'Ɖ' | '\u{335}' | '\u{336}')
+    and (tone == :rising) == parts.has('\u{301}')
+    and (tone == :falling) == parts.has('\u{300}')
+    and (tone == :dipping) == parts.has('\u{309}')
+    and (tone == :broken) == parts.has('\u{303}')
+    and (tone == :heavy) == parts.has('\u{323}')
 }

@@ -101,7 +101,7 @@ pub fn is_letter(c: Char) -> Bool {
 pub fn is_in_word(c: Char) -> Bool {
   is_letter(c)
     or unicode.mark_category(c) is not none
-    or c is '\u{ad}' | '\u{200b}' | '\u{200d}' | '\u{2060}'
+    or (unicode.is_default_ignorable(c) and not unicode.is_letter(c))
 }
 
 const onsets = Set.of("b c ch d g gh h k kh l m n ng ngh nh p ph q r s t th tr v x".words().list())

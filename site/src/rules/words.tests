@@ -15,6 +15,12 @@ test "a combining accent doesn't end a word" {
   expect syllables(unicode.nfd("Nước mắm")) == ["Nước", "mắm"]
 }
 
+test "nor does a character that can't be seen" {
+  for unseen in "\u{ad}\u{200b}\u{200c}\u{200d}\u{200e}\u{2060}\u{feff}".chars {
+    expect syllables("nư{unseen}ớc mắm") == ["nước", "mắm"]
+  }
+}
+
 test "text with no letters is kept" { expect split_words("*** 12") == [Word { before: "*** 12" }] }
 
 test "an emoji isn't a word" {
