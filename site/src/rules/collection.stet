@@ -1,16 +1,11 @@
 // All that's worked out from the recipes: which lines can be asked, and which words look alike.
 import unicode
 import ./encodings { are_equivalent, equivalent_texts_compose_alike }
+import ./families { Family, find_families, is_at, is_listed }
 import ./lines { Line, split_lines }
-import ./passages { Dish, Passage, Place, passage_at, reach_for }
+import ./passages { Dish, Passage, Place, has_place, passage_at, reach_for }
 import ./recipes { Recipe }
 import ./syllable { Syllable }
-
-// A word, and the lines that it can be asked in.
-pub data Entry { key spelling: Text, places: List<Place> }
-
-// Two or more words that have the same bare letters.
-pub data Family { key bare: Text, entries: List<Entry> }
 
 pub type Collection {
   pub readonly dishes: List<Dish>,
@@ -21,11 +16,55 @@ pub type Collection {
   // By their bare letters.
   pub readonly families: Map<Text, Family>,
 }
+  claim @asked.size == @dishes.size
+  claim every dish, places in @asked {
+    every place: Place {
+      places.has(place) == (place.dish == dish and can_ask(@dishes, place))
+    }
+  }
+
+  claim every bare, family in @families { family.bare == bare and family.entries.size >= 2 }
+
+  // A word is only listed under lines that have it, and that can be asked.
+  claim every bare: Text, spelling: Text, place: Place {
+    if is_listed(@families, bare, spelling, place) { is_asked_in(@dishes, place, bare, spelling) }
+  }
+
+  // No lookalike is missed, in any line that can be asked.
+  claim every bare: Text, one: Text, other: Text, here: Place, there: Place {
+    if one != other
+        and is_asked_in(@dishes, here, bare, one)
+        and is_asked_in(@dishes, there, bare, other) {
+      is_listed(@families, bare, one, here)
+    }
+  }
+
+pub spec fn can_ask(dishes: [Dish], place: Place) -> Bool {
+  has_place(dishes, place)
+    and dishes[place.dish].lines[place.line].has_marks()
+    and reach_for(dishes, place) is not none
+}
+
+pub spec fn is_asked_in(dishes: [Dish], place: Place, bare: Str, spelling: Str) -> Bool {
+  can_ask(dishes, place) and is_at(dishes, place, bare, spelling)
+}
 
 pub fn Collection.of(recipes: [Recipe]) -> Collection {
+  claim result.dishes == recipes.map(dish_of)
+
   dishes = recipes.map(dish_of)
   asked = List.filled_by(dishes.size, dish => places_to_ask(dishes, dish))
-  families = find_families(dishes, asked.flat_map(places => places))
+  all_asked = asked.flat_map(places => places)
+  prove every place: Place {
+    if can_ask(dishes, place) { asked[place.dish].has(place) and all_asked.has(place) }
+  }
+
+  prove every places in asked {
+    every place in places { can_ask(dishes, place) }
+  }
+
+  prove every place in all_asked { can_ask(dishes, place) }
+  families = find_families(dishes, all_asked)
   Collection { dishes, asked, families }
 }
 
@@ -50,8 +89,17 @@ pub proof fn equivalent_recipes_make_one_dish(a: Recipe, b: Recipe) {
 
 // A line with no marks has nothing to restore, and may only be one that was typed in a hurry.
 pub fn places_to_ask(dishes: [Dish], dish: Size) -> List<Place> {
+  require dish < dishes.size
+  claim every place: Place {
+    result.has(place) == (place.dish == dish and can_ask(dishes, place))
+  }
+
   var places = List<Place>()
   for at, line in dishes[dish].lines {
+    invariant every it: Place {
+      places.has(it) == (it.dish == dish and it.line < at and can_ask(dishes, it))
+    }
+
     place = Place { dish, line: at }
     if line.has_marks() and reach_for(dishes, place) is not none { places.push(place) }
   }
@@ -59,38 +107,23 @@ pub fn places_to_ask(dishes: [Dish], dish: Size) -> List<Place> {
   places
 }
 
-fn find_families(dishes: [Dish], places: [Place]) -> Map<Text, Family> {
-  var families = Map<Text, Family>()
-  for place in places {
-    for word in dishes[place.dish].lines[place.line].words {
-      syllable = word.syllable else continue
-      bare = syllable.bare()
-      families.get_or_insert(bare, Family { bare, entries: [] }).add(syllable.spelling(), place)
-    }
-  }
-
-  families.retain((_, family) => family.entries.size >= 2)
-  families
-}
-
-fn Family.add(edit self, spelling: Str, place: Place) {
-  at = @entries.find_where(entry => entry.spelling == spelling)
-    else return @entries.push(Entry { spelling, places: [place] })
-
-  if @entries[at].places.last() != place { @entries[at].places.push(place) }
-}
-
 pub fn Collection.position_of(self, id: Str) -> Size? { @dishes.find_where(dish => dish.id == id) }
 
 pub fn Collection.line_at(self, place: Place) -> read Line { @dishes[place.dish].lines[place.line] }
 
-// `place` has to be one of those in `asked`.
 pub fn Collection.passage(self, place: Place) -> Passage {
+  proved require can_ask(@dishes, place)
+  claim result.line == @line_at(place)
+
   passage_at(@dishes, place) else panic("this line can't be asked")
 }
 
 // The lines that a word is in. There are none unless it has a lookalike.
 pub fn Collection.places_of(self, bare: Str, spelling: Str) -> List<Place> {
+  claim every place: Place {
+    result.has(place) == is_listed(@families, bare, spelling, place)
+  }
+
   family = @families.get(bare) else return []
   family.entries.first_where(entry => entry.spelling == spelling)?.places else []
 }

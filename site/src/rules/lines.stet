@@ -2,7 +2,7 @@
 import unicode
 import ./reading { decomposed, less_marks }
 import ./syllable { text_of }
-import ./words { Word, split_words, starts_with_letter }
+import ./words { Word, joined, split_words, starts_with_letter }
 
 pub const max_line_words = 16
 
@@ -18,27 +18,47 @@ pub type Line {
   pub readonly spelling: Text,
   pub readonly word_count: Size,
 }
-  claim @words == split_words(@text)
-  claim @words.map(word => word.whole()).join("") == @text
+  claim are_words_of(@words, @text)
   claim every word in @words { word.is_read_from_its_text() }
-  claim @bare == @words.map(word => word.bare()).join(" ")
-  claim @spelling == @words.map(word => word.spelling()).join(" ")
+  claim @bare == bare_words(@words) and @spelling == spelled_words(@words)
   claim @word_count == @words.count(word => starts_with_letter(word.text))
 
+pub spec fn are_words_of(words: [Word], text: Str) -> Bool {
+  opaque
+
+  words == split_words(text)
+}
+
 pub fn Line.of(text: Str) -> Line {
-  claim result.text == text
+  claim result.text == text and joined(result.words) == text
 
   words = split_words(text)
   Line {
     text,
-    bare: words.map(word => word.bare()).join(" "),
-    spelling: words.map(word => word.spelling()).join(" "),
+    bare: bare_words(words),
+    spelling: spelled_words(words),
     word_count: words.count(word => not word.text.is_empty()),
     words,
   }
 }
 
+fn bare_words(words: [Word]) -> Text {
+  claim result == words.map(word => word.bare()).join(" ")
+
+  words.map(word => word.bare()).join(" ")
+}
+
+fn spelled_words(words: [Word]) -> Text {
+  claim result == words.map(word => word.spelling()).join(" ")
+
+  words.map(word => word.spelling()).join(" ")
+}
+
 pub fn Line.has_marks(self) -> Bool { @words.any(word => word.syllable?.has_marks() else false) }
+
+pub spec fn Line.has_word(self, bare: Str, spelling: Str) -> Bool {
+  any word in @words { word.is_spelled(bare, spelling) }
+}
 
 // When a line is drawn bare, only its syllables change, and each is what was pasted there, less its
 // marks.

@@ -1,7 +1,8 @@
 // Pairs of lookalikes: noticing that she has confused one, and dealing it as a card.
 import random
 import ./cards { Card }
-import ./collection { Collection, Family }
+import ./collection { Collection }
+import ./families { Family }
 import ./marking { Answer }
 
 // Two spellings of the same bare letters. They're in order, so a pair is the same whichever of them

@@ -2,7 +2,8 @@
 // editing a recipe keeps the progress of all that didn't change.
 import json { Json }
 import ./cards { Card }
-import ./collection { Collection, Family }
+import ./collection { Collection }
+import ./families { Family }
 import ./lines { Line }
 import ./marking { Answer }
 import ./pairs { Pair, pairs_in }

@@ -14,6 +14,10 @@ pub fn Word.bare(self) -> Text { @syllable?.bare() else unicode.lower(@text) }
 
 pub fn Word.spelling(self) -> Text { @syllable?.spelling() else unicode.lower(@text) }
 
+pub spec fn Word.is_spelled(self, bare: Str, spelling: Str) -> Bool {
+  @syllable is some(syllable) and syllable.bare() == bare and syllable.spelling() == spelling
+}
+
 // Whatever reads as a syllable with marks is one, and a word is never taken for another syllable.
 pub spec fn Word.is_read_from_its_text(self) -> Bool {
   read = read_syllable(@text)
@@ -23,7 +27,7 @@ pub spec fn Word.is_read_from_its_text(self) -> Bool {
 // A word begins with a letter, since the mark that follows an emoji isn't one. Text that has no
 // letters gives one word, whose `text` is empty.
 pub fn split_words(text: Str) -> List<Word> {
-  claim result.map(word => word.whole()).join("") == text
+  claim joined(result) == text
   claim not result.is_empty()
   claim every word in result { word.is_read_from_its_text() }
 
@@ -37,7 +41,7 @@ pub fn split_words(text: Str) -> List<Word> {
   var words = List<Word>()
   var (before, rest) = span(text, c => not is_letter(c))
   while words.is_empty() or not rest.is_empty() {
-    invariant words.map(word => word.whole()).join("") + before + rest == text
+    invariant joined(words) + before + rest == text
     invariant words.is_empty() or not rest.is_empty() or before.is_empty()
     invariant has_no_letters(before) and (rest.is_empty() or starts_with_letter(rest))
 
@@ -51,6 +55,8 @@ pub fn split_words(text: Str) -> List<Word> {
 
   words
 }
+
+pub spec fn joined(words: [Word]) -> [u8] { words.map(word => word.whole()).join("") }
 
 spec fn has_no_letters(text: Str) -> Bool {
   every c in text.chars { not is_letter(c) }

@@ -1,5 +1,5 @@
 // The words in her recipes that are the same when bare, and the sentences that they're in.
-import ../rules/collection { Entry, Family }
+import ../rules/families { Entry, Family }
 import ../rules/meanings { meaning_of }
 import ../rules/pairs { pairs_in }
 import ../rules/progress { FamilyStanding, passes_needed }
