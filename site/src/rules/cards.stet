@@ -2,6 +2,7 @@
 import ./marking { Answer }
 import ./passages { Passage }
 import ./syllable { Syllable, has_same_letters }
+import ./words { Word }
 
 // A card asks for a whole line, or for just the words that have these bare letters.
 pub type Topic = line | lookalikes(bare: Text)
@@ -11,6 +12,12 @@ pub fn Topic.asks_for(self, syllable: Syllable) -> Bool {
     :line => true
     :lookalikes(bare) => syllable.bare() == bare
   }
+}
+
+// The word's syllable, if the topic asks for it.
+pub fn Topic.asked_of(self, word: Word) -> Syllable? {
+  syllable = try word.syllable
+  if @asks_for(syllable) { syllable } else { none }
 }
 
 // `passage` and `word` are the syllable's position on the card.
@@ -24,6 +31,30 @@ pub type Card {
   // Each answer is marked against the syllable that the recipe has in that place.
   claim every blank in @blanks { is_from(@passages, blank) }
 
+  // Each syllable of the topic has one blank, in the order that they're read, and nothing else has.
+  claim every number, passage in @passages {
+    every at, word in passage.line.words {
+      if @topic.asked_of(word) is not none { has_blank(@blanks, number, at) }
+    }
+  }
+  claim every blank in @blanks { @topic.asks_for(blank.answer.original) }
+  claim every later in 0..@blanks.size {
+    every earlier in 0..later {
+      comes_before(@blanks[earlier], @blanks[later].passage, @blanks[later].word)
+    }
+  }
+
+  // A card with no blanks would count as right.
+  claim not @blanks.is_empty()
+
+spec fn has_blank(blanks: [Blank], passage: Int, word: Int) -> Bool {
+  any blank in blanks { blank.passage == passage and blank.word == word }
+}
+
+spec fn comes_before(blank: Blank, passage: Int, word: Int) -> Bool {
+  blank.passage < passage or (blank.passage == passage and blank.word < word)
+}
+
 spec fn is_from(passages: [Passage], blank: Blank) -> Bool {
   blank.passage < passages.size
     and blank.word < passages[blank.passage].line.words.size
@@ -31,13 +62,18 @@ spec fn is_from(passages: [Passage], blank: Blank) -> Bool {
 }
 
 pub fn Card.new(topic: Topic, passages: [Passage]) -> Card {
+  proved require any passage in passages {
+    any word in passage.line.words { topic.asked_of(word) is not none }
+  }
+
+  claim result.topic == topic and result.passages == passages
+  claim every blank in result.blanks { blank.answer.given == blank.answer.original.stripped() }
   claim every blank in result.blanks { not blank.answer.given.has_marks() }
 
   var blanks = List<Blank>()
   for passage, shown in passages {
     for at, word in shown.line.words {
-      original = word.syllable else continue
-      if not topic.asks_for(original) { continue }
+      original = topic.asked_of(word) else continue
       blanks.push(Blank {
         passage,
         word: at,
@@ -51,11 +87,20 @@ pub fn Card.new(topic: Topic, passages: [Passage]) -> Card {
 
 pub fn Card.write(edit self, at: Int, given: Syllable) {
   require 0 <= at < @blanks.size and has_same_letters(@blanks[at].answer.original, given)
+  spec was = old @blanks
+  claim @topic == old @topic and @passages == old @passages and @blanks.size == was.size
+  claim @blanks[at]
+    == Blank { ..was[at], answer: Answer { original: was[at].answer.original, given } }
+  claim every other in 0..was.size { other == at or @blanks[other] == was[other] }
 
   @blanks[at].answer.given = given
 }
 
 pub fn Card.blank_at(self, passage: Int, word: Int) -> Size? {
+  claim every at, blank in @blanks {
+    (result == at) == (blank.passage == passage and blank.word == word)
+  }
+
   @blanks.find_where(blank => blank.passage == passage and blank.word == word)
 }
 
@@ -64,3 +109,44 @@ pub fn Card.answers(self) -> List<Answer> { @blanks.map(blank => blank.answer) }
 pub fn Card.is_begun(self) -> Bool { @blanks.any(blank => blank.answer.given.has_marks()) }
 
 pub fn Card.is_right(self) -> Bool { @blanks.all(blank => blank.answer.is_right()) }
+
+// A card isn't right while any syllable that it should ask for is wrong, or was never asked.
+pub proof fn a_right_card_has_every_syllable(
+  card: Card,
+  passage: Size,
+  word: Size,
+  original: Syllable,
+) {
+  require passage < card.passages.size and word < card.passages[passage].line.words.size
+  require card.passages[passage].line.words[word].syllable == original
+  require card.topic == :line or card.topic == :lookalikes(original.bare())
+
+  claim if card.is_right() {
+    any blank in card.blanks {
+      blank.passage == passage
+        and blank.word == word
+        and blank.answer.original == original
+        and blank.answer.is_right()
+    }
+  }
+}
+
+// A card about lookalikes asks for each of them that its lines have.
+pub proof fn word_is_asked(card: Card, passage: Size, bare: Str, spelling: Str) {
+  require card.topic == :lookalikes(bare) and passage < card.passages.size
+  require card.passages[passage].line.has_word(bare, spelling)
+
+  claim card.answers().map(answer => answer.original.spelling()).has(spelling)
+
+  words = card.passages[passage].line.words
+  prove any word in words { word.is_spelled(bare, spelling) }
+  if words.find_where(word => word.is_spelled(bare, spelling)) is some(at) {
+    prove card.topic.asked_of(words[at]) is not none
+    prove has_blank(card.blanks, passage, at)
+    if card.blanks.find_where(blank => blank.passage == passage and blank.word == at)
+        is some(found) {
+      prove words[at].syllable == card.blanks[found].answer.original
+      prove card.answers()[found].original.spelling() == spelling
+    }
+  }
+}

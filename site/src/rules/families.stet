@@ -75,9 +75,8 @@ fn list_words(edit families: Map<Text, Family>, line: Line, place: Place) {
           or (it == place and any seen in line.words[..at] { seen.is_spelled(bare, spelling) }))
     }
 
-    syllable = word.syllable else continue
-    bare = syllable.bare()
-    families.get_or_insert(bare, Family { bare, entries: [] }).add(syllable.spelling(), place)
+    (bare, spelling) = word.heading() else continue
+    families.get_or_insert(bare, Family { bare, entries: [] }).add(spelling, place)
   }
 }
 

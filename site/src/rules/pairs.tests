@@ -35,3 +35,13 @@ test "the words get a sentence each if they can, in either order" {
   expect dealt.size == 2 and dealt.keys().all(lines => lines.size == 2)
   expect sentences("Bỏ thịt bò vào nồi\nNấu năm phút", 0) == ["Bỏ thịt bò vào nồi"]
 }
+
+test "a line that has both words is only dealt alone if there's no other" {
+  both = "Bỏ thịt bò vào nồi"
+  for other in ["Thái thịt bò thật mỏng", "Bỏ hành vào sau cùng"] {
+    for seed in 0..10 {
+      dealt = sentences("{both}\n{other}", seed)
+      expect dealt.size == 2 and dealt.has(both) and dealt.has(other)
+    }
+  }
+}

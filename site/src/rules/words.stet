@@ -14,8 +14,14 @@ pub fn Word.bare(self) -> Text { @syllable?.bare() else unicode.lower(@text) }
 
 pub fn Word.spelling(self) -> Text { @syllable?.spelling() else unicode.lower(@text) }
 
+// What a syllable is filed under: its bare letters, and then its spelling.
+pub fn Word.heading(self) -> (Text, Text)? {
+  syllable = try @syllable
+  (syllable.bare(), syllable.spelling())
+}
+
 pub spec fn Word.is_spelled(self, bare: Str, spelling: Str) -> Bool {
-  @syllable is some(syllable) and syllable.bare() == bare and syllable.spelling() == spelling
+  @heading() is some((its_bare, its_spelling)) and its_bare == bare and its_spelling == spelling
 }
 
 // Whatever reads as a syllable with marks is one, and a word is never taken for another syllable.
