@@ -63,6 +63,12 @@ pub proof fn a_right_answer_is_the_same_word(answer: Answer) {
   }
 }
 
+pub proof fn a_right_answer_is_spelled_the_same(answer: Answer) {
+  claim if answer.is_right() { answer.given.spelling() == answer.original.spelling() }
+
+  a_right_answer_is_the_same_word(answer)
+}
+
 // Each skill is marked by its own marks, whatever she did with the others.
 pub proof fn skills_are_marked_separately(answer: Answer) {
   spec (original, given) = (answer.original, answer.given)

@@ -3,7 +3,7 @@ import random
 import ./cards { Card, word_is_asked }
 import ./collection { Collection, is_asked_in }
 import ./families { Family }
-import ./marking { Answer }
+import ./marking { Answer, a_right_answer_is_spelled_the_same }
 import ./passages { Dish, Passage, Place }
 
 // Two spellings of the same bare letters. They're in order, so a pair is the same whichever of them
@@ -12,9 +12,14 @@ pub data Pair { bare: Text, first: Text, second: Text } where first < second
 
 pub fn Pair.of(bare: Str, one: Str, other: Str) -> Pair? {
   claim (result is none) == (one == other)
+  claim if result is some(pair) { pair.is_of(bare, one, other) }
 
   if one < other { return Pair { bare, first: one, second: other } }
   if other < one { Pair { bare, first: other, second: one } } else { none }
+}
+
+spec fn Pair.is_of(self, bare: Str, one: Str, other: Str) -> Bool {
+  @bare == bare and (@first == one and @second == other or @first == other and @second == one)
 }
 
 pub fn pairs_in(family: Family) -> List<Pair> {
@@ -30,31 +35,107 @@ pub fn pairs_in(family: Family) -> List<Pair> {
 
 // A slip is a confusion if what she wrote is another word of her collection.
 pub fn confusion(answer: Answer, collection: Collection) -> Pair? {
+  spec bare = answer.original.bare()
+  spec meant = answer.original.spelling()
+  spec written = answer.given.spelling()
+
+  // It's noticed wherever the two words are, so long as their lines can be asked.
+  claim every here: Place, there: Place {
+    if meant != written
+        and is_asked_in(collection.dishes, here, bare, meant)
+        and is_asked_in(collection.dishes, there, bare, written) {
+      result is not none
+    }
+  }
+
+  claim if result is some(pair) { pair.is_of(bare, meant, written) and pair.is_in(collection) }
+
+  // She's never told that she mixed up a word that she got right.
+  claim if answer.is_right() { result is none }
+
+  proof a_right_answer_is_spelled_the_same(answer)
   pair = try Pair.of(answer.original.bare(), answer.original.spelling(), answer.given.spelling())
   if pair.is_in(collection) { pair } else { none }
 }
 
 pub fn confusions(card: Card, collection: Collection) -> List<Pair> {
+  claim every blank in card.blanks {
+    if confusion(blank.answer, collection) is some(pair) { result.has(pair) }
+  }
+
+  claim every pair in result {
+    any blank in card.blanks { confusion(blank.answer, collection) == pair }
+  }
+
+  claim every pair in result { pair.is_in(collection) }
+  claim if card.is_right() { result.is_empty() }
+
   Set.of(card.answers().filter_map(answer => confusion(answer, collection))).keys()
 }
 
 // A word goes when the recipes that have it are deleted.
 pub fn Pair.is_in(self, collection: Collection) -> Bool {
+  claim every here: Place, there: Place {
+    if @are_in(collection.dishes, here, there) { result }
+  }
+
+  claim if result {
+    @are_in(
+      collection.dishes,
+      collection.places_of(@bare, @first)[0],
+      collection.places_of(@bare, @second)[0],
+    )
+  }
+
   not collection.places_of(@bare, @first).is_empty()
     and not collection.places_of(@bare, @second).is_empty()
 }
 
 // Whether the card asks for both words side by side.
 pub fn Pair.is_on(self, card: Card) -> Bool {
-  spellings = card.answers().map(answer => answer.original.spelling())
-  card.topic is :lookalikes(_) and spellings.has(@first) and spellings.has(@second)
+  claim result == @is_asked_on(card)
+
+  card.topic == :lookalikes(@bare)
+    and has_word(card, @bare, @first)
+    and has_word(card, @bare, @second)
+}
+
+pub spec fn Pair.is_asked_on(self, card: Card) -> Bool {
+  opaque
+
+  card.topic == :lookalikes(@bare)
+    and (any passage in card.passages { passage.line.has_word(@bare, @first) })
+    and (any passage in card.passages { passage.line.has_word(@bare, @second) })
+}
+
+fn has_word(card: Card, bare: Text, spelling: Text) -> Bool {
+  claim result == any passage in card.passages { passage.line.has_word(bare, spelling) }
+
+  card.passages.any(passage => passage.line.words.any(word => word.heading() == (bare, spelling)))
+}
+
+pub proof fn both_words_have_blanks(pair: Pair, card: Card) {
+  require pair.is_asked_on(card)
+
+  spec spellings = card.answers().map(answer => answer.original.spelling())
+
+  claim spellings.has(pair.first) and spellings.has(pair.second)
+
+  if card.passages.find_where(passage => passage.line.has_word(pair.bare, pair.first)) is some(at) {
+    word_is_asked(card, at, pair.bare, pair.first)
+  }
+
+  if card.passages.find_where(passage => passage.line.has_word(pair.bare, pair.second))
+      is some(at) {
+    word_is_asked(card, at, pair.bare, pair.second)
+  }
 }
 
 // The seed varies the sentences and their order, so that she can't learn the answer by its
 // position.
 pub fn Pair.card(self, collection: Collection, seed: Int) -> Card {
   require @is_in(collection)
-  claim result.topic == :lookalikes(@bare) and @is_on(result)
+  claim @is_asked_on(result)
   claim any here: Place, there: Place { @is_dealt_from(result, collection, here, there) }
 
   var rng = random.new(seed)
@@ -73,8 +154,6 @@ pub fn Pair.card(self, collection: Collection, seed: Int) -> Card {
   prove passages[second_at].line.has_word(@bare, @second)
   prove any word in passages[first_at].line.words { word.is_spelled(@bare, @first) }
   card = Card(:lookalikes(@bare), passages)
-  proof word_is_asked(card, first_at, @bare, @first)
-  proof word_is_asked(card, second_at, @bare, @second)
   prove card.passages[first_at].line == collection.line_at(here)
     and card.passages[second_at].line == collection.line_at(there)
   prove here != there or @has_one_line(collection.dishes)

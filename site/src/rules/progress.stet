@@ -6,7 +6,7 @@ import ./collection { Collection }
 import ./families { Family }
 import ./lines { Line }
 import ./marking { Answer }
-import ./pairs { Pair, pairs_in }
+import ./pairs { Pair, confusion, confusions, pairs_in }
 import ./reading { read_syllable }
 import ./syllable { has_same_letters }
 
@@ -34,13 +34,30 @@ pub data Progress {
 
 pub Progress is Json
 
-// `confused` has the pairs that she confused on this card.
-pub fn Progress.record(edit self, card: Card, confused: [Pair]) {
-  claim every pair in confused { @is_due(pair) }
+pub fn Progress.record(edit self, card: Card, collection: Collection) {
+  // Each pair that she confused on the card is due, and has no passes to its name.
+  claim every blank in card.blanks {
+    if confusion(blank.answer, collection) is some(pair) { @is_due(pair) and @passes(pair) == 0 }
+  }
 
   // A pair is only let go by a right answer to a card that has its words side by side.
   claim every pair: Pair {
     if old @is_due(pair) and not @is_due(pair) { card.is_right() and pair.is_on(card) }
+  }
+
+  // That takes two such answers in a row, and two are enough.
+  claim every pair: Pair {
+    if old @passes(pair) == 0 { @is_due(pair) }
+  }
+
+  claim every pair, mixup in old @mixups {
+    if pair.is_on(card) {
+      @passes(pair) == if card.is_right() { mixup.passes + 1 } else { 0 }
+    }
+  }
+
+  claim every pair, mixup in old @mixups {
+    if mixup.passes == 1 and card.is_right() and pair.is_on(card) { not @is_due(pair) }
   }
 
   @turn += 1
@@ -58,7 +75,10 @@ pub fn Progress.record(edit self, card: Card, confused: [Pair]) {
     mixup = Mixup { ..mixup, passes: if is_right { mixup.passes + 1 } else { 0 }, turn: @turn }
   }
 
-  for pair in confused {
+  confused = confusions(card, collection)
+  for at, pair in confused {
+    invariant every earlier in confused[..at] { @passes(earlier) == 0 }
+
     times = @mixups.get(pair)?.times else 0
     @mixups[pair] = Mixup { times: times + 1, passes: 0, turn: @turn }
   }
@@ -92,11 +112,22 @@ pub fn Progress.is_due(self, pair: Pair) -> Bool {
   @mixups.get(pair) is some(mixup) and mixup.passes < passes_needed
 }
 
+// It's none for a pair that she has never confused.
+spec fn Progress.passes(self, pair: Pair) -> Int? { @mixups.get(pair)?.passes }
+
 // Those that have waited longest come first.
 pub fn Progress.due_pairs(self, collection: Collection) -> List<Pair> {
+  claim every pair: Pair {
+    result.has(pair) == (@is_due(pair) and pair.is_in(collection))
+  }
+
+  claim every pair in result { @waited_since(result[0]) <= @waited_since(pair) }
+
   due = @mixups.keys().filter(pair => @is_due(pair) and pair.is_in(collection))
-  due.sorted_by(pair => @mixups.get(pair)?.turn else 0)
+  due.sorted_by(pair => @waited_since(pair))
 }
+
+fn Progress.waited_since(self, pair: Pair) -> Int { @mixups.get(pair)?.turn else 0 }
 
 pub fn Progress.standing(self, line: Line) -> Standing {
   @lines.get(line.spelling)?.standing else :untried

@@ -2,7 +2,7 @@
 import random
 import ./cards { Card }
 import ./collection { Collection }
-import ./pairs { Pair, pairs_in }
+import ./pairs { Pair, confusion, confusions, pairs_in }
 import ./progress { Progress }
 
 const lines_per_round = 5
@@ -23,12 +23,24 @@ pub type Round { pub readonly done: List<Card>, pub readonly waiting: List<Card>
 
 // It's empty if the collection has nothing on the subject.
 pub fn Round.new(subject: Subject, collection: Collection, progress: Progress) -> Round {
+  // While a pair is due, each round of a recipe or of lookalikes brings back the one that has
+  // waited longest.
+  spec is_any_pair_wanted =
+    subject is :lookalikes or (subject is :dish(id) and collection.position_of(id) is not none)
+  claim if is_any_pair_wanted and progress.due_pairs(collection).first() is some(oldest) {
+    result.has_waiting(oldest)
+  }
+
   var cards = match subject {
     :dish(id) => line_cards(id, collection, progress)
     else => List<Card>()
   }
 
-  for at, pair in pairs_for(subject, collection, progress) {
+  spec lines = cards.size
+  pairs = pairs_for(subject, collection, progress)
+  for at, pair in pairs {
+    invariant cards.size == lines + at and (at == 0 or pairs[0].is_asked_on(cards[lines]))
+
     cards.push(pair.card(collection, progress.turn + at))
   }
 
@@ -39,6 +51,8 @@ pub fn Round.new(subject: Subject, collection: Collection, progress: Progress) -
 // Takes the lines that have waited longest, beginning with those that aren't restored. They're
 // asked in the recipe's order.
 fn line_cards(id: Str, collection: Collection, progress: Progress) -> List<Card> {
+  claim result.size <= lines_per_round
+
   dish = collection.position_of(id) else return []
   var places = collection.asked[dish].sorted_by(place => {
     line = collection.line_at(place)
@@ -78,11 +92,24 @@ fn shuffled(take pairs: List<Pair>, seed: Int) -> List<Pair> {
 }
 
 // Takes the first waiting card, as she answered it.
-pub fn Round.check(edit self, card: Card) {
+pub fn Round.check(edit self, card: Card, collection: Collection, seed: Int) {
   require not @waiting.is_empty()
+  claim @done == old @done + [card]
+
+  // Each pair that she confused on it is still to come, unless the round is as long as it can be.
+  claim every blank in card.blanks {
+    if confusion(blank.answer, collection) is some(pair) { @is_full() or @has_waiting(pair) }
+  }
 
   @waiting.remove(0)
   @done.push(card)
+  confused = confusions(card, collection)
+  for at, pair in confused {
+    invariant @done == old @done + [card]
+    invariant every earlier in confused[..at] { @is_full() or @has_waiting(earlier) }
+
+    @bring_back(pair, collection, seed)
+  }
 }
 
 pub fn Round.skip(edit self) {
@@ -92,11 +119,22 @@ pub fn Round.skip(edit self) {
 }
 
 // The pair comes after one other card, by when the answer is no longer in front of her.
-pub fn Round.bring_back(edit self, pair: Pair, collection: Collection, seed: Int) {
+fn Round.bring_back(edit self, pair: Pair, collection: Collection, seed: Int) {
   require pair.is_in(collection)
+  claim @done == old @done and (@is_full() or @has_waiting(pair))
+  claim if old @is_full() { @is_full() }
+  claim every other: Pair {
+    if old @has_waiting(other) { @has_waiting(other) }
+  }
 
-  if @done.size + @waiting.size == max_cards or @waiting.any(card => pair.is_on(card)) { return }
+  if @is_full() or @waiting.any(card => pair.is_on(card)) { return }
   @waiting.insert(min(1, @waiting.size), pair.card(collection, seed))
+}
+
+fn Round.is_full(self) -> Bool { @done.size + @waiting.size == max_cards }
+
+spec fn Round.has_waiting(self, pair: Pair) -> Bool {
+  any card in @waiting { pair.is_asked_on(card) }
 }
 
 // The unfinished dish that she practiced last, or else the first that's unfinished. If they're all

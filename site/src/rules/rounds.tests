@@ -1,5 +1,4 @@
 import ./helpers { answered, collection_of }
-import ./pairs { confusions }
 import ./recipes { samples }
 
 // The first word of each line that's waiting.
@@ -12,11 +11,15 @@ test "unseen lines come first, then missed ones, and then the oldest" {
   var progress = Progress {}
   first = Round(:dish("canh-chua"), collection, progress)
   expect openings(first) == ["Một", "Nửa", "Một", "Ngò", "Dầm"]
-  for card in first.waiting { progress.record(answered(card, slips: [("ấm", "âm")]), []) }
+  for card in first.waiting {
+    progress.record(answered(card, slips: [("ấm", "âm")]), collection)
+  }
 
   second = Round(:dish("canh-chua"), collection, progress)
   expect openings(second) == ["Phi", "Nước", "Cho", "Nêm", "Mẹ"]
-  for card in second.waiting { progress.record(answered(card, slips: [("mắm", "mám")]), []) }
+  for card in second.waiting {
+    progress.record(answered(card, slips: [("mắm", "mám")]), collection)
+  }
 
   expect openings(Round(:dish("canh-chua"), collection, progress))
     == ["Một", "Nửa", "Một", "Dầm", "Nêm"]
@@ -29,13 +32,13 @@ test "the suggestion stays with a dish until it's finished" {
   expect suggested_dish(collection, progress) == some(1)
 
   rice = Round(:dish("3"), collection, progress).waiting
-  progress.record(answered(rice[0]), [])
+  progress.record(answered(rice[0]), collection)
   expect suggested_dish(collection, progress) == some(2)
-  progress.record(answered(rice[1]), [])
+  progress.record(answered(rice[1]), collection)
   expect suggested_dish(collection, progress) == some(1)
 
   for card in Round(:dish("2"), collection, progress).waiting {
-    progress.record(answered(card), [])
+    progress.record(answered(card), collection)
   }
 
   expect suggested_dish(collection, progress) == some(2)
@@ -50,10 +53,8 @@ fn play(
   slips: [(Str, Str)] = [],
 ) {
   card = answered(round.waiting[0], slips: slips)
-  confused = confusions(card, collection)
-  progress.record(card, confused)
-  round.check(card)
-  for pair in confused { round.bring_back(pair, collection, progress.turn) }
+  progress.record(card, collection)
+  round.check(card, collection, progress.turn)
 }
 
 fn topics(round: Round) -> List<Text> {

@@ -2,15 +2,15 @@
 import json { Json }
 import storage
 import ../rules/cards { Card }
-import ../rules/pairs { Pair }
+import ../rules/collection { Collection }
 import ../rules/progress { Progress }
 
 live saved = storage.slot("progress", Progress {})
 
 pub live progress = @saved.value
 
-pub fn record(card: Card, confused: [Pair]) {
-  @saved.change(progress => progress.record(card, confused))
+pub fn record(card: Card, collection: Collection) {
+  @saved.change(progress => progress.record(card, collection))
 }
 
 pub fn skip(card: Card) { @saved.change(progress => progress.skip(card)) }

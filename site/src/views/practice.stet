@@ -1,7 +1,6 @@
 // The screens that run a round.
 import icons { Icon }
 import ../rules/cards { Card }
-import ../rules/pairs { confusions }
 import ../rules/rounds { Round, Subject }
 import ../state/library
 import ../state/notebook
@@ -37,13 +36,8 @@ view Drill(subject: Subject) {
   live exit: Href = if subject is :dish(_) { "/" } else { "/lookalikes" }
 
   fn check(card: Card) {
-    confused = confusions(card, library.collection)
-    notebook.record(card, confused)
-    @round.check(card)
-    for pair in confused {
-      @round.bring_back(pair, library.collection, notebook.progress.turn)
-    }
-
+    notebook.record(card, library.collection)
+    @round.check(card, library.collection, notebook.progress.turn)
     @checked = card
   }
 
