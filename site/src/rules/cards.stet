@@ -104,6 +104,9 @@ pub fn Card.blank_at(self, passage: Int, word: Int) -> Size? {
   @blanks.find_where(blank => blank.passage == passage and blank.word == word)
 }
 
+// The words of the lines that are asked, whether or not they have blanks.
+pub fn Card.words(self) -> List<Word> { @passages.flat_map(passage => passage.line.words) }
+
 pub fn Card.answers(self) -> List<Answer> { @blanks.map(blank => blank.answer) }
 
 pub fn Card.is_begun(self) -> Bool { @blanks.any(blank => blank.answer.given.has_marks()) }

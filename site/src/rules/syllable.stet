@@ -54,6 +54,17 @@ pub fn Syllable.spelling(self) -> Text {
   Syllable { letters }.with_tone(@tone).written()
 }
 
+pub fn Syllable.with_capitals_of(self, other: Syllable) -> Syllable {
+  require @letters.size == other.letters.size
+
+  letters = List.filled_by(@letters.size, at => Letter {
+    ..@letters[at],
+    is_capital: other.letters[at].is_capital,
+  })
+
+  Syllable { letters, tone: @tone, tone_at: @tone_at }
+}
+
 // Puts the tone in its usual place.
 pub fn Syllable.with_tone(self, tone: Tone) -> Syllable {
   Syllable { letters: copy @letters, tone, tone_at: usual_seat(@letters) }

@@ -1,12 +1,13 @@
 // Reads a typed answer. It may come from any Vietnamese keyboard, or be raw Telex or VNI from an
 // English one. The bare letters are known, so whatever isn't one of them has to be a mark.
 import unicode
-import ./cards { Card }
+import ./cards { Card, Topic }
 import ./keys { Stroke, stroke_of, struck }
 import ./letters { Letter }
-import ./reading { add_accent, decomposed, letter_of }
+import ./marking { Answer }
+import ./reading { add_accent, decomposed, letter_of, read_syllable }
 import ./syllable { Syllable, has_same_letters }
-import ./words { Word, is_in_word, is_letter }
+import ./words { Word, split_words }
 
 // `filled` counts the blanks that have been typed. Reading stops at a `stray`, which is a word that
 // has other letters than the next blank. That's a typo, and not a mistake to hold against her.
@@ -14,42 +15,104 @@ pub data Typed { card: Card, filled: Size, stray: Text? }
 
 // Punctuation, numbers and the words that aren't asked for may be typed or left out.
 pub fn fill(take card: Card, text: Str) -> Typed {
-  var filled = 0
-  for typed in typed_words(text) {
-    if card.blanks.get(filled) is some(blank)
-        and read_typed(typed, blank.answer.given) is some(given) {
-      card.write(filled, given)
-      filled += 1
-    } else if not is_on_show(card, typed) {
-      return Typed { card, filled, stray: typed }
+  (answers, stray) = read_line(split_words(unicode.nfc(text)), card.words(), card.topic)
+  for at, given in answers { card.write(at, given) }
+
+  Typed { card, filled: answers.size, stray }
+}
+
+// Follows the `typed` words along those that are `shown`. Returns the answers, and any stray.
+fn read_line(typed: [Word], shown: [Word], topic: Topic) -> (List<Syllable>, Text?) {
+  var answers = List<Syllable>(), read = 0, passed = 0
+  while read < typed.size {
+    (rest, ahead) = (typed[read..], shown[passed..])
+    blank = ahead.find_where(word => topic.asked_of(word) is not none) else ahead.size
+
+    // A word that the line has before the blank is itself, though box is also Telex for bõ.
+    if ahead[..blank].find_where(word => starts_with_word(rest, word)) is some(at) {
+      (read, passed) = (read + 1, passed + at + 1)
+    } else if blank < ahead.size and read_word(rest, ahead[blank]) is some((given, size)) {
+      answers.push(given)
+      (read, passed) = (read + size, passed + blank + 1)
+    } else {
+      read += size_on_show(rest, shown, topic) else return (answers, as_typed(rest))
     }
   }
 
-  Typed { card, filled, stray: none }
+  (answers, none)
 }
 
-// A digit after a letter is a key of VNI, but one before is a quantity, as in 500g.
-fn typed_words(text: Str) -> List<Text> {
-  var words = List<Text>()
-  for piece in unicode.split_where(text, c => not (is_in_word(c) or c.is_digit())) {
-    (_, word) = unicode.split_prefix_where(piece, c => not is_letter(c))
-    if not word.is_empty() { words.push(word) }
+fn starts_with_word(typed: [Word], shown: Word) -> Bool {
+  can_end_at(typed, 0, shown) and unicode.name_key(typed[0].text) == unicode.name_key(shown.text)
+}
+
+// Digits between two letters are keys of VNI, unless the recipe has digits there too.
+fn can_end_at(typed: [Word], at: Int, shown: Word) -> Bool {
+  at == typed.size - 1 or not typed[at].runs_on() or shown.runs_on()
+}
+
+// How many of `typed` to pass over, if they begin with a word that's on show and isn't asked for.
+fn size_on_show(typed: [Word], shown: [Word], topic: Topic) -> Size? {
+  if typed[0].text.is_empty() { return 1 }
+  for word in shown {
+    if topic.asked_of(word) is not none { continue }
+    if starts_with_word(typed, word) { return 1 }
+    if read_word(typed, word) is some((_, size)) { return size }
   }
 
-  words
+  none
 }
 
-fn is_on_show(card: Card, typed: Str) -> Bool {
-  card.passages.any(passage => passage.line.words.any(word => match word.syllable {
-    some(syllable) => not card.topic.asks_for(syllable) and read_typed(typed, syllable) is not none
-    none => unicode.name_key(typed) == unicode.name_key(word.text)
-  }))
+fn as_typed(typed: [Word]) -> Text {
+  last = typed.find_where(word => not word.runs_on()) else (typed.size - 1)
+  typed[..=last].map(word => "{word.text}{word.number()}").join("")
 }
+
+// Reads the start of `typed` as an answer to `shown`, and says how many of them that took. It's
+// several if VNI's digits have cut a syllable up, as in d9u7o7ng2.
+fn read_word(typed: [Word], shown: Word) -> (Syllable, Size)? {
+  original = try shown.syllable
+  var keys = ""
+  for at, piece in typed {
+    keys.add(piece.text)
+    if can_end_at(typed, at, shown)
+        and read_with_digits(keys, piece.number(), original, shown.number()) is some(given) {
+      return (given, at + 1)
+    }
+
+    if not piece.runs_on() { break }
+    keys.add(piece.number())
+  }
+
+  none
+}
+
+// The `digits` after a word are keys of VNI, apart from the `number` that the recipe has there, as
+// in Bước2. But Buoc71 is also how Bước1 is typed without its number, so that counts.
+fn read_with_digits(keys: Str, digits: Str, original: Syllable, number: Str) -> Syllable? {
+  all_as_keys = read_typed("{keys}{digits}", original)
+  struck_digits = digits.strip_suffix(number) else return all_as_keys
+  given = read_typed("{keys}{struck_digits}", original) else return all_as_keys
+  other = all_as_keys else return given
+  keeps_her_tone = given.tone == :level or given.tone == other.tone
+  if keeps_her_tone and is_right(original, other) and not is_right(original, given) {
+    other
+  } else {
+    given
+  }
+}
+
+fn is_right(original: Syllable, given: Syllable) -> Bool { Answer { original, given }.is_right() }
 
 // Only the letters and capitals of `asked` are looked at. Returns none if `typed` has other
 // letters.
 pub fn read_typed(typed: Str, asked: Syllable) -> Syllable? {
   claim if result is some(given) { has_same_letters(given, asked) }
+
+  // A word from a Vietnamese keyboard is read just as a pasted one is.
+  if read_syllable(typed) is some(read) and has_same_letters(read, asked) {
+    return read.with_capitals_of(asked)
+  }
 
   var (given, strokes) = try separate(typed, asked.letters)
   for stroke in strokes { given = try struck(given, stroke) }

@@ -1,6 +1,6 @@
-import ./cards { Topic }
 import ./collection { Collection }
 import ./helpers { collection_of, word }
+import ./pairs { pairs_in }
 import ./recipes { samples }
 
 fn read(typed: Str, bare: Str) -> Text? { read_typed(typed, word(bare))?.written() }
@@ -86,3 +86,101 @@ test "reading stops at a word that's mistyped, skipped or extra" {
 }
 
 test "any text can be typed" (text: Text) { expect typed_into(:line, "bỏ {text}").0 >= 1 }
+
+fn card_for(topic: Topic, line: Str) -> Card {
+  collection = collection_of(["{line}\nNấu năm phút rồi tắt bếp cho nguội bớt"])
+  Card(topic, [collection.passage(collection.asked[0][0])])
+}
+
+// The blanks as they were filled, and then any stray.
+fn reading(line: Str, text: Str, topic: Topic = :line) -> Text {
+  typed = fill(card_for(topic, line), text)
+  filled = typed.card.answers()[..typed.filled].map(answer => answer.given.written()).join(" ")
+  if typed.stray is some(stray) { "{filled} ?{stray}" } else { filled }
+}
+
+test "a line with digits among its letters can be typed as it was pasted" {
+  for (line, syllables) in [
+    ("B1: rửa cá", "rửa cá"),
+    ("Hầm 1h30 cho mềm", "Hầm cho mềm"),
+    ("Bước2: rửa cá", "Bước rửa cá"),
+    ("Thêm 2muỗng3tỏi, cho1", "Thêm muỗng tỏi cho"),
+    ("Cắt 2x3cm rồi rửa1\u{fe0f}\u{20e3}", "Cắt rồi rửa"),
+    ("Nướng 180ºC", "Nướng"),
+  ] {
+    for text in [line, unicode.nfd(line), unicode.upper(line), syllables] {
+      expect reading(line, text) == syllables
+    }
+  }
+}
+
+test "the recipe's number isn't a key, and may be left out" {
+  for text in ["Buowcs2 ca1", "Buoc712 cas", "Bu7o71c2 cá", "Buoc71 cá"] {
+    expect reading("Bước2 cá", text) == "Bước cá"
+  }
+
+  for text in ["Buoc711", "Buoc71", "Buowcs1"] { expect reading("Bước1", text) == "Bước" }
+
+  expect reading("cơm1", "com71") == "cơm"
+  expect reading("2muỗng3tỏi", "2muo6ng43to3i") == "muỗng tỏi"
+  expect reading("Hầm 1h30.", "hầm 1h30") == "Hầm"
+  expect reading("Nướng 180ºC", "nướng 180°C") == "Nướng"
+}
+
+test "a mistake beside a number is still her mistake" {
+  expect reading("Bước2: rửa cá", "Buoc2: rửa ca") == "Buoc rửa ca"
+  expect reading("cà2", "cá2") == "cá" and reading("cà2", "cas2") == "cá"
+  expect reading("B1: rửa cá", "B1: rứa cà") == "rứa cà"
+  expect reading("B1: rửa cá", "B1: ru7a3 d9a1") == "rửa ?d9a1"
+}
+
+test "a word on show isn't taken for the keys of a blank, nor those for it" {
+  expect reading("Rồi mix mì", "Rồi mix mì") == "Rồi mì"
+  expect reading("1 box thịt bò", "1 box thitj bof", topic: :lookalikes("bo")) == "bò"
+  expect reading("Rửa xoong rồi xông", "Rửa xoong rồi xông", topic: :lookalikes("xong")) == "xông"
+  expect reading("Xong đổ vào xoong", "xoong", topic: :lookalikes("xoong")) == "xoong"
+  expect reading("1 d đường", "d9uong72") == "đường"
+}
+
+// Bits of a recipe that are easy to take for keys, or to cut in the wrong place.
+table Scrap | text: Str {
+  beef      | "bò"
+  drop      | "Bo\u{309}"
+  bare      | "bo"
+  box       | "box"
+  pan       | "xoong"
+  steam     | "xông"
+  crossed   | "\u{d0}ổ"
+  odd       | "cuả"
+  letter    | "d"
+  two       | "2"
+  nine      | "9"
+  degree    | "º"
+  unseen    | "\u{200b}"
+  accent    | "\u{301}"
+  space     | " "
+  spaces    | "  "
+  stop      | ". "
+  newline   | "\n"
+}
+
+test "every card of any recipe is right when it's typed as it was pasted" (
+  scraps: List<Scrap>,
+  extra: Text,
+) {
+  pasted = scraps.map(scrap => scrap.text).join("") + extra
+  collection = collection_of(["Bỏ thịt vào nồi nấu năm phút nữa\n{pasted} bò {pasted}"])
+  var cards = collection.asked[0].map(place => Card(:line, [collection.passage(place)]))
+  for _, family in collection.families {
+    cards.append(pairs_in(family).map(pair => pair.card(collection, scraps.size)))
+  }
+
+  for card in cards {
+    text = card.passages.map(passage => passage.line.text).join(" ")
+    for way in [text, unicode.nfd(text)] {
+      typed = fill(card, way)
+      expect typed.stray is none and typed.filled == card.blanks.size and typed.card.is_begun()
+      expect typed.card.answers().all(answer => answer.given == answer.original)
+    }
+  }
+}

@@ -14,6 +14,12 @@ pub fn Word.bare(self) -> Text { @syllable?.bare() else unicode.lower(@text) }
 
 pub fn Word.spelling(self) -> Text { @syllable?.spelling() else unicode.lower(@text) }
 
+// The digits that touch the end of the word, as in Bước2.
+pub fn Word.number(self) -> Str { span(@after, c => c.is_digit()).0 }
+
+// Whether only digits come between this word and any next one, as they do after the x of 2x3cm.
+pub fn Word.runs_on(self) -> Bool { not @after.is_empty() and @number() == @after }
+
 // What a syllable is filed under: its bare letters, and then its spelling.
 pub fn Word.heading(self) -> (Text, Text)? {
   syllable = try @syllable
@@ -105,12 +111,12 @@ fn span(text: Str, is_kept: fn(Char) -> Bool) -> (Str, Str) {
 }
 
 // Unicode calls º a letter, but in a recipe it's a degree sign. Nor is a filler that can't be seen.
-pub fn is_letter(c: Char) -> Bool {
+fn is_letter(c: Char) -> Bool {
   unicode.is_letter(c) and c != 'º' and not unicode.is_default_ignorable(c)
 }
 
 // Soft hyphens and zero-width characters come along with text that's copied from the web.
-pub fn is_in_word(c: Char) -> Bool {
+fn is_in_word(c: Char) -> Bool {
   is_letter(c)
     or unicode.mark_category(c) is not none
     or (unicode.is_default_ignorable(c) and not unicode.is_letter(c))

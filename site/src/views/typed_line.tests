@@ -31,6 +31,19 @@ test "each line can be typed in a different way, and the method is remembered" {
   expect tab.is_visible(field)
 }
 
+test "a line with digits among its letters is right when it's typed as it was pasted" {
+  lines = ["B1: rửa cá", "Bước2: ướp cá", "Hầm 1h30 cho mềm", "Nướng ở 180ºC"]
+  tab = open_with([lines.join("\n")], "/recipes/r1/practice")
+  tab.click("Type it")
+  for line in lines {
+    tab.type(field, line)
+    tab.press("enter")
+    tab.press("enter")
+  }
+
+  expect tab.is_visible("Giỏi quá! 4 of 4 just as written")
+}
+
 test "the line shows how each word was read" {
   tab = open_typing()
   tab.type(field, "ddoor nuoc71 du")
