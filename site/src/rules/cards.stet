@@ -20,6 +20,14 @@ pub fn Topic.asked_of(self, word: Word) -> Syllable? {
   if @asks_for(syllable) { syllable } else { none }
 }
 
+pub spec fn Topic.asked_in(self, words: [Word]) -> [Syllable] {
+  words.filter_map(word => @asked_of(word))
+}
+
+pub spec fn words_of(passages: [Passage]) -> [Word] {
+  passages.flat_map(passage => passage.line.words)
+}
+
 // `passage` and `word` are the syllable's position on the card.
 pub data Blank { passage: Size, word: Size, answer: Answer }
 
@@ -43,6 +51,7 @@ pub type Card {
       comes_before(@blanks[earlier], @blanks[later].passage, @blanks[later].word)
     }
   }
+  claim @blanks.map(blank => blank.answer.original) == @topic.asked_in(words_of(@passages))
 
   // A card with no blanks would count as right.
   claim not @blanks.is_empty()
@@ -72,7 +81,13 @@ pub fn Card.new(topic: Topic, passages: [Passage]) -> Card {
 
   var blanks = List<Blank>()
   for passage, shown in passages {
+    invariant blanks.map(blank => blank.answer.original)
+      == topic.asked_in(words_of(passages[..passage]))
+
     for at, word in shown.line.words {
+      invariant blanks.map(blank => blank.answer.original)
+        == topic.asked_in(words_of(passages[..passage])) + topic.asked_in(shown.line.words[..at])
+
       original = topic.asked_of(word) else continue
       blanks.push(Blank {
         passage,
@@ -105,7 +120,12 @@ pub fn Card.blank_at(self, passage: Int, word: Int) -> Size? {
 }
 
 // The words of the lines that are asked, whether or not they have blanks.
-pub fn Card.words(self) -> List<Word> { @passages.flat_map(passage => passage.line.words) }
+pub fn Card.words(self) -> List<Word> {
+  claim result == words_of(@passages)
+  claim every word in result { word.is_read_from_its_text() }
+
+  @passages.flat_map(passage => passage.line.words)
+}
 
 pub fn Card.answers(self) -> List<Answer> { @blanks.map(blank => blank.answer) }
 

@@ -1,37 +1,112 @@
 // Reads a typed answer. It may come from any Vietnamese keyboard, or be raw Telex or VNI from an
 // English one. The bare letters are known, so whatever isn't one of them has to be a mark.
 import unicode
-import ./cards { Card, Topic }
+import ./cards { Card, Topic, words_of }
+import ./encodings { are_equivalent, equivalent_texts_compose_alike }
 import ./keys { Stroke, stroke_of, struck }
 import ./letters { Letter }
+import ./lines { are_words_of }
 import ./marking { Answer }
 import ./reading { add_accent, decomposed, letter_of, read_syllable }
 import ./syllable { Syllable, has_same_letters }
 import ./words { Word, split_words }
+
+part proofs/typing
 
 // `filled` counts the blanks that have been typed. Reading stops at a `stray`, which is a word that
 // has other letters than the next blank. That's a typo, and not a mistake to hold against her.
 pub data Typed { card: Card, filled: Size, stray: Text? }
 
 // Punctuation, numbers and the words that aren't asked for may be typed or left out.
-pub fn fill(take card: Card, text: Str) -> Typed {
-  (answers, stray) = read_line(split_words(unicode.nfc(text)), card.words(), card.topic)
-  for at, given in answers { card.write(at, given) }
+pub fn fill(take card: Card, text: Str) -> Typed { fill_from(card, split_words(unicode.nfc(text))) }
+
+fn fill_from(take card: Card, typed: [Word]) -> Typed {
+  claim result.card.topic == old card.topic and result.card.passages == old card.passages
+  claim result.card.blanks.size == old card.blanks.size
+  claim every at in result.filled..old card.blanks.size {
+    result.card.blanks[at] == (old card.blanks)[at]
+  }
+
+  // The original is the authority. The lines' own words fill every blank with it.
+  claim if is_copy(typed, words_of(old card.passages)) { result.is_the_original() }
+
+  (answers, stray) = read_line(typed, card.words(), card.topic)
+  spec originals = card.topic.asked_in(words_of(card.passages))
+  for at, given in answers {
+    invariant card.topic == old card.topic and card.passages == old card.passages
+    invariant card.blanks.size == originals.size
+    invariant every done in 0..at { card.blanks[done].answer.given == answers[done] }
+    invariant every later in at..card.blanks.size { card.blanks[later] == (old card.blanks)[later] }
+
+    prove has_same_letters(card.blanks[at].answer.original, given)
+    card.write(at, given)
+  }
 
   Typed { card, filled: answers.size, stray }
 }
 
+spec fn Typed.is_the_original(self) -> Bool {
+  @stray is none
+    and @filled == @card.blanks.size
+    and every blank in @card.blanks { blank.answer.given == blank.answer.original }
+}
+
+// Whether she typed just these words. The number after each may be left out, and so may
+// punctuation.
+spec fn is_copy(typed: [Word], shown: [Word]) -> Bool {
+  typed.size == shown.size and every at, word in shown { is_copy_of_word(typed[at], word) }
+}
+
+spec fn is_copy_of_word(typed: Word, shown: Word) -> Bool {
+  typed.text == shown.text
+    and (typed.number() == shown.number() or typed.number().is_empty())
+    and (shown.runs_on() or not typed.runs_on())
+}
+
+// A line that's typed as it was pasted is right, whichever way it's encoded.
+pub proof fn the_line_as_pasted_is_right(card: Card, text: Str) {
+  require card.passages.size == 1 and unicode.nfc(text) == card.passages[0].line.text
+
+  claim if fill(card, text) returns typed { typed.is_the_original() and typed.card.is_right() }
+
+  prove words_of(card.passages) == card.passages[0].line.words
+  prove card.passages[0].line.words == split_words(unicode.nfc(text)) by { unfold are_words_of }
+  prove is_copy(split_words(unicode.nfc(text)), words_of(card.passages))
+}
+
+pub proof fn equivalent_answers_are_read_alike(card: Card, a: Str, b: Str) {
+  require are_equivalent(a, b)
+
+  claim if fill(card, a) returns one and fill(card, b) returns other { one == other }
+
+  equivalent_texts_compose_alike(a, b)
+}
+
 // Follows the `typed` words along those that are `shown`. Returns the answers, and any stray.
 fn read_line(typed: [Word], shown: [Word], topic: Topic) -> (List<Syllable>, Text?) {
+  proved require every word in shown { word.is_read_from_its_text() }
+  claim have_letters_of(result.0, topic.asked_in(shown))
+  claim if is_copy(typed, shown) { result.0 == topic.asked_in(shown) and result.1 is none }
+
   var answers = List<Syllable>(), read = 0, passed = 0
   while read < typed.size {
+    invariant 0 <= read <= typed.size and 0 <= passed <= shown.size
+    invariant answers.size == topic.asked_in(shown[..passed]).size
+    invariant have_letters_of(answers, topic.asked_in(shown))
+    invariant if is_copy(typed, shown) {
+      read == passed and answers == topic.asked_in(shown[..passed])
+    }
+
     (rest, ahead) = (typed[read..], shown[passed..])
     blank = ahead.find_where(word => topic.asked_of(word) is not none) else ahead.size
 
     // A word that the line has before the blank is itself, though box is also Telex for bõ.
     if ahead[..blank].find_where(word => starts_with_word(rest, word)) is some(at) {
+      proof skipping_asks_nothing(topic, shown, passed, passed + at + 1)
       (read, passed) = (read + 1, passed + at + 1)
     } else if blank < ahead.size and read_word(rest, ahead[blank]) is some((given, size)) {
+      proof skipping_asks_nothing(topic, shown, passed, passed + blank)
+      proof asking_goes_on(topic, shown, passed + blank)
       answers.push(given)
       (read, passed) = (read + size, passed + blank + 1)
     } else {
@@ -40,6 +115,10 @@ fn read_line(typed: [Word], shown: [Word], topic: Topic) -> (List<Syllable>, Tex
   }
 
   (answers, none)
+}
+
+spec fn have_letters_of(answers: [Syllable], asked: [Syllable]) -> Bool {
+  answers.size <= asked.size and every at, given in answers { has_same_letters(asked[at], given) }
 }
 
 fn starts_with_word(typed: [Word], shown: Word) -> Bool {
@@ -53,6 +132,8 @@ fn can_end_at(typed: [Word], at: Int, shown: Word) -> Bool {
 
 // How many of `typed` to pass over, if they begin with a word that's on show and isn't asked for.
 fn size_on_show(typed: [Word], shown: [Word], topic: Topic) -> Size? {
+  claim if result is some(size) { 1 <= size <= typed.size }
+
   if typed[0].text.is_empty() { return 1 }
   for word in shown {
     if topic.asked_of(word) is not none { continue }
@@ -71,6 +152,19 @@ fn as_typed(typed: [Word]) -> Text {
 // Reads the start of `typed` as an answer to `shown`, and says how many of them that took. It's
 // several if VNI's digits have cut a syllable up, as in d9u7o7ng2.
 fn read_word(typed: [Word], shown: Word) -> (Syllable, Size)? {
+  claim if result is some((given, size)) {
+    1 <= size <= typed.size
+      and shown.syllable is some(original)
+      and has_same_letters(original, given)
+  }
+
+  claim if typed.first() is some(first)
+      and is_copy_of_word(first, shown)
+      and shown.is_read_from_its_text()
+      and shown.syllable is some(original) {
+    result == (original, 1)
+  }
+
   original = try shown.syllable
   var keys = ""
   for at, piece in typed {
@@ -90,6 +184,11 @@ fn read_word(typed: [Word], shown: Word) -> (Syllable, Size)? {
 // The `digits` after a word are keys of VNI, apart from the `number` that the recipe has there, as
 // in Bước2. But Buoc71 is also how Bước1 is typed without its number, so that counts.
 fn read_with_digits(keys: Str, digits: Str, original: Syllable, number: Str) -> Syllable? {
+  claim if result is some(given) { has_same_letters(original, given) }
+  claim if read_syllable(keys) == original and (digits == number or digits.is_empty()) {
+    result == original
+  }
+
   all_as_keys = read_typed("{keys}{digits}", original)
   struck_digits = digits.strip_suffix(number) else return all_as_keys
   given = read_typed("{keys}{struck_digits}", original) else return all_as_keys
@@ -109,7 +208,17 @@ fn is_right(original: Syllable, given: Syllable) -> Bool { Answer { original, gi
 pub fn read_typed(typed: Str, asked: Syllable) -> Syllable? {
   claim if result is some(given) { has_same_letters(given, asked) }
 
-  // A word from a Vietnamese keyboard is read just as a pasted one is.
+  // A word from a Vietnamese keyboard is read just as a pasted one is, with her marks and no
+  // others.
+  claim if read_syllable(typed) is some(read) and has_same_letters(read, asked) {
+    result is some(given)
+      and given.tone == read.tone
+      and given.tone_at == read.tone_at
+      and every at, letter in read.letters { given.letters[at].sign == letter.sign }
+  }
+
+  claim if read_syllable(typed) == asked { result == asked }
+
   if read_syllable(typed) is some(read) and has_same_letters(read, asked) {
     return read.with_capitals_of(asked)
   }
