@@ -1,4 +1,4 @@
-import ./helpers { answer }
+import ./helpers { all_syllables, answer, word }
 
 // The outcomes for the shape, the tone and the crossed d.
 fn marks(original: Str, given: Str) -> List<Outcome> {
@@ -46,3 +46,17 @@ test "a missed shape doesn't cost the tone, though it moves the mark" {
 }
 
 test "capitals don't matter" { expect is_right("Đổ", "đổ") and is_right("đổ", "ĐỔ") }
+
+test "in every syllable, the tone only counts where it's customary" {
+  for text in all_syllables() {
+    original = word(text)
+    if original.tone == :level { continue }
+    bare = original.bare()
+    has_two_places =
+      ["oa", "oe", "uy"].any(end => bare.ends_with(end)) and not bare.starts_with("q")
+    for tone_at in 0..bare.size {
+      expect Answer { original, given: Syllable { ..original, tone_at } }.is_right()
+        == (tone_at == original.tone_at or has_two_places and tone_at == bare.size - 1)
+    }
+  }
+}

@@ -1,5 +1,5 @@
 import ./collection { Collection }
-import ./helpers { collection_of, word }
+import ./helpers { all_syllables, collection_of, word }
 import ./pairs { pairs_in }
 import ./recipes { samples }
 
@@ -64,6 +64,24 @@ test "every line of the samples can be typed in every way" {
       expect typed.stray is none and typed.filled == card.blanks.size and typed.card.is_right()
     }
   }
+}
+
+// All of the letters, and then VNI's keys, with one 7 for both horns of ươ.
+fn keys_last(syllable: Syllable) -> Text {
+  digits = keystrokes(syllable, true).char_list().filter(c => c.is_digit()).map(c => "{c}")
+  syllable.bare() + digits.join("").replace("77", "7")
+}
+
+test "every syllable can be typed in Telex and in VNI" {
+  var refused = List<Text>()
+  for text in all_syllables() {
+    original = word(text)
+    for keys in [keystrokes(original, false), keystrokes(original, true), keys_last(original)] {
+      if read_typed(keys, original.stripped())?.written() != text { refused.push("{text}:{keys}") }
+    }
+  }
+
+  expect refused == []
 }
 
 fn typed_into(topic: Topic, text: Str) -> (Size, Text?) {

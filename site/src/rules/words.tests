@@ -1,3 +1,5 @@
+import ./helpers { all_syllables }
+
 fn syllables(text: Str) -> List<Text> {
   split_words(text).filter_map(word => word.syllable?.written())
 }
@@ -38,4 +40,8 @@ test "an invisible filler parts two words, and isn't one itself" {
 
 test "the words of any text join up to that text" (text: Text) {
   expect split_words("{text} cá {text}").map(word => word.whole()).join("") == "{text} cá {text}"
+}
+
+test "every syllable is asked, with or without marks" {
+  for text in all_syllables() { expect syllables("({text})") == [text] }
 }
