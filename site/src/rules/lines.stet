@@ -2,7 +2,7 @@
 import unicode
 import ./reading { decomposed, less_marks }
 import ./syllable { text_of }
-import ./words { Word, joined, split_words, starts_with_letter }
+import ./words { Word, joined, split_words, starts_with_letter, unread_words }
 
 pub const max_line_words = 16
 
@@ -75,13 +75,7 @@ pub fn split_lines(text: Str) -> List<Line> {
   for paragraph in unicode.split_where(text, c => c is '\n' | '\r' | '\u{2028}' | '\u{2029}') {
     trimmed = unicode.trim(paragraph)
     if trimmed.is_empty() { continue }
-    line = Line.of(trimmed)
-    if first_piece_size(line.words) == line.words.size {
-      lines.push(line)
-      continue
-    }
-
-    for piece in cut(line.words) {
+    for piece in cut(unread_words(trimmed)) {
       lines.push(Line.of(unicode.trim(piece.map(word => word.whole()).join(""))))
     }
   }

@@ -36,12 +36,23 @@ pub spec fn Word.is_read_from_its_text(self) -> Bool {
   @syllable == read or (@syllable is none and read is some(bare) and not bare.has_marks())
 }
 
-// A word begins with a letter, since the mark that follows an emoji isn't one. Text that has no
-// letters gives one word, whose `text` is empty.
 pub fn split_words(text: Str) -> List<Word> {
   claim joined(result) == text
-  claim not result.is_empty()
   claim every word in result { word.is_read_from_its_text() }
+  claim every word in result { word.text.is_empty() or starts_with_letter(word.text) }
+
+  var words = unread_words(text)
+  for edit word in words { word.syllable = vietnamese_syllable(word.text) }
+
+  words
+}
+
+// The words without their syllables, which take longer to read. A word begins with a letter, since
+// the mark that follows an emoji isn't one. Text that has no letters gives one word, whose `text`
+// is empty.
+pub fn unread_words(text: Str) -> List<Word> {
+  claim joined(result) == text
+  claim not result.is_empty()
 
   // No letter is passed off as punctuation, and nothing else is passed off as a word.
   claim every word in result { has_no_letters(word.before) and has_no_letters(word.after) }
@@ -61,7 +72,7 @@ pub fn split_words(text: Str) -> List<Word> {
     (gap, next) = span(tail, c => not is_letter(c))
 
     (after, leading) = if next.is_empty() { (gap, "") } else { split_gap(gap) }
-    words.push(Word { before, text: letters, after, syllable: vietnamese_syllable(letters) })
+    words.push(Word { before, text: letters, after })
     (before, rest) = (leading, next)
   }
 
