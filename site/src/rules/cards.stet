@@ -81,9 +81,6 @@ pub fn Card.new(topic: Topic, passages: [Passage]) -> Card {
 
   var blanks = List<Blank>()
   for passage, shown in passages {
-    invariant blanks.map(blank => blank.answer.original)
-      == topic.asked_in(words_of(passages[..passage]))
-
     for at, word in shown.line.words {
       invariant blanks.map(blank => blank.answer.original)
         == topic.asked_in(words_of(passages[..passage])) + topic.asked_in(shown.line.words[..at])
@@ -160,16 +157,4 @@ pub proof fn word_is_asked(card: Card, passage: Size, bare: Str, spelling: Str) 
   require card.passages[passage].line.has_word(bare, spelling)
 
   claim card.answers().map(answer => answer.original.spelling()).has(spelling)
-
-  words = card.passages[passage].line.words
-  prove any word in words { word.is_spelled(bare, spelling) }
-  if words.find_where(word => word.is_spelled(bare, spelling)) is some(at) {
-    prove card.topic.asked_of(words[at]) is not none
-    prove has_blank(card.blanks, passage, at)
-    if card.blanks.find_where(blank => blank.passage == passage and blank.word == at)
-        is some(found) {
-      prove words[at].syllable == card.blanks[found].answer.original
-      prove card.answers()[found].original.spelling() == spelling
-    }
-  }
 }

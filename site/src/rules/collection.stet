@@ -59,10 +59,6 @@ pub fn Collection.of(recipes: [Recipe]) -> Collection {
     if can_ask(dishes, place) { asked[place.dish].has(place) and all_asked.has(place) }
   }
 
-  prove every places in asked {
-    every place in places { can_ask(dishes, place) }
-  }
-
   prove every place in all_asked { can_ask(dishes, place) }
   families = find_families(dishes, all_asked)
   Collection { dishes, asked, families }
@@ -83,6 +79,7 @@ pub proof fn equivalent_recipes_make_one_dish(a: Recipe, b: Recipe) {
 
   claim dish_of(a) == dish_of(b)
 
+  // Both the title and the text are composed before anything is read from them.
   equivalent_texts_compose_alike(a.title, b.title)
   equivalent_texts_compose_alike(a.text, b.text)
 }

@@ -12,6 +12,7 @@ pub proof fn equivalent_texts_decompose_alike(a: Str, b: Str) {
 
   claim unicode.nfd(a) == unicode.nfd(b)
 
+  // They have the same characters, and characters have only one UTF-8.
   forms.form_matches_spec(:nfd, a)
   forms.form_matches_spec(:nfd, b)
   unicode.utf8_round_trips_text(unicode.nfd(a))
@@ -23,6 +24,7 @@ pub proof fn equivalent_texts_compose_alike(a: Str, b: Str) {
 
   claim unicode.nfc(a) == unicode.nfc(b)
 
+  // The same again, since equivalent texts also have one composed form.
   forms.form_matches_spec(:nfc, a)
   forms.form_matches_spec(:nfc, b)
   forms.same_form_iff_equivalent(:nfc, a, b)

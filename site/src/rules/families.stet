@@ -46,7 +46,6 @@ pub fn find_families(dishes: [Dish], places: [Place]) -> Map<Text, Family> {
 
   var families = Map<Text, Family>()
   for at, place in places {
-    invariant every bare, family in families { family.bare == bare }
     invariant every bare: Text, spelling: Text, it: Place {
       is_listed(families, bare, spelling, it)
         == (places[..at].has(it) and is_at(dishes, it, bare, spelling))

@@ -203,7 +203,21 @@ fn Pair.places(self, collection: Collection, edit rng: random.Rng) -> (Place, Pl
     if @are_in(collection.dishes, here, there) { firsts.has(here) and seconds.has(there) }
   }
 
-  one_of_each(firsts, seconds)
+  (first, second) = one_of_each(firsts, seconds)
+  proof if first == second { only_line(self, collection.dishes, firsts, seconds) }
+  (first, second)
+}
+
+proof fn only_line(pair: Pair, dishes: [Dish], firsts: [Place], seconds: [Place]) {
+  require every here: Place, there: Place {
+    if pair.are_in(dishes, here, there) { firsts.has(here) and seconds.has(there) }
+  }
+
+  require every here in firsts {
+    every there in seconds { here == there }
+  }
+
+  claim pair.has_one_line(dishes) by { unfold Pair.has_one_line }
 }
 
 fn one_of_each(firsts: [Place], seconds: [Place]) -> (Place, Place) {

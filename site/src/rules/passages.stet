@@ -28,9 +28,6 @@ fn count_words(lines: [Line]) -> Int { lines.sum(line => line.word_count) }
 // The eight are words of the lines themselves. Numbers, punctuation and emoji aren't among them.
 pub proof fn eight_words_are_shown(passage: Passage) {
   claim passage.before.sum(words_in) + words_in(passage.line) + passage.after.sum(words_in) >= 8
-
-  sum_same(passage.before, words_in, line => line.word_count)
-  sum_same(passage.after, words_in, line => line.word_count)
 }
 
 spec fn words_in(line: Line) -> Int { line.words.count(word => starts_with_letter(word.text)) }

@@ -143,8 +143,6 @@ pub proof fn every_spelling_is_read(word: Str, meant: Syllable) {
     and every at, letter in meant.letters {
       read.letters[at] == letter and read.tone_on(at) == meant.tone_on(at)
     }
-
-  if read_syllable(word) is some(read) { bases_match(read.letters, meant.letters) }
 }
 
 // Whether these are the syllable's letters, each followed by its accents in any order.

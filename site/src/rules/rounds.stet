@@ -105,7 +105,6 @@ pub fn Round.check(edit self, card: Card, collection: Collection, seed: Int) {
   @done.push(card)
   confused = confusions(card, collection)
   for at, pair in confused {
-    invariant @done == old @done + [card]
     invariant every earlier in confused[..at] { @is_full() or @has_waiting(earlier) }
 
     @bring_back(pair, collection, seed)

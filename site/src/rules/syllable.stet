@@ -32,12 +32,7 @@ pub fn Syllable.written(self) -> Text {
   claim if not @has_marks() { result == text_of(bare) }
 
   var text = ""
-  for at, letter in @letters {
-    invariant @has_marks() or text == text_of(bare[..at])
-
-    prove @has_marks() or letter.written(tone: @tone_on(at)) == "{bare[at]}"
-    text.add(letter.written(tone: @tone_on(at)))
-  }
+  for at, letter in @letters { text.add(letter.written(tone: @tone_on(at))) }
 
   text
 }

@@ -33,12 +33,9 @@ fn fill_from(take card: Card, typed: [Word]) -> Typed {
   (answers, stray) = read_line(typed, card.words(), card.topic)
   spec originals = card.topic.asked_in(words_of(card.passages))
   for at, given in answers {
-    invariant card.topic == old card.topic and card.passages == old card.passages
     invariant card.blanks.size == originals.size
     invariant every done in 0..at { card.blanks[done].answer.given == answers[done] }
-    invariant every later in at..card.blanks.size { card.blanks[later] == (old card.blanks)[later] }
 
-    prove has_same_letters(card.blanks[at].answer.original, given)
     card.write(at, given)
   }
 
@@ -69,7 +66,6 @@ pub proof fn the_line_as_pasted_is_right(card: Card, text: Str) {
 
   claim if fill(card, text) returns typed { typed.is_the_original() and typed.card.is_right() }
 
-  prove words_of(card.passages) == card.passages[0].line.words
   prove card.passages[0].line.words == split_words(unicode.nfc(text)) by { unfold are_words_of }
   prove is_copy(split_words(unicode.nfc(text)), words_of(card.passages))
 }

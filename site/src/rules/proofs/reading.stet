@@ -24,22 +24,14 @@ proof fn accents_fit(chars: [Char], at: Int, so_far: Syllable, meant: Syllable) 
   if not spells(chars, meant) { return }
   last = so_far.letters.size - 1
   prove chars == chars[..at] + chars[at..]
-  prove less_marks(chars[..at]).is_prefix_of(less_marks(chars))
-  bases_match(so_far.letters, meant.letters)
   prove letter_of(chars[0]) is not none and at > 0
-  prove chars[..at] == [chars[0]] + chars[1..at]
-  prove last >= 0
   prove less_marks(chars[..at + 1]).size == last + 1
-  prove parts_of(chars[..at + 1], last).has(chars[at])
   parts_stay(chars, at + 1, last)
-  parts_stay(chars, at, last)
   parts_stay(chars, at, so_far.tone_at)
   prove is_marked_by(meant.letters[last].sign, meant.tone_on(last), parts_of(chars, last))
   prove is_marked_by(so_far.letters[last].sign, so_far.tone_on(last), parts_of(chars[..at], last))
-  prove so_far.letters[last].sign == :plain or so_far.letters[last].sign == meant.letters[last].sign
   prove so_far.tone == :level or meant.tone_on(so_far.tone_at) == so_far.tone
   prove if sign_of(chars[at]) is some(sign) { meant.letters[last].sign == sign }
-  prove if tone_of(chars[at]) is some(tone) { meant.tone_on(last) == tone }
 }
 
 proof fn parts_stay(chars: [Char], size: Int, at: Int) {
