@@ -110,7 +110,7 @@ pub fn Collection.line_at(self, place: Place) -> read Line { @dishes[place.dish]
 
 pub fn Collection.passage(self, place: Place) -> Passage {
   proved require can_ask(@dishes, place)
-  claim result.line == @line_at(place)
+  claim passage_at(@dishes, place) == result and result.line == @line_at(place)
 
   passage_at(@dishes, place) else panic("this line can't be asked")
 }

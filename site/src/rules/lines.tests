@@ -48,3 +48,17 @@ test "nothing but white space is lost" (scraps: List<Scrap>, extra: Text) {
   text = scraps.map(scrap => scrap.text).join("").repeat(3) + extra
   expect without_spaces(texts(text).join("")) == without_spaces(text)
 }
+
+test "cutting a paragraph changes none of its words, and leaves at most 16 in a line" (
+  scraps: List<Scrap>,
+  extra: Text,
+) {
+  text = (scraps.map(scrap => scrap.text).join("") + extra).repeat(5)
+  lines = split_lines(text)
+  expect lines.all(line => line.words.size <= 16)
+  expect spelled(lines.flat_map(line => line.words)) == spelled(split_words(text))
+}
+
+fn spelled(words: [Word]) -> List<Text> {
+  words.filter(word => not word.text.is_empty()).map(word => word.spelling())
+}

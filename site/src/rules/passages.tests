@@ -42,3 +42,15 @@ test "a line that nothing tells apart isn't asked, but its neighbors are" {
 test "the tone's position doesn't make two lines rivals" {
   expect shown(["{opening}\nHòa bột năng", "{opening}\nHoà bột năng"], 1) is not none
 }
+
+test "a twin is found whichever mark tells them apart, and whatever else differs" {
+  for (line, twin) in [
+    ("1 trái dừa", "2 TRÁI dứa!"),
+    ("Một củ hành tây", "Một củ hành tay"),
+    ("Đổ vào nồi", "(Dổ vào nồi)"),
+    ("Bỏ dzô 200 ml", "Bỏ dzo 50 ML"),
+  ] {
+    expect shown(["{opening}\n{line}\n{closing}"], 1) is not none
+    expect shown(["{opening}\n{line}\n{closing}", "{opening}\n{twin}\n{closing}"], 1) is none
+  }
+}

@@ -57,6 +57,10 @@ pub fn Progress.record(edit self, card: Card, collection: Collection) {
   }
 
   claim every pair, mixup in old @mixups {
+    pair.is_on(card) or @passes(pair) == mixup.passes or @passes(pair) == 0 and not card.is_right()
+  }
+
+  claim every pair, mixup in old @mixups {
     if mixup.passes == 1 and card.is_right() and pair.is_on(card) { not @is_due(pair) }
   }
 
@@ -89,6 +93,7 @@ pub fn Progress.skip(edit self, card: Card) {
   claim @recent == old @recent
   claim every line: Line { @standing(line) == old @standing(line) }
   claim every pair: Pair { @is_due(pair) == old @is_due(pair) }
+  claim every pair: Pair { @passes(pair) == old @passes(pair) }
 
   @turn += 1
   if card.topic is :line and card.passages.first() is some(passage) {

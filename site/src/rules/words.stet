@@ -2,7 +2,7 @@
 import unicode
 import ./letters { Letter }
 import ./reading { read_syllable }
-import ./syllable { Syllable }
+import ./syllable { Syllable, has_same_letters }
 
 // `before` and `after` are the digits, punctuation and spaces that go with the word. A word that
 // has no `syllable`, such as "ml" or "sauce", is always shown as it was pasted.
@@ -13,6 +13,15 @@ pub fn Word.whole(self) -> Text { "{@before}{@text}{@after}" }
 pub fn Word.bare(self) -> Text { @syllable?.bare() else unicode.lower(@text) }
 
 pub fn Word.spelling(self) -> Text { @syllable?.spelling() else unicode.lower(@text) }
+
+// So the search for a twin can't pass over a line that she'd be shown with the same words.
+pub proof fn words_drawn_alike_are_compared_alike(a: Word, b: Word) {
+  claim if a.syllable is some(one) and b.syllable is some(other) and has_same_letters(one, other) {
+    a.bare() == b.bare()
+  }
+
+  claim if a.syllable is none and b.syllable is none and a.text == b.text { a.bare() == b.bare() }
+}
 
 // The digits that touch the end of the word, as in Bước2.
 pub fn Word.number(self) -> Str { span(@after, c => c.is_digit()).0 }
