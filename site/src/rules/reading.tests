@@ -46,6 +46,7 @@ test "a word that can't be one syllable isn't read as one" {
     "hóá",
     "cá\u{300}",
     "ĕ",
+    "â\u{306}n",
     "ü",
     "\u{301}a",
     "汤",

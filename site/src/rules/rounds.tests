@@ -158,3 +158,17 @@ test "a line isn't a pass for a pair that's in it, and a pair doesn't restore it
   expect progress.standing(collection.dishes[0].lines[0]) == :restored
   expect progress.due_pairs(collection).size == 1
 }
+
+test "a round about one family begins with the pair that's due" {
+  collection = Collection.of(samples())
+  for slip in [("dừa", "dứa"), ("dừa", "đũa"), ("dừa", "dưa")] {
+    var progress = Progress {}
+    coconut = collection.passage(collection.places_of("dua", "dừa")[0])
+    progress.record(answered(Card(:line, [coconut]), slips: [slip]), collection)
+    first = Round(:family("dua"), collection, progress).waiting[0]
+    asked = first.answers().map(answer => answer.original.spelling())
+    expect asked.has(slip.0) and asked.has(slip.1)
+  }
+
+  expect Round(:family("xyz"), collection, Progress {}).waiting.is_empty()
+}

@@ -128,6 +128,7 @@ fn can_end_at(typed: [Word], at: Int, shown: Word) -> Bool {
 
 // How many of `typed` to pass over, if they begin with a word that's on show and isn't asked for.
 fn size_on_show(typed: [Word], shown: [Word], topic: Topic) -> Size? {
+  require not typed.is_empty()
   claim if result is some(size) { 1 <= size <= typed.size }
 
   if typed[0].text.is_empty() { return 1 }
