@@ -30,6 +30,13 @@ fn fill_from(take card: Card, typed: [Word]) -> Typed {
   // The original is the authority. The lines' own words fill every blank with it.
   claim if is_copy(typed, words_of(old card.passages)) { result.is_the_original() }
 
+  // And it's her own answers that are marked, so a mistake isn't put right for her.
+  claim if answers_in(typed, words_of(old card.passages), old card.topic) is some(hers) {
+    result.stray is none
+      and result.filled == hers.size
+      and every at, given in hers { result.card.blanks[at].answer.given == given }
+  }
+
   (answers, stray) = read_line(typed, card.words(), card.topic)
   spec originals = card.topic.asked_in(words_of(card.passages))
   for at, given in answers {
@@ -60,6 +67,18 @@ spec fn is_copy_of_word(typed: Word, shown: Word) -> Bool {
     and (shown.runs_on() or not typed.runs_on())
 }
 
+// Her answers, if she typed a word with no digits for each blank, and copied the other words.
+spec fn answers_in(typed: [Word], shown: [Word], topic: Topic) -> List<Syllable>? {
+  if typed.size != shown.size { return none }
+  if shown.is_empty() { return [] }
+  last = shown.size - 1
+  earlier = try answers_in(typed[..last], shown[..last], topic)
+  original = topic.asked_of(shown[last])
+    else return if is_copy_of_word(typed[last], shown[last]) { earlier } else { none }
+  if not typed[last].number().is_empty() { return none }
+  earlier + [try read_typed(typed[last].text, original)]
+}
+
 // A line that's typed as it was pasted is right, whichever way it's encoded.
 pub proof fn the_line_as_pasted_is_right(card: Card, text: Str) {
   require card.passages.size == 1 and unicode.nfc(text) == card.passages[0].line.text
@@ -83,6 +102,7 @@ fn read_line(typed: [Word], shown: [Word], topic: Topic) -> (List<Syllable>, Tex
   proved require every word in shown { word.is_read_from_its_text() }
   claim have_letters_of(result.0, topic.asked_in(shown))
   claim if is_copy(typed, shown) { result.0 == topic.asked_in(shown) and result.1 is none }
+  claim if answers_in(typed, shown, topic) is some(hers) { result.0 == hers and result.1 is none }
 
   var answers = List<Syllable>(), read = 0, passed = 0
   while read < typed.size {
@@ -93,6 +113,11 @@ fn read_line(typed: [Word], shown: [Word], topic: Topic) -> (List<Syllable>, Tex
       read == passed and answers == topic.asked_in(shown[..passed])
     }
 
+    invariant if answers_in(typed, shown, topic) is not none {
+      read == passed and answers_in(typed[..read], shown[..read], topic) == answers
+    }
+
+    proof answers_so_far(typed, shown, topic, read + 1)
     (rest, ahead) = (typed[read..], shown[passed..])
     blank = ahead.find_where(word => topic.asked_of(word) is not none) else ahead.size
 
@@ -162,6 +187,13 @@ fn read_word(typed: [Word], shown: Word) -> (Syllable, Size)? {
     result == (original, 1)
   }
 
+  claim if typed.first() is some(first)
+      and first.number().is_empty()
+      and shown.syllable is some(original)
+      and read_typed(first.text, original) is some(given) {
+    result == (given, 1)
+  }
+
   original = try shown.syllable
   var keys = ""
   for at, piece in typed {
@@ -185,6 +217,8 @@ fn read_with_digits(keys: Str, digits: Str, original: Syllable, number: Str) -> 
   claim if read_syllable(keys) == original and (digits == number or digits.is_empty()) {
     result == original
   }
+
+  claim if digits.is_empty() { result == read_typed(keys, original) }
 
   all_as_keys = read_typed("{keys}{digits}", original)
   struck_digits = digits.strip_suffix(number) else return all_as_keys

@@ -19,3 +19,15 @@ proof fn asking_goes_on(topic: Topic, shown: [Word], at: Int) {
 
   claim topic.asked_in(shown[..at + 1]).is_prefix_of(topic.asked_in(shown))
 }
+
+proof fn answers_so_far(typed: [Word], shown: [Word], topic: Topic, size: Int) {
+  require 0 <= size <= typed.size
+
+  claim if answers_in(typed, shown, topic) is not none {
+    typed.size == shown.size and answers_in(typed[..size], shown[..size], topic) is not none
+  }
+
+  if size < typed.size == shown.size {
+    answers_so_far(typed[..typed.size - 1], shown[..shown.size - 1], topic, size)
+  }
+}
