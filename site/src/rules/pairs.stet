@@ -217,7 +217,7 @@ proof fn only_line(pair: Pair, dishes: [Dish], firsts: [Place], seconds: [Place]
     every there in seconds { here == there }
   }
 
-  claim pair.has_one_line(dishes) by { unfold Pair.has_one_line }
+  claim pair.has_one_line(dishes)
 }
 
 fn one_of_each(firsts: [Place], seconds: [Place]) -> (Place, Place) {

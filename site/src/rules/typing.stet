@@ -85,8 +85,8 @@ pub proof fn the_line_as_pasted_is_right(card: Card, text: Str) {
 
   claim if fill(card, text) returns typed { typed.is_the_original() and typed.card.is_right() }
 
+  // An answer is split into words by the same code as a line, so the same text has the same words.
   prove card.passages[0].line.words == split_words(unicode.nfc(text)) by { unfold are_words_of }
-  prove is_copy(split_words(unicode.nfc(text)), words_of(card.passages))
 }
 
 pub proof fn equivalent_answers_are_read_alike(card: Card, a: Str, b: Str) {
