@@ -75,3 +75,15 @@ test "the count leaves out a line that could be taken for another recipe's, but 
   other.type("Recipe", soup.replace("dừa", "dứa"))
   expect other.texts(css("#intake")) == ["3 lines to restore."]
 }
+
+test "saving a recipe that another tab has changed keeps both versions" {
+  stale = open_with([soup], "/recipes/r1/edit")
+  other = open_tab("/recipes/r1/edit")
+  other.type("Recipe", "{soup}\nMẹ dặn thêm ớt.")
+  other.click("Save")
+  stale.type("Name of the dish", "Canh")
+  stale.click("Save")
+  expect other.texts(css("h1")) == ["Món 1"] and other.is_visible("Me dan them ot.")
+  expect stale.texts(css("h1")) == ["Canh"] and stale.count(css(".lines li")) == 3
+  expect stale.is_visible("This recipe changed while you were editing, so both versions are kept.")
+}
