@@ -4,6 +4,19 @@ import json { Json }
 pub data Recipe { key id: Text, title: Text, text: Text }
 pub Recipe is Json
 
+// Saves what she made of the recipe that she `opened`. A new one goes first, ahead of the samples.
+pub fn save_in(edit all: List<Recipe>, opened: Recipe, edited: Recipe) {
+  claim all.has(edited)
+
+  // Nothing is written over but the very text that she was editing.
+  claim every recipe in old all { recipe == opened or all.has(recipe) }
+
+  match all.find_where(other => other.id == opened.id) {
+    some(at) => all[at] = edited
+    none => all.insert(0, edited)
+  }
+}
+
 const sour_soup: Str = embed "../samples/canh-chua.txt"
 const braised_pork: Str = embed "../samples/thit-kho.txt"
 const dipping_sauce: Str = embed "../samples/nuoc-cham.txt"

@@ -1,7 +1,7 @@
 // Her recipes, which are saved in this browser.
 import storage
 import ../rules/collection { Collection }
-import ../rules/recipes { Recipe, samples }
+import ../rules/recipes { Recipe, samples, save_in }
 
 live saved = storage.slot<List<Recipe>>("recipes", samples(), area: :unsent)
 
@@ -12,12 +12,8 @@ pub live missing_samples = samples().filter(sample => find(sample.id) is none)
 
 pub fn find(id: Str) -> Recipe? { @recipes.first_where(recipe => recipe.id == id) }
 
-// A new recipe goes first, ahead of the samples.
-pub fn save(recipe: Recipe) {
-  @saved.change(all => match all.find_where(other => other.id == recipe.id) {
-    some(at) => all[at] = recipe
-    none => all.insert(0, recipe)
-  })
+pub fn save(opened: Recipe, edited: Recipe) {
+  @saved.change(all => save_in(edit all, opened, edited))
 }
 
 // Returns the recipe and where it was, for `put_back`. It's none if another tab got there first.

@@ -44,7 +44,7 @@ view Editor(heading: Str, recipe: Recipe) {
       return Window.focus(if @has_title { "text" } else { "title" })
     }
 
-    library.save(Recipe { id: recipe.id, title: unicode.trim(@title), text: @text })
+    library.save(recipe, Recipe { id: recipe.id, title: unicode.trim(@title), text: @text })
     router.replace("/recipes/{recipe.id}")
   }
 
