@@ -4,17 +4,26 @@ import json { Json }
 pub data Recipe { key id: Text, title: Text, text: Text }
 pub Recipe is Json
 
-// Saves what she made of the recipe that she `opened`. A new one goes first, ahead of the samples.
-pub fn save_in(edit all: List<Recipe>, opened: Recipe, edited: Recipe) {
-  claim all.has(edited)
+// Saves what she made of the recipe that she `opened`, and returns its id. If it's new, or the saved
+// one has changed since, it goes first as a recipe of its own.
+pub fn save_in(edit all: List<Recipe>, opened: Recipe, edited: Recipe, spare_id: Str) -> Text {
+  claim all.has(Recipe { ..edited, id: result })
 
   // Nothing is written over but the very text that she was editing.
   claim every recipe in old all { recipe == opened or all.has(recipe) }
 
-  match all.find_where(other => other.id == opened.id) {
-    some(at) => all[at] = edited
-    none => all.insert(0, edited)
-  }
+  at = all.find(opened) else return add_to(edit all, 0, edited, spare_id)
+  all[at] = edited
+  edited.id
+}
+
+// Adds the recipe unless it's there already, and returns its id. That's `spare_id` if another
+// version of it has its own.
+fn add_to(edit all: List<Recipe>, at: Size, recipe: Recipe, spare_id: Str) -> Text {
+  if all.has(recipe) { return recipe.id }
+  id: Text = if all.any(other => other.id == recipe.id) { spare_id } else { recipe.id }
+  all.insert(min(at, all.size), Recipe { ..recipe, id })
+  id
 }
 
 const sour_soup: Str = embed "../samples/canh-chua.txt"

@@ -1,4 +1,5 @@
 // Her recipes, which are saved in this browser.
+import page
 import storage
 import ../rules/collection { Collection }
 import ../rules/recipes { Recipe, samples, save_in }
@@ -12,8 +13,10 @@ pub live missing_samples = samples().filter(sample => find(sample.id) is none)
 
 pub fn find(id: Str) -> Recipe? { @recipes.first_where(recipe => recipe.id == id) }
 
-pub fn save(opened: Recipe, edited: Recipe) {
-  @saved.change(all => save_in(edit all, opened, edited))
+// Returns the id that it's saved under.
+pub fn save(opened: Recipe, edited: Recipe) -> Text {
+  spare_id = page.uuid()
+  @saved.change(all => save_in(edit all, opened, edited, spare_id))
 }
 
 // Returns the recipe and where it was, for `put_back`. It's none if another tab got there first.

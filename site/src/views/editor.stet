@@ -2,6 +2,7 @@
 import page
 import router
 import unicode
+import widgets/toasts
 import ../rules/intake { intake_of }
 import ../rules/recipes { Recipe }
 import ../state/library
@@ -44,8 +45,12 @@ view Editor(heading: Str, recipe: Recipe) {
       return Window.focus(if @has_title { "text" } else { "title" })
     }
 
-    library.save(recipe, Recipe { id: recipe.id, title: unicode.trim(@title), text: @text })
-    router.replace("/recipes/{recipe.id}")
+    id = library.save(recipe, Recipe { id: recipe.id, title: unicode.trim(@title), text: @text })
+    router.replace("/recipes/{id}")
+    if id != recipe.id {
+      message = "This recipe changed while you were editing, so both versions are kept."
+      toasts.show(message, kind: :warning, duration: 0s)
+    }
   }
 
   <title>{heading}</title>

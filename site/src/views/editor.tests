@@ -87,3 +87,16 @@ test "saving a recipe that another tab has changed keeps both versions" {
   expect stale.texts(css("h1")) == ["Canh"] and stale.count(css(".lines li")) == 3
   expect stale.is_visible("This recipe changed while you were editing, so both versions are kept.")
 }
+
+test "a recipe that another tab has deleted, or changed in the same way, is saved once" {
+  stale = open_with([soup], "/recipes/r1/edit")
+  other = open_tab("/recipes/r1/edit")
+  other.type("Name of the dish", "Canh")
+  other.click("Save")
+  if each(false, true) { other.click("Delete") }
+  stale.type("Name of the dish", "Canh")
+  stale.click("Save")
+  expect stale.address() == "/recipes/r1"
+  stale.visit("/")
+  expect stale.texts(css(".dish h3")) == ["Canh"]
+}
