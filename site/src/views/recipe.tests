@@ -46,3 +46,13 @@ test "with no recipes, every screen says what to do" {
     )
   }
 }
+
+test "her own version of a sample is undeleted, though the sample has been brought back" {
+  tab = open_tab("/recipes/pho-bo/edit")
+  tab.type("Name of the dish", "Phở của mẹ")
+  tab.click("Save")
+  tab.click("Delete")
+  tab.click("Bring back the samples")
+  tab.click("Undo")
+  expect tab.texts(css(".dish h3"))[3..] == ["Phở của mẹ", "Cháo gà", "Chè chuối", "Phở bò"]
+}
