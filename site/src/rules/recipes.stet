@@ -4,8 +4,8 @@ import json { Json }
 pub data Recipe { key id: Text, title: Text, text: Text }
 pub Recipe is Json
 
-// Saves what she made of the recipe that she `opened`, and returns its id. If it's new, or the saved
-// one has changed since, it goes first as a recipe of its own.
+// Saves what she made of the recipe that she `opened`, and returns its id. If it's new, or the
+// saved one has changed since, it goes first as a recipe of its own.
 pub fn save_in(edit all: List<Recipe>, opened: Recipe, edited: Recipe, spare_id: Str) -> Text {
   claim all.has(Recipe { ..edited, id: result })
 
@@ -24,6 +24,14 @@ fn add_to(edit all: List<Recipe>, at: Size, recipe: Recipe, spare_id: Str) -> Te
   id: Text = if all.any(other => other.id == recipe.id) { spare_id } else { recipe.id }
   all.insert(min(at, all.size), Recipe { ..recipe, id })
   id
+}
+
+pub fn put_back_in(edit all: List<Recipe>, at: Size, recipe: Recipe) {
+  // What she deleted is there again, and nothing makes way for it.
+  claim any kept in all { kept.title == recipe.title and kept.text == recipe.text }
+  claim every other in old all { all.has(other) }
+
+  if not all.any(other => other.id == recipe.id) { all.insert(min(at, all.size), recipe) }
 }
 
 const sour_soup: Str = embed "../samples/canh-chua.txt"

@@ -2,7 +2,7 @@
 import page
 import storage
 import ../rules/collection { Collection }
-import ../rules/recipes { Recipe, samples, save_in }
+import ../rules/recipes { Recipe, put_back_in, samples, save_in }
 
 live saved = storage.slot<List<Recipe>>("recipes", samples(), area: :unsent)
 
@@ -28,9 +28,7 @@ pub fn remove(id: Str) -> (Size, Recipe)? {
 }
 
 pub fn put_back(at: Size, recipe: Recipe) {
-  @saved.change(all => {
-    if not all.any(other => other.id == recipe.id) { all.insert(min(at, all.size), recipe) }
-  })
+  @saved.change(all => put_back_in(edit all, at, recipe))
 }
 
 pub fn restore_samples() {
