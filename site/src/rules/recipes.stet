@@ -19,19 +19,14 @@ pub fn save_in(edit all: List<Recipe>, opened: Recipe, edited: Recipe, spare_id:
 
 // Adds the recipe unless it's there already, and returns its id. That's `spare_id` if another
 // version of it has its own.
-fn add_to(edit all: List<Recipe>, at: Size, recipe: Recipe, spare_id: Str) -> Text {
+pub fn add_to(edit all: List<Recipe>, at: Size, recipe: Recipe, spare_id: Str) -> Text {
+  claim all.has(Recipe { ..recipe, id: result })
+  claim every other in old all { all.has(other) }
+
   if all.has(recipe) { return recipe.id }
   id: Text = if all.any(other => other.id == recipe.id) { spare_id } else { recipe.id }
   all.insert(min(at, all.size), Recipe { ..recipe, id })
   id
-}
-
-pub fn put_back_in(edit all: List<Recipe>, at: Size, recipe: Recipe) {
-  // What she deleted is there again, and nothing makes way for it.
-  claim any kept in all { kept.title == recipe.title and kept.text == recipe.text }
-  claim every other in old all { all.has(other) }
-
-  if not all.any(other => other.id == recipe.id) { all.insert(min(at, all.size), recipe) }
 }
 
 const sour_soup: Str = embed "../samples/canh-chua.txt"

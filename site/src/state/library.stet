@@ -2,7 +2,7 @@
 import page
 import storage
 import ../rules/collection { Collection }
-import ../rules/recipes { Recipe, put_back_in, samples, save_in }
+import ../rules/recipes { Recipe, add_to, samples, save_in }
 
 live saved = storage.slot<List<Recipe>>("recipes", samples(), area: :unsent)
 
@@ -28,7 +28,8 @@ pub fn remove(id: Str) -> (Size, Recipe)? {
 }
 
 pub fn put_back(at: Size, recipe: Recipe) {
-  @saved.change(all => put_back_in(edit all, at, recipe))
+  spare_id = page.uuid()
+  _ = @saved.change(all => add_to(edit all, at, recipe, spare_id))
 }
 
 pub fn restore_samples() {
