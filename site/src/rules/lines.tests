@@ -62,3 +62,7 @@ test "cutting a paragraph changes none of its words, and leaves at most 16 in a 
 fn spelled(words: [Word]) -> List<Text> {
   words.filter(word => not word.text.is_empty()).map(word => word.spelling())
 }
+
+test "a byte order mark that's trimmed off a line doesn't change its last word" {
+  expect spelled(split_lines("中\u{feff}")[0].words) == spelled(split_words("中\u{feff}"))
+}

@@ -54,3 +54,11 @@ test "a twin is found whichever mark tells them apart, and whatever else differs
     expect shown(["{opening}\n{line}\n{closing}", "{opening}\n{twin}\n{closing}"], 1) is none
   }
 }
+
+test "a character that can't be seen doesn't hide a twin" {
+  both = [
+    "{opening}\n200 ml nước dừa\n{closing}"[..],
+    "{opening}\n200 ml\u{200b} nước dứa\n{closing}",
+  ]
+  expect shown(both, 1) is none
+}

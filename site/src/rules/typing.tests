@@ -160,6 +160,11 @@ test "a word on show isn't taken for the keys of a blank, nor those for it" {
   expect reading("1 d đường", "d9uong72") == "đường"
 }
 
+test "a word on show is typed as it's seen" {
+  expect reading("200 ml\u{200b} nước", "200 ml nước") == "nước"
+  expect reading("200 𝐦𝐥 nước", "200 ml nước") == "nước"
+}
+
 // Bits of a recipe that are easy to take for keys, or to cut in the wrong place.
 table Scrap | text: Str {
   beef      | "bò"
