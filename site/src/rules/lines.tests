@@ -66,3 +66,13 @@ fn spelled(words: [Word]) -> List<Text> {
 test "a byte order mark that's trimmed off a line doesn't change its last word" {
   expect spelled(split_lines("中\u{feff}")[0].words) == spelled(split_words("中\u{feff}"))
 }
+
+test "lines that look the same are compared the same" (extra: Text, at: u8) {
+  chars = "Thêm 200 ml nước và pâté {extra}".char_list().map(c => "{c}")
+  cut_at = Int(at) % (chars.size + 1)
+  seen = Line.of(chars.join(""))
+  for unseen in "\u{ad}\u{200b}\u{200d}\u{200e}\u{2060}\u{fe0f}\u{feff}".chars {
+    line = Line.of("{chars[..cut_at].join("")}{unseen}{chars[cut_at..].join("")}")
+    expect (line.bare, line.spelling) == (seen.bare, seen.spelling)
+  }
+}
