@@ -143,7 +143,8 @@ spec fn have_letters_of(answers: [Syllable], asked: [Syllable]) -> Bool {
 }
 
 fn starts_with_word(typed: [Word], shown: Word) -> Bool {
-  can_end_at(typed, 0, shown) and unicode.name_key(typed[0].text) == unicode.name_key(shown.text)
+  can_end_at(typed, 0, shown)
+    and unicode.name_key(typed[0].as_seen()) == unicode.name_key(shown.as_seen())
 }
 
 // Digits between two letters are keys of VNI, unless the recipe has digits there too.

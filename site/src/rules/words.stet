@@ -1,7 +1,7 @@
 // Splits text into words, and finds those that are Vietnamese syllables.
 import unicode
 import ./letters { Letter }
-import ./reading { read_syllable }
+import ./reading { decomposed, read_syllable }
 import ./syllable { Syllable, has_same_letters }
 
 // `before` and `after` are the digits, punctuation and spaces that go with the word. A word that
@@ -10,9 +10,12 @@ pub data Word { before: Text = "", text: Text = "", after: Text = "", syllable: 
 
 pub fn Word.whole(self) -> Text { "{@before}{@text}{@after}" }
 
-pub fn Word.bare(self) -> Text { @syllable?.bare() else unicode.lower(@text) }
+// Its text as she'd type it, without invisible characters or other typefaces.
+pub fn Word.as_seen(self) -> Text { unicode.nfc(decomposed(@text).map(c => "{c}").join("")) }
 
-pub fn Word.spelling(self) -> Text { @syllable?.spelling() else unicode.lower(@text) }
+pub fn Word.bare(self) -> Text { @syllable?.bare() else unicode.lower(@as_seen()) }
+
+pub fn Word.spelling(self) -> Text { @syllable?.spelling() else unicode.lower(@as_seen()) }
 
 // So the search for a twin can't pass over a line that she'd be shown with the same words.
 pub proof fn words_drawn_alike_are_compared_alike(a: Word, b: Word) {
