@@ -152,6 +152,16 @@ test "a mistake beside a number is still her mistake" {
   expect reading("B1: rửa cá", "B1: ru7a3 d9a1") == "rửa ?d9a1"
 }
 
+test "the recipe's number doesn't supply a tone that she left off" {
+  expect reading("Lần2: rửa cá", "Lân2: rửa cá") == "Lân rửa cá"
+  expect reading("Bước1: rửa cá", "Buowc1: ruwar cas") == "Bươc rửa cá"
+}
+
+test "a number that's mistyped, or lacks its space, doesn't undo her marks" {
+  for text in ["Bước2", "Buowcs2", "Bước6"] { expect reading("Bước 2", text) == "Bước" }
+  expect reading("Bước2", "Bước3") == "Bước"
+}
+
 test "a word on show isn't taken for the keys of a blank, nor those for it" {
   expect reading("Rồi mix mì", "Rồi mix mì") == "Rồi mì"
   expect reading("1 box thịt bò", "1 box thitj bof", topic: :lookalikes("bo")) == "bò"
