@@ -67,7 +67,7 @@ spec fn is_copy_of_word(typed: Word, shown: Word) -> Bool {
     and (shown.runs_on() or not typed.runs_on())
 }
 
-// Her answers, if she typed a word with no digits for each blank, and copied the other words.
+// Her answers, if she typed a word without VNI for each blank, and copied the other words.
 spec fn answers_in(typed: [Word], shown: [Word], topic: Topic) -> List<Syllable>? {
   if typed.size != shown.size { return none }
   if shown.is_empty() { return [] }
@@ -75,8 +75,16 @@ spec fn answers_in(typed: [Word], shown: [Word], topic: Topic) -> List<Syllable>
   earlier = try answers_in(typed[..last], shown[..last], topic)
   original = topic.asked_of(shown[last])
     else return if is_copy_of_word(typed[last], shown[last]) { earlier } else { none }
-  if not typed[last].number().is_empty() { return none }
-  earlier + [try read_typed(typed[last].text, original)]
+  hers = try read_typed(typed[last].text, original)
+  if has_no_vni(typed[last], hers, shown[last]) { earlier + [hers] } else { none }
+}
+
+// Whether the word has no digits, or she marked it without any and then copied the recipe's number.
+spec fn has_no_vni(typed: Word, hers: Syllable, shown: Word) -> Bool {
+  typed.number().is_empty()
+    or (hers.has_marks()
+      and typed.number() == shown.number()
+      and (shown.runs_on() or not typed.runs_on()))
 }
 
 // A line that's typed as it was pasted is right, whichever way it's encoded.
@@ -189,9 +197,9 @@ fn read_word(typed: [Word], shown: Word) -> (Syllable, Size)? {
   }
 
   claim if typed.first() is some(first)
-      and first.number().is_empty()
       and shown.syllable is some(original)
-      and read_typed(first.text, original) is some(given) {
+      and read_typed(first.text, original) is some(given)
+      and has_no_vni(first, given, shown) {
     result == (given, 1)
   }
 

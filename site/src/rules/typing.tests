@@ -162,6 +162,24 @@ test "a number that's mistyped, or lacks its space, doesn't undo her marks" {
   expect reading("Bước2", "Bước3") == "Bước"
 }
 
+test "no number after a word takes off a mark that she typed" {
+  for text in ["Bước", "Lần", "cá", "thêm", "đo", "hoà"] {
+    hers = word(text)
+    for line in [Text(text), "{text}2", "{text} 2"] {
+      card = card_for(:line, line)
+      for number in 0..100 {
+        typed = fill(card, "{text}{number}")
+        if typed.stray is not none { continue }
+        given = typed.card.blanks[0].answer.given
+        expect hers.tone == :level or given.tone == hers.tone
+        for at, letter in hers.letters {
+          expect letter.sign == :plain or given.letters[at].sign == letter.sign
+        }
+      }
+    }
+  }
+}
+
 test "a word on show isn't taken for the keys of a blank, nor those for it" {
   expect reading("Rồi mix mì", "Rồi mix mì") == "Rồi mì"
   expect reading("1 box thịt bò", "1 box thitj bof", topic: :lookalikes("bo")) == "bò"
