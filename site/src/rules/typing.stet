@@ -204,6 +204,13 @@ fn read_word(typed: [Word], shown: Word) -> (Syllable, Size)? {
   }
 
   original = try shown.syllable
+  if typed.first() is some(first)
+      and can_end_at(typed, 0, shown)
+      and read_typed(first.text, original) is some(hers)
+      and is_only_a_number(first.number(), hers, shown) {
+    return (hers, 1)
+  }
+
   var keys = ""
   for at, piece in typed {
     keys.add(piece.text)
@@ -219,8 +226,26 @@ fn read_word(typed: [Word], shown: Word) -> (Syllable, Size)? {
   none
 }
 
-// The `digits` after a word are keys of VNI, apart from the `number` that the recipe has there, as
-// in Bước2. But Buoc71 is also how Bước1 is typed without its number, so that counts.
+// Whether the `digits` after a word that she has already marked are a number, and not keys of VNI.
+// They are if the recipe has them there, or if one of them won't go with her marks.
+fn is_only_a_number(digits: Str, hers: Syllable, shown: Word) -> Bool {
+  if not hers.has_marks() { return false }
+  digits == shown.number() or digits.char_list().any(digit => not goes_with(digit, hers))
+}
+
+// Whether the key has a letter to go on, and would leave all of the syllable's marks on it.
+fn goes_with(key: Char, syllable: Syllable) -> Bool {
+  stroke = stroke_of(key) else return false
+  marked = struck(syllable, stroke) else return false
+  for at, letter in syllable.letters {
+    if letter.sign != :plain and marked.letters[at].sign != letter.sign { return false }
+  }
+
+  syllable.tone == :level or marked.tone == syllable.tone
+}
+
+// Other `digits` after a word are keys of VNI, apart from the `number` that the recipe has there,
+// as in Bước2. But Buoc71 is also how Bước1 is typed without its number, so that counts.
 fn read_with_digits(keys: Str, digits: Str, original: Syllable, number: Str) -> Syllable? {
   claim if result is some(given) { has_same_letters(original, given) }
   claim if read_syllable(keys) == original and (digits == number or digits.is_empty()) {

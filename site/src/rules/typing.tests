@@ -162,6 +162,10 @@ test "a number that's mistyped, or lacks its space, doesn't undo her marks" {
   expect reading("Bước2", "Bước3") == "Bước"
 }
 
+test "a key of VNI can still finish a word that was begun another way" {
+  for text in ["nươc1", "nuowc1", "nuocs7"] { expect reading("nước", text) == "nước" }
+}
+
 test "no number after a word takes off a mark that she typed" {
   for text in ["Bước", "Lần", "cá", "thêm", "đo", "hoà"] {
     hers = word(text)
