@@ -17,6 +17,11 @@ test "a word is the same however it's typed" {
   expect read("thuowr", "Thuo") == some("Thuở") and read("thuowng", "thuong") == some("thương")
 }
 
+test "the horn that she types for a u is put on it" {
+  expect read("giwx", "giu") == some("giữ") and read("giwax", "giua") == some("giữa")
+  expect read("thuwowr", "thuo") == some("thưở") and read("hu7o7", "huo") == some("hươ")
+}
+
 test "a tone stays on the letter that it was typed on" {
   expect read("hoà", "hoa") == some("hoà") and read("cuả", "cua") == some("cuả")
 }
