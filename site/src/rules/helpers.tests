@@ -41,7 +41,7 @@ const rhymes = """
   óa oác oách oái oám oán oáng oánh oáo oáp oát oáy oắc oắm oắn oắng oắt óe oén oéo oét
   ú úa úc úi úm ún úng úp út uấn uấng uất uấy uế uếch uếnh uốc uối uốm uốn uống uốt uớ
   úy uýa uých uýn uýnh uýp uýt uýu uyến uyết
-  ứ ứa ức ứi ứm ứng ứt ứu ước ưới ướm ướn ướng ướp ướt ướu
+  ứ ứa ức ứi ứm ứng ứt ứu ướ ước ưới ướm ướn ướng ướp ướt ướu
   """
 
 const consonants = "b c ch d đ g gh gi h k kh l m n ng ngh nh p ph qu r s t th tr v x"

@@ -81,7 +81,12 @@ test "every syllable can be typed in Telex and in VNI" {
   var refused = List<Text>()
   for text in all_syllables() {
     original = word(text)
-    for keys in [keystrokes(original, false), keystrokes(original, true), keys_last(original)] {
+    telex = keystrokes(original, false)
+    var ways: List<Text> = [telex, telex.replace("uw", "w"), keystrokes(original, true)]
+
+    // One key after a final uo makes uơ, as it does on a real keyboard.
+    if not original.with_tone(:level).written().ends_with("ươ") { ways.push(keys_last(original)) }
+    for keys in ways {
       if read_typed(keys, original.stripped())?.written() != text { refused.push("{text}:{keys}") }
     }
   }
