@@ -68,13 +68,17 @@ fn find_vowel(letters: [Letter], among: Str) -> Int? {
   from + (try letters[from..to].find_where(letter => among.contains("{letter.base}")))
 }
 
-// Both vowels of "uo" take a horn, as in nước, unless they end the word, as in thuở.
+// Both vowels of "uo" take a horn, as in nước, unless they end the word, as in thuở. There the
+// u only keeps one that she has given it.
 fn with_horn(syllable: Syllable) -> Syllable? {
   letters = syllable.letters
   at = try find_vowel(letters, "uo")
   is_pair = letters[at].base == 'u' and letters.get(at + 1)?.base == 'o'
   if not is_pair { return reshaped(syllable, [at], :horn) }
-  if at + 2 == letters.size { return reshaped(syllable, [at + 1], :horn) }
+  if at + 2 == letters.size and letters[at].sign == :plain {
+    return reshaped(syllable, [at + 1], :horn)
+  }
+
   reshaped(syllable, [at, at + 1], :horn)
 }
 

@@ -294,16 +294,18 @@ pub fn read_typed(typed: Str, asked: Syllable) -> Syllable? {
   if has_same_letters(given, asked) { given } else { none }
 }
 
-// Strokes are put off until the whole syllable is known, since where they go depends on its end.
+// The strokes have to be made again on the whole syllable, since where they go depends on its end.
 fn separate(typed: Str, asked: [Letter]) -> (Syllable, List<Stroke>)? {
   var given = Syllable { letters: [] }, strokes = List<Stroke>()
   for c in decomposed(typed) {
     key = c.lower_ascii()
     if asked.get(given.letters.size) is some(next) and letter_for(c, next, given) is some(letter) {
       given.letters.push(letter)
-    } else if stroke_of(key) is some(stroke) and struck(given, stroke) is not none {
+    } else if stroke_of(key) is some(stroke) and struck(given, stroke) is some(marked) {
       // Telex spells a real "oo", as in xoong, with a third o.
-      if key != 'o' or not given.bare().ends_with("oo") { strokes.push(stroke) }
+      if key == 'o' and given.bare().ends_with("oo") { continue }
+      given = marked
+      strokes.push(stroke)
     } else if not add_accent(edit given, c) {
       return none
     }
@@ -313,10 +315,11 @@ fn separate(typed: Str, asked: [Letter]) -> (Syllable, List<Stroke>)? {
 }
 
 // What `c` is if it's the letter that comes next. Telex has w for ư, where no vowel is before it.
+// The i of gi doesn't count as one.
 fn letter_for(c: Char, next: Letter, before: Syllable) -> Letter? {
   letter = try letter_of(c)
   if letter.base == next.base { return Letter { ..letter, is_capital: next.is_capital } }
-  is_short_u =
-    letter.base == 'w' and next.base == 'u' and not before.letters.any(it => it.is_vowel())
+  is_first_vowel = before.bare() == "gi" or not before.letters.any(it => it.is_vowel())
+  is_short_u = letter.base == 'w' and next.base == 'u' and is_first_vowel
   if is_short_u { Letter { ..next, sign: :horn } } else { none }
 }
