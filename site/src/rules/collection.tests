@@ -50,3 +50,8 @@ test "every lookalike in the samples has a meaning" {
     for entry in family.entries { expect meaning_of(entry.spelling) is not none }
   }
 }
+
+test "the oC of 180oC isn't a lookalike of ốc, nor is an emoji one of ì" {
+  text = "ℹ\u{fe0f} Nướng ốc ở 180oC, đừng để ì trong lò"
+  expect families(collection_of([text])) == []
+}

@@ -45,3 +45,7 @@ test "the words of any text join up to that text" (text: Text) {
 test "every syllable is asked, with or without marks" {
   for text in all_syllables() { expect syllables("({text})") == [text] }
 }
+
+test "an English word isn't asked if no syllable has its vowels" {
+  expect syllables("Ướp meat với soy sauce, nấu soup") == ["Ướp", "với", "nấu"]
+}
