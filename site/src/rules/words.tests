@@ -49,3 +49,21 @@ test "every syllable is asked, with or without marks" {
 test "an English word isn't asked if no syllable has its vowels" {
   expect syllables("Ướp meat với soy sauce, nấu soup") == ["Ướp", "với", "nấu"]
 }
+
+test "a word with no marks is asked just when some syllable has its vowels" {
+  real = Set.of(all_syllables().map(text => split_words(text)[0].bare()))
+  for first in "aeiouy".chars {
+    for second in ["", "a", "e", "i", "o", "u", "y"] {
+      for third in ["", "a", "e", "i", "o", "u", "y"] {
+        start = "t{first}{second}{third}"
+        is_real = ["", "n", "ng"].any(end => real.has(start + end))
+        expect (start, syllables(start).size == 1) == (start, is_real)
+      }
+    }
+  }
+}
+
+test "a word with no marks is asked just when its capitals are a word's" {
+  expect syllables("an An AN aN cho Cho CHO CHo cHo chO cHO ChO")
+    == ["an", "An", "AN", "cho", "Cho", "CHO", "CHo"]
+}
