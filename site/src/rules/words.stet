@@ -1,8 +1,8 @@
 // Splits text into words, and finds those that are Vietnamese syllables.
 import unicode
-import ./letters { Letter }
 import ./reading { decomposed, read_syllable }
-import ./syllable { Syllable, has_same_letters }
+import ./syllable { Syllable, has_same_letters, nucleus }
+import ./letters { Letter }
 
 // `before` and `after` are the digits, punctuation and spaces that go with the word. A word that
 // has no `syllable`, such as "ml" or "sauce", is always shown as it was pasted.
@@ -133,9 +133,10 @@ fn span(text: Str, is_kept: fn(Char) -> Bool) -> (Str, Str) {
   (text[..size], text[size..])
 }
 
-// Unicode calls º a letter, but in a recipe it's a degree sign. Nor is a filler that can't be seen.
+// Unicode calls º and ℹ letters, but in a recipe they're a degree sign and an emoji. A filler that
+// can't be seen isn't one either.
 fn is_letter(c: Char) -> Bool {
-  unicode.is_letter(c) and c != 'º' and not unicode.is_default_ignorable(c)
+  unicode.is_letter(c) and c is not ('º' | 'ℹ') and not unicode.is_default_ignorable(c)
 }
 
 // Soft hyphens and zero-width characters come along with text that's copied from the web.
@@ -145,19 +146,35 @@ fn is_in_word(c: Char) -> Bool {
     or (unicode.is_default_ignorable(c) and not unicode.is_letter(c))
 }
 
-const onsets = Set.of("b c ch d g gh h k kh l m n ng ngh nh p ph q r s t th tr v x".words().list())
-const codas = Set.of("c ch m n ng nh p t".words().list())
+// The three parts of a syllable, as they look when bare.
+const onsets = set_of("b c ch d g gh gi h k kh l m n ng ngh nh p ph q qu r s t th tr v x")
+const nuclei = set_of("""
+  a ai ao au ay e eo eu i ia ie ieu iu o oa oai oao oay oe oeo oi oo
+  u ua uay ue ui uo uoi uou uu uy uya uye uyu y ye yeu
+  """)
+const codas = set_of("c ch m n ng nh p t")
+
+fn set_of(words: Str) -> Set<Text> { Set.of(words.words().list().map(word => Text(word))) }
 
 // A word that has marks is taken as it's spelled, even if no dictionary has it, as with "dzô". One
 // that has none has to look Vietnamese.
 fn vietnamese_syllable(word: Str) -> Syllable? {
   syllable = try read_syllable(word)
-  bare = syllable.bare()
-  (onset, rest) = unicode.split_prefix_where(bare, c => not is_vowel(c))
-  (_, coda) = unicode.split_prefix_where(rest, is_vowel)
-  looks_vietnamese =
-    (onset.is_empty() or onsets.has(onset)) and (coda.is_empty() or codas.has(coda))
-  if syllable.has_marks() or looks_vietnamese { syllable } else { none }
+  if syllable.has_marks() or looks_vietnamese(syllable) { syllable } else { none }
 }
 
-fn is_vowel(c: Char) -> Bool { Letter { base: c }.is_vowel() }
+fn looks_vietnamese(syllable: Syllable) -> Bool {
+  letters = syllable.letters
+
+  // A capital after a small letter makes it a unit, such as the oC of 180oC.
+  for at in 1..letters.size {
+    if letters[at].is_capital and not letters[at - 1].is_capital { return false }
+  }
+
+  (from, to) = nucleus(letters)
+  (from == 0 or is_among(letters[..from], onsets))
+    and is_among(letters[from..to], nuclei)
+    and (to == letters.size or is_among(letters[to..], codas))
+}
+
+fn is_among(letters: [Letter], parts: Set<Text>) -> Bool { parts.has(Syllable { letters }.bare()) }
