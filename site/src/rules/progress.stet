@@ -40,6 +40,15 @@ pub fn Progress.record(edit self, card: Card, collection: Collection) {
     if confusion(blank.answer, collection) is some(pair) { @is_due(pair) and @passes(pair) == 0 }
   }
 
+  // No other pair becomes due, unless she got a card wrong that has its words side by side.
+  claim every pair: Pair {
+    if @is_due(pair) and not old @is_due(pair) {
+      not card.is_right()
+        and (pair.is_on(card)
+          or any blank in card.blanks { confusion(blank.answer, collection) == pair })
+    }
+  }
+
   // A pair is only let go by a right answer to a card that has its words side by side.
   claim every pair: Pair {
     if old @is_due(pair) and not @is_due(pair) { card.is_right() and pair.is_on(card) }
