@@ -1,8 +1,8 @@
 // Splits text into words, and finds those that are Vietnamese syllables.
 import unicode
+import ./letters { Letter }
 import ./reading { decomposed, read_syllable }
 import ./syllable { Syllable, has_same_letters, nucleus }
-import ./letters { Letter }
 
 // `before` and `after` are the digits, punctuation and spaces that go with the word. A word that
 // has no `syllable`, such as "ml" or "sauce", is always shown as it was pasted.
