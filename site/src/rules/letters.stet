@@ -59,6 +59,15 @@ pub fn Letter.written(self, tone: Tone = :level) -> Text {
   unicode.nfc("{cased}{@sign.accent}{tone.accent}")
 }
 
+// Unicode calls º and ℹ letters, but in a recipe they're a degree sign and an emoji. A filler that
+// can't be seen isn't one either.
+pub fn is_letter(c: Char) -> Bool {
+  unicode.is_letter(c) and c is not ('º' | 'ℹ') and not unicode.is_default_ignorable(c)
+}
+
+// Soft hyphens and zero-width characters come along with text that's copied from the web.
+pub fn is_unseen(c: Char) -> Bool { unicode.is_default_ignorable(c) and not unicode.is_letter(c) }
+
 expect Letter { base: 'o', sign: :horn }.written(tone: :heavy) == "ợ"
 expect Letter { base: 'd', sign: :bar, is_capital: true }.written() == "Đ"
 expect Letter { base: 'a' }.signs() == [:plain, :breve, :hat]

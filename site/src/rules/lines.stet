@@ -2,7 +2,7 @@
 import unicode
 import ./reading { decomposed, less_marks }
 import ./syllable { text_of }
-import ./words { Word, joined, split_words, starts_with_letter, unread_words }
+import ./words { Word, joined, split_runs, split_words, starts_with_letter, unread_words }
 
 pub const max_line_words = 16
 
@@ -10,7 +10,7 @@ pub const max_line_words = 16
 const min_piece_words = 3
 
 // All of a line is worked out from its `text`. `bare` and `spelling` are for comparing lines, and
-// leave out capitals, digits and punctuation.
+// leave out capitals, digits, punctuation and links.
 pub type Line {
   pub readonly text: Text,
   pub readonly words: List<Word>,
@@ -56,6 +56,10 @@ fn spelled_words(words: [Word]) -> Text {
 
 pub fn Line.has_marks(self) -> Bool { @words.any(word => word.syllable?.has_marks() else false) }
 
+pub fn Line.links(self) -> List<Text> {
+  split_runs(@text).filter(run => run.is_link).map(run => run.text)
+}
+
 pub spec fn Line.has_word(self, bare: Str, spelling: Str) -> Bool {
   any word in @words { word.is_spelled(bare, spelling) }
 }
@@ -75,7 +79,7 @@ pub fn split_lines(text: Str) -> List<Line> {
   for paragraph in unicode.split_where(text, c => c is '\n' | '\r' | '\u{2028}' | '\u{2029}') {
     trimmed = unicode.trim(paragraph)
     if trimmed.is_empty() { continue }
-    for piece in cut(unread_words(trimmed)) {
+    for piece in cut(unread_words(split_runs(trimmed))) {
       lines.push(Line.of(unicode.trim(piece.map(word => word.whole()).join(""))))
     }
   }
@@ -118,8 +122,10 @@ fn first_piece_size(words: [Word]) -> Int {
 const sentence_ends = ascii_set(".!?;")
 const pauses = ascii_set(",:")
 
-// Only punctuation that touches the word counts, so the point in "thêm 1.5 lít" ends nothing.
+// Only punctuation that touches the word counts, so the point in "thêm 1.5 lít" ends nothing. If a
+// link follows the word, its last character counts too.
 fn ends_with(word: Word, punctuation: AsciiSet) -> Bool {
   (touching, spaced) = unicode.split_prefix_where(word.after, c => not c.is_space())
+  if unicode.trim(spaced).bytes.last() is some(last) and punctuation.has(last) { return true }
   not spaced.is_empty() and touching.bytes.find_in(punctuation) is not none
 }

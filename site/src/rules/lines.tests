@@ -76,3 +76,14 @@ test "lines that look the same are compared the same" (extra: Text, at: u8) {
     expect (line.bare, line.spelling) == (seen.bare, seen.spelling)
   }
 }
+
+test "a link ends a sentence only with its last character" {
+  expect texts("Xem cách làm ở example.com/a?b=c;d rồi rửa cá cho sạch").size == 1
+  expect texts("Xem cách làm ở example.com. 2 con cá là đủ")
+    == ["Xem cách làm ở example.com.", "2 con cá là đủ"]
+}
+
+test "sixteen words stay in one line, with any number of links" {
+  expect split_lines("cá a.com/oc-nuong ".repeat(16)).map(line => line.word_count) == [16]
+  expect split_lines("cá a.com/oc-nuong ".repeat(17)).map(line => line.word_count) == [8, 9]
+}

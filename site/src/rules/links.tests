@@ -88,3 +88,19 @@ test "a line is right with its link, without it, or with it in another encoding"
     expect (typed.filled, typed.stray) == (9, none) and typed.card.is_right()
   }
 }
+
+test "a link has :// or www., or a domain in small letters with no letter after it" {
+  for run in [
+    "://", "ftp://oc", "www.", "awww.Ngon", "a.com", "a.net/oc", "(a.org).", "a.vn2", "a.comp.com",
+    "Nguồn:mẹ.vn", "me@a.com", "a.\u{200b}com",
+  ] {
+    expect is_link(run)
+  }
+
+  for run in [
+    "cá.Rửa", "1/2", "muối/đường", "a:/b", "www", "WWW.A.COM", "cá.Com", "cá.cơm", "bơ.comté",
+    "a.netơ", "a.com\u{ad}p", "com", "a.io/oc", "youtu.be/oc",
+  ] {
+    expect not is_link(run)
+  }
+}

@@ -6,10 +6,11 @@ import ./encodings { are_equivalent, equivalent_texts_compose_alike }
 import ./keys { Stroke, stroke_of, struck }
 import ./letters { Letter }
 import ./lines { are_words_of }
+import ./links { are_same_link }
 import ./marking { Answer }
 import ./reading { add_accent, decomposed, letter_of, read_syllable }
 import ./syllable { Syllable, has_same_letters }
-import ./words { Word, split_words }
+import ./words { Run, Word, read_words, split_runs, split_words }
 
 part proofs/typing
 
@@ -17,8 +18,20 @@ part proofs/typing
 // has other letters than the next blank. That's a typo, and not a mistake to hold against her.
 pub data Typed { card: Card, filled: Size, stray: Text? }
 
-// Punctuation, numbers and the words that aren't asked for may be typed or left out.
-pub fn fill(take card: Card, text: Str) -> Typed { fill_from(card, split_words(unicode.nfc(text))) }
+// Punctuation, numbers, links and the words that aren't asked for may be typed or left out.
+pub fn fill(take card: Card, text: Str) -> Typed {
+  typed = read_words(typed_runs(card, unicode.nfc(text)))
+  fill_from(card, typed)
+}
+
+// Only the card's own links are passed over, since ca1.com7 is how "cá.Cơm" is typed in VNI.
+fn typed_runs(card: Card, text: Str) -> List<Run> {
+  links = card.passages.flat_map(passage => passage.line.links())
+  split_runs(text).map(run => Run {
+    ..run,
+    is_link: run.is_link and links.any(link => are_same_link(link, run.text)),
+  })
+}
 
 fn fill_from(take card: Card, typed: [Word]) -> Typed {
   claim result.card.topic == old card.topic and result.card.passages == old card.passages

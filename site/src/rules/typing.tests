@@ -207,6 +207,18 @@ test "a word on show is typed as it's seen" {
   expect reading("200 𝐦𝐥 nước", "200 ml nước") == "nước"
 }
 
+test "an answer that only looks like a link is still read as her words" {
+  for line in ["cá.Cơm nóng", "cá.Cơm nóng a.com"] {
+    expect reading(line, "ca1.com7 nong1") == "cá Cơm nóng"
+    expect reading(line, "cá.com nóng") == "cá Com nóng"
+    expect reading(line, "cá cơm b.com nóng") == "cá Cơm ?b"
+  }
+}
+
+test "a link's capitals and punctuation aren't held against her" {
+  expect reading("Xem (example.com/oc), rồi ăn", "xem Example.com/oc rồi ăn") == "Xem rồi ăn"
+}
+
 // Bits of a recipe that are easy to take for keys, or to cut in the wrong place.
 table Scrap | text: Str {
   beef      | "bò"
@@ -221,6 +233,7 @@ table Scrap | text: Str {
   two       | "2"
   nine      | "9"
   degree    | "º"
+  domain    | ".com"
   unseen    | "\u{200b}"
   accent    | "\u{301}"
   space     | " "

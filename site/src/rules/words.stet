@@ -1,11 +1,12 @@
 // Splits text into words, and finds those that are Vietnamese syllables.
 import unicode
-import ./letters { Letter }
+import ./letters { Letter, is_letter, is_unseen }
+import ./links { is_link }
 import ./reading { decomposed, read_syllable }
 import ./syllable { Syllable, has_same_letters, nucleus }
 
-// `before` and `after` are the digits, punctuation and spaces that go with the word. A word that
-// has no `syllable`, such as "ml" or "sauce", is always shown as it was pasted.
+// `before` and `after` are the digits, punctuation, links and spaces that go with the word. A word
+// that has no `syllable`, such as "ml" or "sauce", is always shown as it was pasted.
 pub data Word { before: Text = "", text: Text = "", after: Text = "", syllable: Syllable? = none }
 
 pub fn Word.whole(self) -> Text { "{@before}{@text}{@after}" }
@@ -48,44 +49,106 @@ pub spec fn Word.is_read_from_its_text(self) -> Bool {
   @syllable == read or (@syllable is none and read is some(bare) and not bare.has_marks())
 }
 
+// All that's between one white space and the next, with the `spaces` that follow it.
+pub data Run { text: Text, spaces: Text, is_link: Bool }
+
+fn Run.whole(self) -> Text { "{@text}{@spaces}" }
+
+pub fn split_runs(text: Str) -> List<Run> {
+  claim text_of_runs(result) == text
+  claim every run in result { run.is_link == is_link(run.text) }
+
+  // A run is whole, so no link is judged by a part of it.
+  claim every at, run in result {
+    (every c in run.text.chars { not c.is_space() })
+      and (every c in run.spaces.chars { c.is_space() })
+      and (at == result.size - 1 or not run.spaces.is_empty())
+  }
+
+  var runs = List<Run>(), rest = text
+  while not rest.is_empty() {
+    invariant text_of_runs(runs) + rest == text
+
+    (run, tail) = span(rest, c => not c.is_space())
+    (spaces, next) = span(tail, c => c.is_space())
+    runs.push(Run { text: run, spaces, is_link: is_link(run) })
+    rest = next
+  }
+
+  runs
+}
+
+spec fn text_of_runs(runs: [Run]) -> [u8] { runs.map(run => run.whole()).join("") }
+
 pub fn split_words(text: Str) -> List<Word> {
   claim joined(result) == text
   claim every word in result { word.is_read_from_its_text() }
   claim every word in result { word.text.is_empty() or starts_with_letter(word.text) }
 
-  var words = unread_words(text)
+  read_words(split_runs(text))
+}
+
+pub fn read_words(runs: [Run]) -> List<Word> {
+  claim joined(result) == text_of_runs(runs)
+  claim every word in result { word.is_read_from_its_text() }
+  claim every word in result { word.text.is_empty() or starts_with_letter(word.text) }
+
+  var words = unread_words(runs)
   for edit word in words { word.syllable = vietnamese_syllable(word.text) }
 
   words
 }
 
-// The words without their syllables, which take longer to read. A word begins with a letter, since
-// the mark that follows an emoji isn't one. Text that has no letters gives one word, whose `text`
-// is empty.
-pub fn unread_words(text: Str) -> List<Word> {
-  claim joined(result) == text
+// The words without their syllables, which take longer to read. A link goes with the word before
+// it, and a run that has no letters goes with the next, as the 2 of "tỏi, 2 trái ớt" does. Text
+// that has no words gives one, whose `text` is empty.
+pub fn unread_words(runs: [Run]) -> List<Word> {
+  claim joined(result) == text_of_runs(runs)
   claim not result.is_empty()
+  claim every word in result { word.text.is_empty() or starts_with_letter(word.text) }
+
+  var words = List<Word>(), gap = ""
+  for run in runs {
+    var found = if run.is_link { List<Word>() } else { words_in_run(run.whole()) }
+    if found.is_empty() {
+      gap.add(run.whole())
+    } else {
+      found[0].before = replace(edit gap, "") + found[0].before
+      words.append(found)
+    }
+
+    if run.is_link and not words.is_empty() {
+      words[words.size - 1].after.add(replace(edit gap, ""))
+    }
+  }
+
+  if words.is_empty() { return [Word { before: gap }] }
+  words[words.size - 1].after.add(gap)
+  words
+}
+
+// A word begins with a letter, since the mark that follows an emoji isn't one.
+fn words_in_run(text: Str) -> List<Word> {
+  claim if result.is_empty() { has_no_letters(text) } else { joined(result) == text }
 
   // No letter is passed off as punctuation, and nothing else is passed off as a word.
   claim every word in result { has_no_letters(word.before) and has_no_letters(word.after) }
-  claim every word in result { word.text.is_empty() or starts_with_letter(word.text) }
+  claim every word in result { starts_with_letter(word.text) }
   claim every word in result {
     every c in word.text.chars { is_in_word(c) }
   }
 
   var words = List<Word>()
   var (before, rest) = span(text, c => not is_letter(c))
-  while words.is_empty() or not rest.is_empty() {
+  while not rest.is_empty() {
     invariant joined(words) + before + rest == text
-    invariant words.is_empty() or not rest.is_empty() or before.is_empty()
+    invariant words.is_empty() or before.is_empty()
     invariant has_no_letters(before) and (rest.is_empty() or starts_with_letter(rest))
 
     (letters, tail) = span(rest, is_in_word)
-    (gap, next) = span(tail, c => not is_letter(c))
-
-    (after, leading) = if next.is_empty() { (gap, "") } else { split_gap(gap) }
+    (after, next) = span(tail, c => not is_letter(c))
     words.push(Word { before, text: letters, after })
-    (before, rest) = (leading, next)
+    (before, rest) = ("", next)
   }
 
   words
@@ -99,16 +162,6 @@ spec fn has_no_letters(text: Str) -> Bool {
 
 pub spec fn starts_with_letter(text: Str) -> Bool {
   text.chars.remaining().first() is some(c) and is_letter(c)
-}
-
-// What comes after the first spaces goes with the next word, as the 2 of "tỏi, 2 trái ớt" does.
-fn split_gap(gap: Str) -> (Str, Str) {
-  claim result.0 + result.1 == gap
-  claim if has_no_letters(gap) { has_no_letters(result.0) and has_no_letters(result.1) }
-
-  (_, spaced) = span(gap, c => not c.is_space())
-  (_, leading) = span(spaced, c => c.is_space())
-  (gap[..gap.size - leading.size], leading)
 }
 
 // This is unicode.split_prefix_where, which doesn't tell a proof what's in the prefix.
@@ -133,17 +186,8 @@ fn span(text: Str, is_kept: fn(Char) -> Bool) -> (Str, Str) {
   (text[..size], text[size..])
 }
 
-// Unicode calls º and ℹ letters, but in a recipe they're a degree sign and an emoji. A filler that
-// can't be seen isn't one either.
-fn is_letter(c: Char) -> Bool {
-  unicode.is_letter(c) and c is not ('º' | 'ℹ') and not unicode.is_default_ignorable(c)
-}
-
-// Soft hyphens and zero-width characters come along with text that's copied from the web.
 fn is_in_word(c: Char) -> Bool {
-  is_letter(c)
-    or unicode.mark_category(c) is not none
-    or (unicode.is_default_ignorable(c) and not unicode.is_letter(c))
+  is_letter(c) or unicode.mark_category(c) is not none or is_unseen(c)
 }
 
 // The three parts of a syllable, as they look when bare.
