@@ -17,11 +17,13 @@ pub type Line {
   pub readonly bare: Text,
   pub readonly spelling: Text,
   pub readonly word_count: Size,
+  pub readonly is_only_links: Bool,
 }
   claim are_words_of(@words, @text)
   claim every word in @words { word.is_read_from_its_text() }
   claim @bare == bare_words(@words) and @spelling == spelled_words(@words)
   claim @word_count == @words.count(word => starts_with_letter(word.text))
+  claim @is_only_links == (@word_count == 0 and are_all_links(@text))
 
 pub spec fn are_words_of(words: [Word], text: Str) -> Bool {
   opaque
@@ -33,14 +35,18 @@ pub fn Line.of(text: Str) -> Line {
   claim result.text == text and joined(result.words) == text
 
   words = split_words(text)
+  word_count = words.count(word => not word.text.is_empty())
   Line {
     text,
     bare: bare_words(words),
     spelling: spelled_words(words),
-    word_count: words.count(word => not word.text.is_empty()),
+    word_count,
+    is_only_links: word_count == 0 and are_all_links(text),
     words,
   }
 }
+
+fn are_all_links(text: Str) -> Bool { split_runs(text).all(run => run.is_link) }
 
 fn bare_words(words: [Word]) -> Text {
   claim result == words.map(word => word.bare()).join(" ")

@@ -25,7 +25,8 @@ pub type Passage {
 
 fn count_words(lines: [Line]) -> Int { lines.sum(line => line.word_count) }
 
-// The eight are words of the lines themselves. Numbers, punctuation and emoji aren't among them.
+// The eight are words of the lines themselves. Numbers, punctuation, emoji and links aren't among
+// them.
 pub proof fn eight_words_are_shown(passage: Passage) {
   claim passage.before.sum(words_in) + words_in(passage.line) + passage.after.sum(words_in) >= 8
 }
@@ -55,7 +56,26 @@ pub fn passage_at(dishes: [Dish], place: Place) -> Passage? {
   claim if result is some(passage) {
     every dish in dishes {
       every at, line in dish.lines {
-        if reads_as(passage, dish.lines, at) { line.spelling == passage.line.spelling }
+        if reads_as(passage.before, passage.line, passage.after, dish.lines, at) {
+          line.spelling == passage.line.spelling
+        }
+      }
+    }
+  }
+
+  // That's still so when the lines that are only links are taken out of both.
+  claim if result is some(passage) {
+    every dish in dishes {
+      every at, line in less_links(dish.lines) {
+        if reads_as(
+          less_links(passage.before),
+          passage.line,
+          less_links(passage.after),
+          less_links(dish.lines),
+          at,
+        ) {
+          line.spelling == passage.line.spelling
+        }
       }
     }
   }
@@ -71,14 +91,14 @@ pub fn passage_at(dishes: [Dish], place: Place) -> Passage? {
   }
 }
 
-// Whether someone who sees the passage bare could take it for the lines around `at`.
-spec fn reads_as(passage: Passage, lines: [Line], at: Int) -> Bool {
-  start = at - passage.before.size
+// Whether someone who sees a passage bare could take it for the lines around `at`.
+spec fn reads_as(before: [Line], asked: Line, after: [Line], lines: [Line], at: Int) -> Bool {
+  start = at - before.size
   start >= 0
-    and at + passage.after.size < lines.size
-    and lines[at].bare == passage.line.bare
-    and (every i, line in passage.before { lines[start + i].bare == line.bare })
-    and (every i, line in passage.after { lines[at + 1 + i].bare == line.bare })
+    and at + after.size < lines.size
+    and lines[at].bare == asked.bare
+    and (every i, line in before { lines[start + i].bare == line.bare })
+    and (every i, line in after { lines[at + 1 + i].bare == line.bare })
 }
 
 // How many lines to show on each side. It's the fewest that are enough, and never less than one.
@@ -112,29 +132,57 @@ fn is_enough(dishes: [Dish], place: Place, reach: Int) -> Bool {
 
   lines = dishes[place.dish].lines
   (from, to) = window(lines, place.line, reach)
-  shown = count_words(lines[from..place.line]) + count_words(lines[place.line + 1..to])
-  if shown + lines[place.line].word_count < min_words_shown { return false }
-  not dishes.any(dish => has_twin(dish.lines, lines[from..to], place.line - from))
+  (before, asked, after) = (lines[from..place.line], lines[place.line], lines[place.line + 1..to])
+  if count_words(before) + asked.word_count + count_words(after) < min_words_shown { return false }
+  not dishes.any(dish => could_be_taken_for(before, asked, after, dish.lines))
 }
 
 fn window(lines: [Line], at: Size, reach: Int) -> (Int, Int) {
   (max(0, at - reach), min(lines.size, at + 1 + reach))
 }
 
-// Whether `lines` has a run that looks like `shown` when bare, but is marked differently at
-// `asked`.
-fn has_twin(lines: [Line], shown: [Line], asked: Int) -> Bool {
-  require 0 <= asked < shown.size
+// She can't tell two passages apart by a link, so nor can she by a line of links that one lacks.
+fn could_be_taken_for(before: [Line], asked: Line, after: [Line], lines: [Line]) -> Bool {
+  // Few dishes have a rival, and the others needn't be looked at twice.
+  if not lines.any(line => line.bare == asked.bare and line.spelling != asked.spelling) {
+    return false
+  }
 
-  for start in 0..=lines.size - shown.size {
-    rival = lines[start + asked]
-    if rival.bare != shown[asked].bare or rival.spelling == shown[asked].spelling { continue }
-    if looks_the_same(lines[start..start + shown.size], shown) { return true }
+  has_twin(outlines(before), asked, outlines(after), outlines(lines))
+    or has_twin(
+      outlines_less_links(before),
+      asked,
+      outlines_less_links(after),
+      outlines_less_links(lines),
+    )
+}
+
+// What a line is compared by. A list of these is much cheaper to make than one of lines.
+data Outline { bare: Str, spelling: Str }
+
+fn outline(line: Line) -> Outline { Outline { bare: line.bare, spelling: line.spelling } }
+
+fn outlines(lines: [Line]) -> List<Outline> { lines.map(outline) }
+
+fn outlines_less_links(lines: [Line]) -> List<Outline> {
+  lines.filter_map(line => if line.is_only_links { none } else { outline(line) })
+}
+
+spec fn less_links(lines: [Line]) -> [Line] { lines.filter(line => not line.is_only_links) }
+
+// Whether `lines` has a run that looks like these when bare, but is marked differently at `asked`.
+fn has_twin(before: [Outline], asked: Line, after: [Outline], lines: [Outline]) -> Bool {
+  for at in before.size..lines.size - after.size {
+    if lines[at].bare != asked.bare or lines[at].spelling == asked.spelling { continue }
+    if looks_the_same(lines[at - before.size..at], before)
+        and looks_the_same(lines[at + 1..at + 1 + after.size], after) {
+      return true
+    }
   }
 
   false
 }
 
-fn looks_the_same(a: [Line], b: [Line]) -> Bool {
+fn looks_the_same(a: [Outline], b: [Outline]) -> Bool {
   a.map(line => line.bare) == b.map(line => line.bare)
 }

@@ -62,3 +62,27 @@ test "a character that can't be seen doesn't hide a twin" {
   ]
   expect shown(both, 1) is none
 }
+
+test "a line of links doesn't hide a twin, in whichever recipe it is" {
+  pineapple = "{opening}\n1 trái dứa\n{closing}"
+  for links in ["a.com", "(a.com/oc) https://b.vn", "a.com\nb.com"] {
+    coconut = "{opening}\n{links}\n1 trái dừa\n{links}\n{closing}"
+    at = 1 + links.lines().size
+    expect shown([coconut], at) is not none and shown([coconut, pineapple], at) is none
+    expect shown([pineapple, coconut], 1) is none
+  }
+}
+
+test "nor does a link on a line of stars, or on one of its own beside them" {
+  coconut = "a.com ***\n{opening} và 1 trái dừa"
+  pineapple = "b.com\n***\n{opening} và 1 trái dứa"
+  expect shown([coconut, pineapple], 1) is none and shown([pineapple, coconut], 2) is none
+}
+
+test "the words beyond a link, and a line of stars, still tell twins apart" {
+  coconut = "{opening} và 1 trái dừa"
+  pineapple = "{opening} và 1 trái dứa"
+  expect shown(["{coconut}\na.com\n{closing}", "{pineapple}\na.com\nChanh"], 0)
+    == some([coconut, "a.com", closing])
+  expect shown(["{coconut}\n***", pineapple], 0) is not none
+}
