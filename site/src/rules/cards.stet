@@ -125,6 +125,44 @@ pub fn Card.words(self) -> List<Word> {
   @passages.flat_map(passage => passage.line.words)
 }
 
+// The dish's name, as it's drawn above one of the passages.
+pub fn Card.heading(self, passage: Size, is_checked: Bool) -> List<Word> {
+  require passage < @passages.size
+  spec name = @passages[passage].title.words
+
+  // Until the card is checked, it gives away no answer.
+  claim is_checked or every word in result {
+    every blank in @blanks {
+      if word.syllable is some(shown) and has_same_letters(shown, blank.answer.original) {
+        not shown.has_marks()
+      }
+    }
+  }
+
+  // It loses nothing but the marks of those words, and a line's card has them back once it's
+  // checked.
+  claim result.size == name.size and every at, word in name {
+    result[at] == word
+      or (word.syllable is some(syllable)
+        and result[at] == Word { ..word, syllable: syllable.stripped() }
+        and any blank in @blanks { has_same_letters(syllable, blank.answer.original) })
+  }
+
+  claim if is_checked and @topic == :line { result == name }
+
+  @passages[passage].title.words.map(word => match word.syllable {
+    some(syllable) if @topic != :line and @has_blank_like(syllable) => Word {
+      ..word,
+      syllable: syllable.stripped(),
+    }
+    else => word
+  })
+}
+
+fn Card.has_blank_like(self, syllable: Syllable) -> Bool {
+  @blanks.any(blank => has_same_letters(syllable, blank.answer.original))
+}
+
 pub fn Card.answers(self) -> List<Answer> { @blanks.map(blank => blank.answer) }
 
 pub fn Card.is_begun(self) -> Bool { @blanks.any(blank => blank.answer.given.has_marks()) }

@@ -2,6 +2,7 @@
 import ../rules/cards { Topic }
 import ../rules/lines { Line }
 import ../rules/syllable { Syllable }
+import ../rules/words { Word }
 
 pub view Inked(syllable: Syllable) {
   for at, letter in syllable.letters key at {
@@ -15,8 +16,8 @@ pub view Inked(syllable: Syllable) {
 }
 
 // The syllables that `hiding` asks for are drawn bare.
-pub view InkedLine(line: Line, hiding: Topic? = none) {
-  for at, word in line.words key at {
+pub view InkedWords(words: [Word], hiding: Topic? = none) {
+  for at, word in words key at {
     {word.before}
     match word.syllable {
       some(syllable) if hiding?.asks_for(syllable) else false => "{syllable.stripped().written()}"
@@ -25,6 +26,10 @@ pub view InkedLine(line: Line, hiding: Topic? = none) {
     }
     {word.after}
   }
+}
+
+pub view InkedLine(line: Line, hiding: Topic? = none) {
+  <InkedWords words={line.words} hiding={hiding}/>
 }
 
 pub view InkedText(text: Str) { <InkedLine line={Line.of(text)}/> }

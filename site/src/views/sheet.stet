@@ -1,19 +1,14 @@
 // Draws a card's passages, like a page from the recipe book.
 import ../rules/cards { Card, Topic }
 import ../rules/lines { Line }
-import ./ink { InkedLine }
+import ./ink { InkedLine, InkedWords }
 
 // `blank` draws the syllable that has that position among the card's blanks.
-pub view Sheet(card: Card, blank: view(Size)) {
+pub view Sheet(card: Card, is_checked: Bool = false, blank: view(Size)) {
   <div class="sheet" class.is-pair={card.passages.size > 1} lang="vi">
     for number, passage in card.passages key number {
       <article>
-        <h2>
-          <InkedLine
-            line={passage.title}
-            hiding={if card.topic == :line { none } else { card.topic }}
-          />
-        </h2>
+        <h2><InkedWords words={card.heading(number, is_checked)}/></h2>
         <Surroundings lines={passage.before} topic={card.topic}/>
         <p class="asked">
           for at, word in passage.line.words key at {
