@@ -150,12 +150,12 @@ pub fn Card.heading(self, passage: Size, is_checked: Bool) -> List<Word> {
 
   claim if is_checked and @topic == :line { result == name }
 
-  @passages[passage].title.words.map(word => match word.syllable {
-    some(syllable) if @topic != :line and @has_blank_like(syllable) => Word {
-      ..word,
-      syllable: syllable.stripped(),
-    }
-    else => word
+  words = @passages[passage].title.words
+  if is_checked and @topic == :line { return words }
+  words.map(word => if word.syllable is some(syllable) and @has_blank_like(syllable) {
+    Word { ..word, syllable: syllable.stripped() }
+  } else {
+    word
   })
 }
 

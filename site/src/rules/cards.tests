@@ -1,4 +1,7 @@
+import unicode
+import ./collection { Collection }
 import ./helpers { collection_of, word }
+import ./recipes { Recipe }
 
 fn card_about(topic: Topic) -> Card {
   collection = collection_of(["Bỏ 200 g thịt bò vào nồi\nNấu năm phút"])
@@ -20,4 +23,13 @@ test "a card about lookalikes asks only for those, and is right when they all ar
   expect not card.is_right()
   card.write(1, word("bò"))
   expect card.is_right()
+}
+
+test "the heading is bare by its letters, whatever its capitals, marks or encoding" {
+  title = unicode.nfd("BÒ Đỏ nấu phở, bó (nồi2)")
+  text = "Bỏ thịt do mẹ mua vào nồi pho.com nhé"
+  collection = Collection.of([Recipe { id: "1", title, text }])
+  card = Card(:line, [collection.passage(collection.asked[0][0])])
+  expect card.heading(0, false).filter_map(it => it.syllable?.written())
+    == ["BO", "Do", "nấu", "phở", "bo", "noi"]
 }
