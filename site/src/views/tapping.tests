@@ -62,6 +62,12 @@ test "a whole line can be restored and checked from the keyboard" {
   expect asked(tab) == ["Cho 200 g cá va ca chua."]
 }
 
+test "the keys work with Shift, and the capitals stay the recipe's" {
+  tab = open_with(["Đổ nước vào nồi rồi đun cho nước sôi"], "/recipes/r1/practice")
+  press_all(tab, "shift+d shift+o shift+r right shift+w shift+s")
+  expect asked(tab) == ["Đổ nước vao noi roi dun cho nuoc soi"]
+}
+
 test "the keys still work after a button is clicked" {
   tab = open_with([soup], "/recipes/r1/practice")
   tap_all(tab, ["đ"])
