@@ -68,6 +68,27 @@ test "the keys work with Shift, and the capitals stay the recipe's" {
   expect asked(tab) == ["Đổ nước vao noi roi dun cho nuoc soi"]
 }
 
+// What a key makes of a word with a tone, and of two without, which have every vowel between them.
+fn after_pressing(tab: BrowserTab, keys: Str) -> List<Text> {
+  tab.reload()
+  press_all(tab, "s {keys} right {keys} right {keys}")
+  asked(tab)
+}
+
+test "every letter does the same with Shift, and nothing with Ctrl, Alt or Meta" {
+  set_time_limit(120s)
+  tab = open_with(["Đậu đen nước\nNgâm qua đêm cho mềm"], "/recipes/r1/practice")
+  untouched = after_pressing(tab, "")
+  for letter in "abcdefghijklmnopqrstuvwxyz".chars {
+    plain = after_pressing(tab, "{letter}")
+    expect (letter, plain != untouched) == (letter, "sfrxjzaeowd".contains("{letter}"))
+    expect (letter, after_pressing(tab, "shift+{letter}")) == (letter, plain)
+    for held in ["ctrl", "alt", "meta", "ctrl+shift", "alt+shift", "meta+shift"] {
+      if plain != untouched { expect after_pressing(tab, "{held}+{letter}") == untouched }
+    }
+  }
+}
+
 test "the keys still work after a button is clicked" {
   tab = open_with([soup], "/recipes/r1/practice")
   tap_all(tab, ["đ"])
