@@ -50,7 +50,12 @@ const line_keys = [
   Command { id: (), label: "Check", keys: "enter" },
 ]
 
-pub const commands = telex[..] + vni + moves
+// It's natural to hold Shift for a capital, though the capitals stay the recipe's.
+fn with_shift(command: Command<Move>) -> Command<Move> {
+  Command { ..command, keys: shortcuts.Keys.of("shift+{command.keys}") else panic("not a key") }
+}
+
+pub const commands = telex[..] + telex.map(with_shift) + vni + moves
 
 pub view KeysButton() {
   var is_open = false

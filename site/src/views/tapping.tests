@@ -68,16 +68,19 @@ test "the keys work with Shift, and the capitals stay the recipe's" {
   expect asked(tab) == ["Đổ nước vao noi roi dun cho nuoc soi"]
 }
 
-// What a key makes of a word with a tone, and of two without, which have every vowel between them.
-fn after_pressing(tab: BrowserTab, keys: Str) -> List<Text> {
-  tab.reload()
-  press_all(tab, "s {keys} right {keys} right {keys}")
-  asked(tab)
+// What the keys make of a word that has a tone. It's cleared again afterward.
+fn after_pressing(tab: BrowserTab, keys: Str) -> Text {
+  press_all(tab, "s {keys}")
+  written = tab.texts(css(".tile"))[0]
+  tab.press("backspace")
+  written
 }
 
 test "every letter does the same with Shift, and nothing with Ctrl, Alt or Meta" {
   set_time_limit(120s)
-  tab = open_with(["Đậu đen nước\nNgâm qua đêm cho mềm"], "/recipes/r1/practice")
+
+  // It's no word, but it has a letter for every key.
+  tab = open_with(["Đoae\nNgâm qua đêm cho mềm rồi đem nấu"], "/recipes/r1/practice")
   untouched = after_pressing(tab, "")
   for letter in "abcdefghijklmnopqrstuvwxyz".chars {
     plain = after_pressing(tab, "{letter}")
