@@ -1,5 +1,5 @@
-import test_tabs { BrowserTab, css, open_tab }
-import ../helpers { open_with, soup }
+import test_tabs { BrowserTab, css, open_tab, role }
+import ../helpers { open_with, restore_first_line, soup }
 
 with test_tabs
 
@@ -89,4 +89,35 @@ test "answers from two tabs are all counted" {
 
   first.visit("/progress")
   expect first.is_visible("From your last 10 syllables.")
+}
+
+const notice = "Your saved progress couldn’t be read, so it starts afresh."
+
+// Checks one card, and returns the progress that was saved.
+fn save_progress(tab: BrowserTab) -> Text {
+  tab.visit("/recipes/r1/practice")
+  restore_first_line(tab)
+  tab.stored(:local, "progress") else panic("nothing was saved")
+}
+
+fn alerts(tab: BrowserTab, address: Str) -> List<Text> {
+  tab.visit(address)
+  tab.texts(role(:alert))
+}
+
+test "she's told if her progress can't be read, and can go on practicing" {
+  tab = open_with([soup, soup], "/")
+  expect alerts(tab, "/") == [] and alerts(tab, "/progress") == []
+  tab.store(:local, "progress", save_progress(tab).first_bytes(40))
+  tab.reload()
+  expect alerts(tab, "/progress") == [notice] and alerts(tab, "/") == [notice]
+  expect tab.texts(css(".dish h3")) == ["Món 1", "Món 2"]
+
+  tab.click("Practice Món 1")
+  restore_first_line(tab)
+  tab.click("Leave this round")
+  tab.click("Progress")
+  expect tab.is_visible("From your last 5 syllables.") and not tab.is_visible(notice)
+  tab.reload()
+  expect tab.is_visible("From your last 5 syllables.") and not tab.is_visible(notice)
 }
