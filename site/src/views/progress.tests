@@ -121,3 +121,37 @@ test "she's told if her progress can't be read, and can go on practicing" {
   tab.reload()
   expect tab.is_visible("From your last 5 syllables.") and not tab.is_visible(notice)
 }
+
+test "progress that's cut short anywhere, or has the wrong shape, is never lost in silence" {
+  set_time_limit(120s)
+  tab = open_with([soup], "/")
+  saved = save_progress(tab)
+  var damaged: List<Text> = ["[]", "7", saved.replace("restored", "done"), saved + "}"]
+  for size in 0..saved.size { damaged.push(saved.first_bytes(size)) }
+
+  tab.visit(each("/", "/progress"))
+  for text in damaged {
+    tab.store(:local, "progress", saved)
+    expect not tab.is_visible(notice)
+    tab.store(:local, "progress", text)
+    expect (text, tab.is_visible(notice)) == (text, true)
+  }
+}
+
+test "she's still told if she saves over it before she comes to either screen" {
+  tab = open_with([soup], "/recipes/r1/practice")
+  tab.store(:local, "progress", "\{")
+  tab.reload()
+  for _ in 0..each(1, 2) {
+    if each(true, false) {
+      tab.click("Skip")
+    } else {
+      for key in ["s", "enter", "enter"] { tab.press(key) }
+    }
+  }
+
+  tab.click("Leave this round")
+  expect tab.is_visible(notice)
+  tab.click("Progress")
+  expect tab.is_visible(notice)
+}
