@@ -9,13 +9,34 @@ live saved = storage.slot("progress", Progress {})
 
 pub live progress = @saved.value
 
+// A save writes over progress that couldn't be read. If the page opened on a round, that's before
+// she has been told, so the loss is remembered until the first save after she has.
+var was_told = false
+var is_loss_untold = false
+
+pub live is_lost = @saved.is_unreadable or @is_loss_untold
+
+pub fn note_told() { @was_told = true }
+
+fn before_saving() {
+  @is_loss_untold = @is_lost and not @was_told
+  @was_told = false
+}
+
 pub fn record(card: Card, collection: Collection) {
+  before_saving()
   @saved.change(progress => progress.record(card, collection))
 }
 
-pub fn skip(card: Card) { @saved.change(progress => progress.skip(card)) }
+pub fn skip(card: Card) {
+  before_saving()
+  @saved.change(progress => progress.skip(card))
+}
 
-pub fn start_over() { @saved.set(Progress {}) }
+pub fn start_over() {
+  before_saving()
+  @saved.set(Progress {})
+}
 
 pub type Method = tapping | typing
 Method is Json

@@ -6,10 +6,12 @@ import ../state/library
 import ../state/notebook
 import ./ink { InkedLine, InkedText }
 import ./layout { Layout }
+import ./lost_progress { LostProgress }
 import ./meter { Meter }
 
 view Home() at "/" in Layout {
   <title>"Putting the Accents Back"</title>
+  <LostProgress/>
   <Welcome/>
   <section class="stack">
     <header class="heading">

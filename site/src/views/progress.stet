@@ -10,6 +10,7 @@ import ../state/notebook
 import ./contour { Contour }
 import ./ink { Inked }
 import ./layout { Layout }
+import ./lost_progress { LostProgress }
 import ./meter { Meter }
 import ./missed_words { MissedWords }
 
@@ -37,6 +38,7 @@ view ProgressScreen() at "/progress" in Layout {
       <button class="ghost" on.click={start_over()}>"Start over"</button>
     }
   </header>
+  <LostProgress/>
   if @answers.is_empty() {
     <div class="empty">
       <p>
