@@ -2,7 +2,10 @@
 import unicode
 import ./reading { decomposed, less_marks }
 import ./syllable { text_of }
-import ./words { Word, joined, split_runs, split_words, starts_with_letter, unread_words }
+import ./words {
+  Word, joined, split_runs, split_words, starts_with_letter, texts_of, texts_outside_links,
+  unread_words,
+}
 
 pub const max_line_words = 16
 
@@ -63,11 +66,22 @@ fn spelled_words(words: [Word]) -> Text {
 pub fn Line.has_marks(self) -> Bool { @words.any(word => word.syllable?.has_marks() else false) }
 
 pub fn Line.links(self) -> List<Text> {
+  claim every run in split_runs(@text) { not run.is_link or result.has(run.text) }
+
   split_runs(@text).filter(run => run.is_link).map(run => run.text)
 }
 
 pub spec fn Line.has_word(self, bare: Str, spelling: Str) -> Bool {
   any word in @words { word.is_spelled(bare, spelling) }
+}
+
+// Only a line's words are asked, listed, counted and compared, and none of them is from a link.
+pub proof fn links_give_no_words(line: Line) {
+  claim if split_words(line.text) returns _ {
+    texts_of(line.words) == texts_outside_links(split_runs(line.text))
+  }
+
+  prove line.words == split_words(line.text) by { unfold are_words_of }
 }
 
 // When a line is drawn bare, only its syllables change, and each is what was pasted there, less its

@@ -55,28 +55,19 @@ pub fn passage_at(dishes: [Dish], place: Place) -> Passage? {
   // Wherever else the collection has this passage's bare letters, the answer is the same.
   claim if result is some(passage) {
     every dish in dishes {
-      every at, line in dish.lines {
-        if reads_as(passage.before, passage.line, passage.after, dish.lines, at) {
-          line.spelling == passage.line.spelling
-        }
-      }
+      has_one_answer(passage.before, passage.line, passage.after, dish.lines)
     }
   }
 
   // That's still so when the lines that are only links are taken out of both.
   claim if result is some(passage) {
     every dish in dishes {
-      every at, line in less_links(dish.lines) {
-        if reads_as(
-          less_links(passage.before),
-          passage.line,
-          less_links(passage.after),
-          less_links(dish.lines),
-          at,
-        ) {
-          line.spelling == passage.line.spelling
-        }
-      }
+      has_one_answer(
+        less_links(passage.before),
+        passage.line,
+        less_links(passage.after),
+        less_links(dish.lines),
+      )
     }
   }
 
@@ -90,6 +81,16 @@ pub fn passage_at(dishes: [Dish], place: Place) -> Passage? {
     after: dish.lines[place.line + 1..to],
   }
 }
+
+spec fn has_one_answer(before: [Line], asked: Line, after: [Line], lines: [Line]) -> Bool {
+  opaque
+
+  every at, line in lines {
+    if reads_as(before, asked, after, lines, at) { line.spelling == asked.spelling }
+  }
+}
+
+spec fn less_links(lines: [Line]) -> [Line] { lines.filter(line => not line.is_only_links) }
 
 // Whether someone who sees a passage bare could take it for the lines around `at`.
 spec fn reads_as(before: [Line], asked: Line, after: [Line], lines: [Line], at: Int) -> Bool {
@@ -143,18 +144,46 @@ fn window(lines: [Line], at: Size, reach: Int) -> (Int, Int) {
 
 // She can't tell two passages apart by a link, so nor can she by a line of links that one lacks.
 fn could_be_taken_for(before: [Line], asked: Line, after: [Line], lines: [Line]) -> Bool {
-  // Few dishes have a rival, and the others needn't be looked at twice.
+  claim result or has_one_answer(before, asked, after, lines)
+  claim result or has_one_answer(less_links(before), asked, less_links(after), less_links(lines))
+
+  // Few dishes have a rival, and the others needn't be looked at again.
   if not lines.any(line => line.bare == asked.bare and line.spelling != asked.spelling) {
     return false
   }
 
-  has_twin(outlines(before), asked, outlines(after), outlines(lines))
-    or has_twin(
-      outlines_less_links(before),
-      asked,
-      outlines_less_links(after),
-      outlines_less_links(lines),
-    )
+  (above, below, all) = (outlines(before), outlines(after), outlines(lines))
+  if has_twin(above, asked, below, all) { return true }
+  proof no_twin_means_one_answer(before, asked, after, lines, above, below, all)
+
+  (over, under, rest) =
+    (outlines_less_links(before), outlines_less_links(after), outlines_less_links(lines))
+  if has_twin(over, asked, under, rest) { return true }
+  proof no_twin_means_one_answer(
+    less_links(before),
+    asked,
+    less_links(after),
+    less_links(lines),
+    over,
+    under,
+    rest,
+  )
+  false
+}
+
+proof fn no_twin_means_one_answer(
+  before: [Line],
+  asked: Line,
+  after: [Line],
+  lines: [Line],
+  above: [Outline],
+  below: [Outline],
+  all: [Outline],
+) {
+  require above == before.map(outline) and below == after.map(outline) and all == lines.map(outline)
+  require not has_twin(above, asked, below, all)
+
+  claim has_one_answer(before, asked, after, lines)
 }
 
 // What a line is compared by. A list of these is much cheaper to make than one of lines.
@@ -165,10 +194,10 @@ fn outline(line: Line) -> Outline { Outline { bare: line.bare, spelling: line.sp
 fn outlines(lines: [Line]) -> List<Outline> { lines.map(outline) }
 
 fn outlines_less_links(lines: [Line]) -> List<Outline> {
+  claim result == less_links(lines).map(outline)
+
   lines.filter_map(line => if line.is_only_links { none } else { outline(line) })
 }
-
-spec fn less_links(lines: [Line]) -> [Line] { lines.filter(line => not line.is_only_links) }
 
 // Whether `lines` has a run that looks like these when bare, but is marked differently at `asked`.
 fn has_twin(before: [Outline], asked: Line, after: [Outline], lines: [Outline]) -> Bool {

@@ -26,7 +26,15 @@ pub fn fill(take card: Card, text: Str) -> Typed {
 
 // Only the card's own links are passed over, since ca1.com7 is how "cá.Cơm" is typed in VNI.
 fn typed_runs(card: Card, text: Str) -> List<Run> {
+  claim if card.passages.size == 1 and text == card.passages[0].line.text {
+    result == split_runs(text)
+  }
+
   links = card.passages.flat_map(passage => passage.line.links())
+  prove if card.passages.size == 1 and text == card.passages[0].line.text {
+    every run in split_runs(text) { not run.is_link or links.has(run.text) }
+  }
+
   split_runs(text).map(run => Run {
     ..run,
     is_link: run.is_link and links.any(link => are_same_link(link, run.text)),
@@ -108,6 +116,9 @@ pub proof fn the_line_as_pasted_is_right(card: Card, text: Str) {
 
   // An answer is split into words by the same code as a line, so the same text has the same words.
   prove card.passages[0].line.words == split_words(unicode.nfc(text)) by { unfold are_words_of }
+  prove split_words(unicode.nfc(text)) == read_words(split_runs(unicode.nfc(text))) by {
+    unfold split_words
+  }
 }
 
 pub proof fn equivalent_answers_are_read_alike(card: Card, a: Str, b: Str) {

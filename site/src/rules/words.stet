@@ -9,7 +9,11 @@ import ./syllable { Syllable, has_same_letters, nucleus }
 // that has no `syllable`, such as "ml" or "sauce", is always shown as it was pasted.
 pub data Word { before: Text = "", text: Text = "", after: Text = "", syllable: Syllable? = none }
 
-pub fn Word.whole(self) -> Text { "{@before}{@text}{@after}" }
+pub fn Word.whole(self) -> Text {
+  claim result == joined([self])
+
+  "{@before}{@text}{@after}"
+}
 
 // Its text as she'd type it, without invisible characters or other typefaces.
 pub fn Word.as_seen(self) -> Text { unicode.nfc(decomposed(@text).map(c => "{c}").join("")) }
@@ -59,15 +63,15 @@ pub fn split_runs(text: Str) -> List<Run> {
   claim every run in result { run.is_link == is_link(run.text) }
 
   // A run is whole, so no link is judged by a part of it.
-  claim every at, run in result {
-    (every c in run.text.chars { not c.is_space() })
-      and (every c in run.spaces.chars { c.is_space() })
-      and (at == result.size - 1 or not run.spaces.is_empty())
-  }
+  claim every run in result { run.is_split_at_a_space() }
+  claim every at in 1..result.size { not result[at - 1].spaces.is_empty() }
 
   var runs = List<Run>(), rest = text
   while not rest.is_empty() {
     invariant text_of_runs(runs) + rest == text
+    invariant every run in runs { run.is_split_at_a_space() }
+    invariant every at in 1..runs.size { not runs[at - 1].spaces.is_empty() }
+    invariant rest.is_empty() or runs.is_empty() or not runs[runs.size - 1].spaces.is_empty()
 
     (run, tail) = span(rest, c => not c.is_space())
     (spaces, next) = span(tail, c => c.is_space())
@@ -78,10 +82,15 @@ pub fn split_runs(text: Str) -> List<Run> {
   runs
 }
 
-spec fn text_of_runs(runs: [Run]) -> [u8] { runs.map(run => run.whole()).join("") }
+spec fn Run.is_split_at_a_space(self) -> Bool {
+  (every c in @text.chars { not c.is_space() }) and (every c in @spaces.chars { c.is_space() })
+}
+
+spec fn text_of_runs(runs: [Run]) -> [u8] { runs.flat_map(run => run.text + run.spaces) }
 
 pub fn split_words(text: Str) -> List<Word> {
   claim joined(result) == text
+  claim texts_of(result) == texts_outside_links(split_runs(text))
   claim every word in result { word.is_read_from_its_text() }
   claim every word in result { word.text.is_empty() or starts_with_letter(word.text) }
 
@@ -90,6 +99,7 @@ pub fn split_words(text: Str) -> List<Word> {
 
 pub fn read_words(runs: [Run]) -> List<Word> {
   claim joined(result) == text_of_runs(runs)
+  claim texts_of(result) == texts_outside_links(runs)
   claim every word in result { word.is_read_from_its_text() }
   claim every word in result { word.text.is_empty() or starts_with_letter(word.text) }
 
@@ -104,27 +114,54 @@ pub fn read_words(runs: [Run]) -> List<Word> {
 // that has no words gives one, whose `text` is empty.
 pub fn unread_words(runs: [Run]) -> List<Word> {
   claim joined(result) == text_of_runs(runs)
+  claim texts_of(result) == texts_outside_links(runs)
   claim not result.is_empty()
   claim every word in result { word.text.is_empty() or starts_with_letter(word.text) }
 
   var words = List<Word>(), gap = ""
-  for run in runs {
-    var found = if run.is_link { List<Word>() } else { words_in_run(run.whole()) }
-    if found.is_empty() {
-      gap.add(run.whole())
-    } else {
-      found[0].before = replace(edit gap, "") + found[0].before
-      words.append(found)
-    }
+  for at, run in runs {
+    invariant joined(words) + gap == text_of_runs(runs[..at])
+    invariant texts_of(words) == texts_outside_links(runs[..at])
+    invariant every word in words { starts_with_letter(word.text) }
 
-    if run.is_link and not words.is_empty() {
-      words[words.size - 1].after.add(replace(edit gap, ""))
+    prove text_of_runs(runs[..at + 1]) == text_of_runs(runs[..at]) + run.text + run.spaces
+    found = if run.is_link { List<Word>() } else { words_in_run(run.whole()) }
+    if not found.is_empty() {
+      words.append(with_opening(gap, found))
+      gap = ""
+    } else if run.is_link and not words.is_empty() {
+      add_ending(edit words, "{gap}{run.whole()}")
+      gap = ""
+    } else {
+      gap.add(run.whole())
     }
   }
 
   if words.is_empty() { return [Word { before: gap }] }
-  words[words.size - 1].after.add(gap)
+  add_ending(edit words, gap)
   words
+}
+
+fn with_opening(opening: Str, take words: List<Word>) -> List<Word> {
+  require not words.is_empty()
+  claim joined(result) == opening + joined(old words)
+  claim result.map(word => word.text) == (old words).map(word => word.text)
+
+  spec was = words
+  words[0].before = opening + words[0].before
+  prove words == [words[0]] + was[1..] and was == [was[0]] + was[1..]
+  words
+}
+
+fn add_ending(edit words: List<Word>, ending: Str) {
+  require not words.is_empty()
+  claim joined(words) == joined(old words) + ending
+  claim words.map(word => word.text) == (old words).map(word => word.text)
+
+  last = words.size - 1
+  spec was = words
+  words[last].after.add(ending)
+  prove words == was[..last] + [words[last]] and was == was[..last] + [was[last]]
 }
 
 // A word begins with a letter, since the mark that follows an emoji isn't one.
@@ -154,7 +191,18 @@ fn words_in_run(text: Str) -> List<Word> {
   words
 }
 
-pub spec fn joined(words: [Word]) -> [u8] { words.map(word => word.whole()).join("") }
+pub spec fn joined(words: [Word]) -> [u8] {
+  words.flat_map(word => word.before + word.text + word.after)
+}
+
+pub spec fn texts_of(words: [Word]) -> [Text] {
+  words.map(word => word.text).filter(text => not text.is_empty())
+}
+
+// The words of each run that isn't a link, and no others.
+pub spec fn texts_outside_links(runs: [Run]) -> [Text] {
+  runs.filter(run => not run.is_link).flat_map(run => texts_of(words_in_run(run.whole())))
+}
 
 spec fn has_no_letters(text: Str) -> Bool {
   every c in text.chars { not is_letter(c) }
