@@ -80,8 +80,6 @@ pub proof fn links_give_no_words(line: Line) {
   claim if split_words(line.text) returns _ {
     texts_of(line.words) == texts_outside_links(split_runs(line.text))
   }
-
-  prove line.words == split_words(line.text) by { unfold are_words_of }
 }
 
 // When a line is drawn bare, only its syllables change, and each is what was pasted there, less its

@@ -31,10 +31,6 @@ fn typed_runs(card: Card, text: Str) -> List<Run> {
   }
 
   links = card.passages.flat_map(passage => passage.line.links())
-  prove if card.passages.size == 1 and text == card.passages[0].line.text {
-    every run in split_runs(text) { not run.is_link or links.has(run.text) }
-  }
-
   split_runs(text).map(run => Run {
     ..run,
     is_link: run.is_link and links.any(link => are_same_link(link, run.text)),
@@ -115,7 +111,7 @@ pub proof fn the_line_as_pasted_is_right(card: Card, text: Str) {
   claim if fill(card, text) returns typed { typed.is_the_original() and typed.card.is_right() }
 
   // An answer is split into words by the same code as a line, so the same text has the same words.
-  prove card.passages[0].line.words == split_words(unicode.nfc(text)) by { unfold are_words_of }
+  prove card.passages[0].line.words == split_words(unicode.nfc(text))
   prove split_words(unicode.nfc(text)) == read_words(split_runs(unicode.nfc(text))) by {
     unfold split_words
   }

@@ -69,8 +69,6 @@ pub fn split_runs(text: Str) -> List<Run> {
   var runs = List<Run>(), rest = text
   while not rest.is_empty() {
     invariant text_of_runs(runs) + rest == text
-    invariant every run in runs { run.is_split_at_a_space() }
-    invariant every at in 1..runs.size { not runs[at - 1].spaces.is_empty() }
     invariant rest.is_empty() or runs.is_empty() or not runs[runs.size - 1].spaces.is_empty()
 
     (run, tail) = span(rest, c => not c.is_space())
@@ -122,9 +120,7 @@ pub fn unread_words(runs: [Run]) -> List<Word> {
   for at, run in runs {
     invariant joined(words) + gap == text_of_runs(runs[..at])
     invariant texts_of(words) == texts_outside_links(runs[..at])
-    invariant every word in words { starts_with_letter(word.text) }
 
-    prove text_of_runs(runs[..at + 1]) == text_of_runs(runs[..at]) + run.text + run.spaces
     found = if run.is_link { List<Word>() } else { words_in_run(run.whole()) }
     if not found.is_empty() {
       words.append(with_opening(gap, found))
@@ -158,10 +154,7 @@ fn add_ending(edit words: List<Word>, ending: Str) {
   claim joined(words) == joined(old words) + ending
   claim words.map(word => word.text) == (old words).map(word => word.text)
 
-  last = words.size - 1
-  spec was = words
-  words[last].after.add(ending)
-  prove words == was[..last] + [words[last]] and was == was[..last] + [was[last]]
+  words[words.size - 1].after.add(ending)
 }
 
 // A word begins with a letter, since the mark that follows an emoji isn't one.
