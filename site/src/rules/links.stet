@@ -18,9 +18,8 @@ fn has_domain(run: Str, domain: Str) -> Bool {
     .any(rest => not (rest.char_list().first().map(is_letter) else false))
 }
 
-// Capitals and punctuation are never marked, in a link or out of one.
-pub fn are_same_link(a: Str, b: Str) -> Bool { letters_and_digits(a) == letters_and_digits(b) }
-
-fn letters_and_digits(link: Str) -> List<Char> {
+// What a typed link is known by. Capitals and punctuation are never marked, in a link or out of
+// one.
+pub fn link_key(link: Str) -> List<Char> {
   unicode.lower(link).char_list().filter(c => is_letter(c) or c.is_digit())
 }

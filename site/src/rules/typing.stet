@@ -6,7 +6,7 @@ import ./encodings { are_equivalent, equivalent_texts_compose_alike }
 import ./keys { Stroke, stroke_of, struck }
 import ./letters { Letter }
 import ./lines { are_words_of }
-import ./links { are_same_link }
+import ./links { link_key }
 import ./marking { Answer }
 import ./reading { add_accent, decomposed, letter_of, read_syllable }
 import ./syllable { Syllable, has_same_letters }
@@ -30,11 +30,8 @@ fn typed_runs(card: Card, text: Str) -> List<Run> {
     result == split_runs(text)
   }
 
-  links = card.passages.flat_map(passage => passage.line.links())
-  split_runs(text).map(run => Run {
-    ..run,
-    is_link: run.is_link and links.any(link => are_same_link(link, run.text)),
-  })
+  keys = Set.of(card.passages.flat_map(passage => passage.line.links()).map(link => link_key(link)))
+  split_runs(text).map(run => Run { ..run, is_link: run.is_link and keys.has(link_key(run.text)) })
 }
 
 fn fill_from(take card: Card, typed: [Word]) -> Typed {
