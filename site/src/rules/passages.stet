@@ -3,6 +3,8 @@
 import ./lines { Line }
 import ./words { starts_with_letter }
 
+part proofs/passages
+
 pub const min_words_shown = 8
 
 // The most lines that are shown on either side.
@@ -169,21 +171,6 @@ fn could_be_taken_for(before: [Line], asked: Line, after: [Line], lines: [Line])
     rest,
   )
   false
-}
-
-proof fn no_twin_means_one_answer(
-  before: [Line],
-  asked: Line,
-  after: [Line],
-  lines: [Line],
-  above: [Outline],
-  below: [Outline],
-  all: [Outline],
-) {
-  require above == before.map(outline) and below == after.map(outline) and all == lines.map(outline)
-  require not has_twin(above, asked, below, all)
-
-  claim has_one_answer(before, asked, after, lines)
 }
 
 // What a line is compared by. A list of these is much cheaper to make than one of lines.

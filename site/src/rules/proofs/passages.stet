@@ -1,0 +1,17 @@
+// Why searching the outlines of lines is as good as searching the lines.
+part of passages
+
+proof fn no_twin_means_one_answer(
+  before: [Line],
+  asked: Line,
+  after: [Line],
+  lines: [Line],
+  above: [Outline],
+  below: [Outline],
+  all: [Outline],
+) {
+  require above == before.map(outline) and below == after.map(outline) and all == lines.map(outline)
+  require not has_twin(above, asked, below, all)
+
+  claim has_one_answer(before, asked, after, lines)
+}
