@@ -1,11 +1,11 @@
 // All that's worked out from the recipes: which lines can be asked, and which words look alike.
 import unicode
 import ./encodings { are_equivalent, equivalent_texts_compose_alike }
-import ./families { Family, find_families, is_at, is_listed }
+import ./families { Family, drop_lone_words, find_families, is_at, is_listed }
 import ./lines { Line, split_lines }
 import ./passages { Dish, Passage, Place, has_place, passage_at, reach_for }
 import ./recipes { Recipe }
-import ./syllable { Syllable }
+import ./syllable { Syllable, Term }
 
 pub type Collection {
   pub readonly dishes: List<Dish>,
@@ -13,7 +13,10 @@ pub type Collection {
   // For each dish, the places of the lines that can be asked.
   pub readonly asked: List<List<Place>>,
 
-  // By their bare letters.
+  // The words of those lines, by their bare letters.
+  vocabulary: Map<Text, Family>,
+
+  // The same, less the words that have no lookalike.
   pub readonly families: Map<Text, Family>,
 }
   claim @asked.size == @dishes.size
@@ -21,6 +24,10 @@ pub type Collection {
     every place: Place {
       places.has(place) == (place.dish == dish and can_ask(@dishes, place))
     }
+  }
+
+  claim every bare: Text, spelling: Text, place: Place {
+    is_listed(@vocabulary, bare, spelling, place) == is_asked_in(@dishes, place, bare, spelling)
   }
 
   claim every bare, family in @families { family.bare == bare and family.entries.size >= 2 }
@@ -60,8 +67,10 @@ pub fn Collection.of(recipes: [Recipe]) -> Collection {
   }
 
   prove every place in all_asked { can_ask(dishes, place) }
-  families = find_families(dishes, all_asked)
-  Collection { dishes, asked, families }
+  vocabulary = find_families(dishes, all_asked)
+  var families = copy vocabulary
+  drop_lone_words(edit families)
+  Collection { dishes, asked, vocabulary, families }
 }
 
 // Many fonts draw combining accents badly, so the text is composed, which changes no letter.
@@ -123,6 +132,23 @@ pub fn Collection.places_of(self, bare: Str, spelling: Str) -> List<Place> {
 
   family = @families.get(bare) else return []
   family.entries.first_where(entry => entry.spelling == spelling)?.places else []
+}
+
+// The lines that have the word and can be asked, whether or not it has a lookalike.
+pub fn Collection.lines_with(self, term: Term) -> [Place] {
+  claim every place: Place {
+    result.has(place) == is_asked_in(@dishes, place, term.bare, term.spelling)
+  }
+
+  family = @vocabulary.get(term.bare) else return []
+  at = family.entries.find_where(entry => entry.spelling == term.spelling) else return []
+  family.entries[at].places
+}
+
+pub fn Collection.has(self, term: Term) -> Bool {
+  claim result == any place: Place { is_asked_in(@dishes, place, term.bare, term.spelling) }
+
+  not @lines_with(term).is_empty()
 }
 
 pub fn Collection.is_lookalike(self, word: Syllable) -> Bool {

@@ -55,3 +55,16 @@ test "the oC of 180oC isn't a lookalike of ốc, nor is an emoji one of ì" {
   text = "ℹ\u{fe0f} Nướng ốc ở 180oC, đừng để ì trong lò"
   expect families(collection_of([text])) == []
 }
+
+test "any word is found in the lines that can be asked, however it's written there" {
+  collection = collection_of([
+    "Hòa đường với nước ấm\ncho tan het\nRồi HOÀ thêm, hoa\u{300} cho đều",
+    "Hòa bột",
+  ])
+  expect collection.lines_with(word("hoà").term())
+    == [Place { dish: 0, line: 0 }, Place { dish: 0, line: 2 }]
+  expect collection.has(word("đường").term()) and collection.has(word("cho").term())
+
+  // One is in a line with no marks, one in a line with too little around it, and one is nowhere.
+  for text in ["tan", "bột", "hoa"] { expect not collection.has(word(text).term()) }
+}

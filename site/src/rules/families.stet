@@ -1,4 +1,4 @@
-// Finds the words that look alike when they're bare.
+// Finds where each word is, and which ones look alike when they're bare.
 import ./lines { Line }
 import ./passages { Dish, Place, has_place }
 
@@ -24,24 +24,13 @@ pub spec fn is_at(dishes: [Dish], place: Place, bare: Str, spelling: Str) -> Boo
   has_place(dishes, place) and dishes[place.dish].lines[place.line].has_word(bare, spelling)
 }
 
-// The families of two or more words in the lines at these places, by their bare letters.
+// Every word of the lines at these places, by its bare letters.
 pub fn find_families(dishes: [Dish], places: [Place]) -> Map<Text, Family> {
   require every place in places { has_place(dishes, place) }
-  claim every bare, family in result { family.bare == bare and family.entries.size >= 2 }
+  claim every bare, family in result { family.bare == bare }
   claim every bare: Text, spelling: Text, place: Place {
-    if is_listed(result, bare, spelling, place) {
-      places.has(place) and is_at(dishes, place, bare, spelling)
-    }
-  }
-
-  claim every bare: Text, one: Text, other: Text, here: Place, there: Place {
-    if one != other
-        and places.has(here)
-        and is_at(dishes, here, bare, one)
-        and places.has(there)
-        and is_at(dishes, there, bare, other) {
-      is_listed(result, bare, one, here)
-    }
+    is_listed(result, bare, spelling, place)
+      == (places.has(place) and is_at(dishes, place, bare, spelling))
   }
 
   var families = Map<Text, Family>()
@@ -54,7 +43,6 @@ pub fn find_families(dishes: [Dish], places: [Place]) -> Map<Text, Family> {
     list_words(edit families, dishes[place.dish].lines[place.line], place)
   }
 
-  drop_lone_words(edit families)
   families
 }
 
@@ -91,7 +79,7 @@ fn Family.add(edit self, spelling: Str, place: Place) {
   if @entries[at].places.last() != place { @entries[at].places.push(place) }
 }
 
-fn drop_lone_words(edit families: Map<Text, Family>) {
+pub fn drop_lone_words(edit families: Map<Text, Family>) {
   claim every bare, family in families {
     family.entries.size >= 2 and (old families).get(bare) == family
   }

@@ -49,6 +49,11 @@ pub fn Syllable.spelling(self) -> Text {
   Syllable { letters }.with_tone(@tone).written()
 }
 
+// A word of her vocabulary, wherever it's written.
+pub data Term { bare: Text, spelling: Text }
+
+pub fn Syllable.term(self) -> Term { Term { bare: @bare(), spelling: @spelling() } }
+
 pub fn Syllable.with_capitals_of(self, other: Syllable) -> Syllable {
   require @letters.size == other.letters.size
 
