@@ -1,16 +1,18 @@
 // A card is one question: some passages, and the syllables in them that she has to restore.
 import ./marking { Answer }
 import ./passages { Passage }
-import ./syllable { Syllable, has_same_letters }
+import ./syllable { Syllable, Term, has_same_letters }
 import ./words { Word }
 
-// A card asks for a whole line, or for just the words that have these bare letters.
-pub type Topic = line | lookalikes(bare: Text)
+// A card asks for a whole line, or for just the words that have the bare letters of a pair or of a
+// word that she missed.
+pub type Topic = line | lookalikes(bare: Text) | review(term: Term)
 
 pub fn Topic.asks_for(self, syllable: Syllable) -> Bool {
   match self {
     :line => true
     :lookalikes(bare) => syllable.bare() == bare
+    :review(term) => syllable.bare() == term.bare
   }
 }
 
@@ -125,8 +127,52 @@ pub fn Card.words(self) -> List<Word> {
   @passages.flat_map(passage => passage.line.words)
 }
 
+// One of the card's lines, as it's drawn apart from its blanks. `due` has the words that are due
+// for review.
+pub fn Card.shown(self, words: [Word], is_checked: Bool, due: [Term]) -> List<Word> {
+  // Until the card is checked, it gives away no answer.
+  claim is_checked or every word in result {
+    every blank in @blanks {
+      if word.syllable is some(shown) and has_same_letters(shown, blank.answer.original) {
+        not shown.has_marks() and word.text == shown.written()
+      }
+    }
+  }
+
+  // A review card has just these syllables bare: its own until it's checked, and any that's due.
+  claim result.size == words.size
+  claim if @topic is :review(term) {
+    every at, word in words {
+      if word.syllable is some(syllable)
+          and (syllable.bare() == term.bare and not is_checked
+            or any other in due { other.bare == syllable.bare() }) {
+        result[at].syllable == syllable.stripped()
+          and result[at].text == syllable.stripped().written()
+      } else {
+        result[at] == word
+      }
+    }
+  }
+
+  hides_own = not (is_checked and @topic is :review(_))
+  words.map(
+    word => if word.syllable is some(syllable)
+        and (hides_own and @topic.asks_for(syllable) or @keeps_back(syllable, due)) {
+      Word { ..word, text: syllable.stripped().written(), syllable: syllable.stripped() }
+    } else {
+      word
+    }
+  )
+}
+
+// A review card mustn't answer one that's still to come.
+fn Card.keeps_back(self, syllable: Syllable, due: [Term]) -> Bool {
+  bare = syllable.bare()
+  @topic is :review(_) and due.any(term => term.bare == bare)
+}
+
 // The dish's name, as it's drawn above one of the passages.
-pub fn Card.heading(self, passage: Size, is_checked: Bool) -> List<Word> {
+pub fn Card.heading(self, passage: Size, is_checked: Bool, due: [Term]) -> List<Word> {
   require passage < @passages.size
   spec name = @passages[passage].title.words
 
@@ -139,24 +185,36 @@ pub fn Card.heading(self, passage: Size, is_checked: Bool) -> List<Word> {
     }
   }
 
-  // It loses nothing but the marks of those words, and a line's card has them back once it's
+  // A review card never gives away a word that's due.
+  claim @topic is not :review(_) or every word in result {
+    every term in due {
+      if word.syllable is some(shown) and shown.bare() == term.bare { not shown.has_marks() }
+    }
+  }
+
+  // It loses nothing but the marks of those words. Only a pair's card keeps its own bare once it's
   // checked.
   claim result.size == name.size and every at, word in name {
     result[at] == word
       or (word.syllable is some(syllable)
         and result[at] == Word { ..word, syllable: syllable.stripped() }
-        and any blank in @blanks { has_same_letters(syllable, blank.answer.original) })
+        and ((not is_checked or @topic is :lookalikes(_))
+            and (any blank in @blanks { has_same_letters(syllable, blank.answer.original) })
+          or @topic is :review(_) and any term in due { term.bare == syllable.bare() }))
   }
 
   claim if is_checked and @topic == :line { result == name }
 
+  hides_own = not is_checked or @topic is :lookalikes(_)
   words = @passages[passage].title.words
-  if is_checked and @topic == :line { return words }
-  words.map(word => if word.syllable is some(syllable) and @has_blank_like(syllable) {
-    Word { ..word, syllable: syllable.stripped() }
-  } else {
-    word
-  })
+  words.map(
+    word => if word.syllable is some(syllable)
+        and (hides_own and @has_blank_like(syllable) or @keeps_back(syllable, due)) {
+      Word { ..word, syllable: syllable.stripped() }
+    } else {
+      word
+    }
+  )
 }
 
 fn Card.has_blank_like(self, syllable: Syllable) -> Bool {
@@ -178,7 +236,9 @@ pub proof fn a_right_card_has_every_syllable(
 ) {
   require passage < card.passages.size and word < card.passages[passage].line.words.size
   require card.passages[passage].line.words[word].syllable == original
-  require card.topic == :line or card.topic == :lookalikes(original.bare())
+  require card.topic == :line
+    or card.topic == :lookalikes(original.bare())
+    or (card.topic is :review(term) and term.bare == original.bare())
 
   claim if card.is_right() {
     any blank in card.blanks {

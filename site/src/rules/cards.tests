@@ -30,6 +30,30 @@ test "the heading is bare by its letters, whatever its capitals, marks or encodi
   text = "Bỏ thịt do mẹ mua vào nồi pho.com nhé"
   collection = Collection.of([Recipe { id: "1", title, text }])
   card = Card(:line, [collection.passage(collection.asked[0][0])])
-  expect card.heading(0, false).filter_map(it => it.syllable?.written())
+  expect card.heading(0, false, []).filter_map(it => it.syllable?.written())
     == ["BO", "Do", "nấu", "phở", "bo", "noi"]
+}
+
+fn drawn(words: [Word]) -> Text {
+  words.map(it => "{it.before}{it.syllable?.written() else it.text}{it.after}").join("")
+}
+
+test "a review card hides its word until it's checked, and the due words even then" {
+  text = "Bỏ thịt bò vào nồi\nBó hành, nấu với THỊT"
+  collection = Collection.of([Recipe { id: "1", title: "Thịt bò nấu", text }])
+  passage = collection.passage(collection.asked[0][0])
+  card = Card(:review(word("bò").term()), [passage])
+  expect given(card) == ["Bo", "bo"]
+
+  due = [word("thịt").term(), word("nối").term()]
+  expect drawn(card.heading(0, false, due)) == "Thit bo nấu"
+  expect drawn(card.shown(passage.line.words, false, due)) == "Bo thit bo vào noi"
+  expect drawn(card.shown(passage.after[0].words, false, due)) == "Bo hành, nấu với THIT"
+  expect drawn(card.heading(0, true, due)) == "Thit bò nấu"
+  expect drawn(card.shown(passage.after[0].words, true, due)) == "Bó hành, nấu với THIT"
+
+  // A pair's card takes no notice of what's due.
+  pair = Card(:lookalikes("bo"), [passage])
+  expect drawn(pair.heading(0, true, due)) == "Thịt bo nấu"
+  expect drawn(pair.shown(passage.after[0].words, true, due)) == "Bo hành, nấu với THỊT"
 }

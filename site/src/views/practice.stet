@@ -30,6 +30,7 @@ view Drill(subject: Subject) {
   live instruction = match (@checked else @round.waiting.first())?.topic {
     some(:line) => "Put the marks back"
     some(:lookalikes(_)) => "Same letters, different words"
+    some(:review(_)) => "A word that you missed"
     none => "End of the round"
   }
 

@@ -8,7 +8,7 @@ pub view Sheet(card: Card, is_checked: Bool = false, blank: view(Size)) {
   <div class="sheet" class.is-pair={card.passages.size > 1} lang="vi">
     for number, passage in card.passages key number {
       <article>
-        <h2><InkedWords words={card.heading(number, is_checked)}/></h2>
+        <h2><InkedWords words={card.heading(number, is_checked, [])}/></h2>
         <Surroundings lines={passage.before} topic={card.topic}/>
         <p class="asked">
           for at, word in passage.line.words key at {
