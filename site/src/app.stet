@@ -10,6 +10,7 @@ import ./views/lookalikes
 import ./views/practice
 import ./views/progress
 import ./views/recipe
+import ./views/review
 
 // No screen moves on from a card without recording it, and so any pair that she confused on it.
 claim before Round.check(card: checked) { notebook.record(card: checked) returned _ }

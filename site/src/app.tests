@@ -16,7 +16,7 @@ test "every screen fits a phone, even with a word that can't be broken" {
   expect not tab.overflows_horizontally(css("html"))
   for address in [
     "/", "/recipes/r1", "/recipes/r1/edit", "/lookalikes", "/lookalikes/ca", "/side-by-side",
-    "/progress",
+    "/progress", "/review",
   ] {
     tab.visit(address)
     expect not tab.overflows_horizontally(css("html"))

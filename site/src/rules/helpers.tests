@@ -12,7 +12,9 @@ import ./syllable { Syllable }
 pub fn word(text: Str) -> Syllable { read_syllable(text) else panic("not a syllable") }
 
 // A day of March 2027, which runs on into April.
-pub fn march(day: Int) -> Day { time.Date { year: 2027, month: 3, day: 1 }.day_number() + day - 1 }
+pub fn march(day: Int) -> Day {
+  time.Date { year: 2027, month: 3, day: 1 }.day_number() + day - 1
+}
 
 // A collection of recipes with these texts, whose ids and titles are "1", "2" and so on.
 pub fn collection_of(texts: [Str]) -> Collection {

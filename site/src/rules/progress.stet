@@ -8,6 +8,7 @@ import ./lines { Line }
 import ./marking { Answer }
 import ./pairs { Pair, confusion, confusions, pairs_in }
 import ./reading { read_syllable }
+import ./review { Day, Review }
 import ./syllable { has_same_letters }
 
 pub type Standing = untried | missed | restored
@@ -30,11 +31,12 @@ pub data Progress {
   lines: Map<Text, Attempt> = Map(),
   mixups: Map<Pair, Mixup> = Map(),
   recent: List<(Text, Text)> = [],
+  review: Review = Review(),
 }
 
 pub Progress is Json
 
-pub fn Progress.record(edit self, card: Card, collection: Collection) {
+pub fn Progress.record(edit self, card: Card, collection: Collection, today: Day) {
   // Each pair that she confused on the card is due, and has no passes to its name.
   claim every blank in card.blanks {
     if confusion(blank.answer, collection) is some(pair) { @is_due(pair) and @passes(pair) == 0 }
@@ -73,7 +75,14 @@ pub fn Progress.record(edit self, card: Card, collection: Collection) {
     if mixup.passes == 1 and card.is_right() and pair.is_on(card) { not @is_due(pair) }
   }
 
+  // A review card restores no line and unmakes none, and is no pass for any pair.
+  claim if card.topic is :review(_) {
+    @lines == old @lines
+      and every pair: Pair { @passes(pair) == old @passes(pair) or @passes(pair) == 0 }
+  }
+
   @turn += 1
+  @review.record(card, today)
   @recent.append(card.answers().map(answer => (answer.original.written(), answer.given.written())))
   @recent.remove_range(0, max(0, @recent.size - answers_kept))
 
@@ -98,13 +107,14 @@ pub fn Progress.record(edit self, card: Card, collection: Collection) {
 }
 
 // A card that's skipped goes to the back of the queue, so that it can't keep the others waiting.
-pub fn Progress.skip(edit self, card: Card) {
+pub fn Progress.skip(edit self, card: Card, today: Day) {
   claim @recent == old @recent
   claim every line: Line { @standing(line) == old @standing(line) }
   claim every pair: Pair { @is_due(pair) == old @is_due(pair) }
   claim every pair: Pair { @passes(pair) == old @passes(pair) }
 
   @turn += 1
+  if card.topic is :review(term) { @review.skip(term, today) }
   if card.topic is :line and card.passages.first() is some(passage) {
     @lines[passage.line.spelling] = Attempt { standing: @standing(passage.line), turn: @turn }
   }

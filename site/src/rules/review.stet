@@ -1,4 +1,5 @@
 // The words that she has missed, and when each comes back.
+import json { Json }
 import time
 import ./cards { Blank, Card }
 import ./collection { Collection }
@@ -19,6 +20,8 @@ pub type Study { missed: Day, passed: List<Day> = [], line: Text, skipped_to: Ra
   claim every at, day in @passed {
     day > if at == 0 { @missed } else { @passed[at - 1] }
   }
+
+pub Study is Json
 
 // A word's place in the queue: a day, and then its order among the words of that day.
 type Rank = (Int, Int)
@@ -43,6 +46,7 @@ fn Study.is_due(self, today: Int) -> Bool { @due() is some(day) and day <= today
 fn Study.rank(self) -> Rank? { @skipped_to else (try @due(), 0) }
 
 pub type Review { pub readonly studies: Map<Term, Study> = Map() }
+pub Review is Json
 
 pub fn Review.new() -> Review { Review {} }
 

@@ -1,4 +1,4 @@
-import ./helpers { answered, collection_of }
+import ./helpers { answered, collection_of, march }
 import ./recipes { samples }
 
 // The first word of each line that's waiting.
@@ -12,13 +12,13 @@ test "unseen lines come first, then missed ones, and then the oldest" {
   first = Round(:dish("canh-chua"), collection, progress)
   expect openings(first) == ["Một", "Nửa", "Một", "Ngò", "Dầm"]
   for card in first.waiting {
-    progress.record(answered(card, slips: [("ấm", "âm")]), collection)
+    progress.record(answered(card, slips: [("ấm", "âm")]), collection, march(1))
   }
 
   second = Round(:dish("canh-chua"), collection, progress)
   expect openings(second) == ["Phi", "Nước", "Cho", "Nêm", "Mẹ"]
   for card in second.waiting {
-    progress.record(answered(card, slips: [("mắm", "mám")]), collection)
+    progress.record(answered(card, slips: [("mắm", "mám")]), collection, march(1))
   }
 
   expect openings(Round(:dish("canh-chua"), collection, progress))
@@ -32,13 +32,13 @@ test "the suggestion stays with a dish until it's finished" {
   expect suggested_dish(collection, progress) == some(1)
 
   rice = Round(:dish("3"), collection, progress).waiting
-  progress.record(answered(rice[0]), collection)
+  progress.record(answered(rice[0]), collection, march(1))
   expect suggested_dish(collection, progress) == some(2)
-  progress.record(answered(rice[1]), collection)
+  progress.record(answered(rice[1]), collection, march(1))
   expect suggested_dish(collection, progress) == some(1)
 
   for card in Round(:dish("2"), collection, progress).waiting {
-    progress.record(answered(card), collection)
+    progress.record(answered(card), collection, march(1))
   }
 
   expect suggested_dish(collection, progress) == some(2)
@@ -53,7 +53,7 @@ fn play(
   slips: [(Str, Str)] = [],
 ) {
   card = answered(round.waiting[0], slips: slips)
-  progress.record(card, collection)
+  progress.record(card, collection, march(1))
   round.check(card, collection, progress.turn)
 }
 
@@ -121,7 +121,10 @@ test "a round of lookalikes has those that are due, oldest first, or else five f
 test "what's skipped goes behind what hasn't come up" {
   collection = Collection.of(samples())
   var progress = Progress {}
-  for card in Round(:dish("canh-chua"), collection, progress).waiting { progress.skip(card) }
+  for card in Round(:dish("canh-chua"), collection, progress).waiting {
+    progress.skip(card, march(1))
+  }
+
   expect openings(Round(:dish("canh-chua"), collection, progress))
     == ["Phi", "Nước", "Cho", "Nêm", "Mẹ"]
 
@@ -130,7 +133,7 @@ test "what's skipped goes behind what hasn't come up" {
     play(edit round, edit progress, collection, slips: [slip])
   }
 
-  progress.skip(Round(:lookalikes, collection, progress).waiting[0])
+  progress.skip(Round(:lookalikes, collection, progress).waiting[0], march(1))
   expect topics(Round(:lookalikes, collection, progress)) == ["ca", "bo"]
 }
 
@@ -164,7 +167,7 @@ test "a round about one family begins with the pair that's due" {
   for slip in [("dừa", "dứa"), ("dừa", "đũa"), ("dừa", "dưa")] {
     var progress = Progress {}
     coconut = collection.passage(collection.places_of("dua", "dừa")[0])
-    progress.record(answered(Card(:line, [coconut]), slips: [slip]), collection)
+    progress.record(answered(Card(:line, [coconut]), slips: [slip]), collection, march(1))
     first = Round(:family("dua"), collection, progress).waiting[0]
     asked = first.answers().map(answer => answer.original.spelling())
     expect asked.has(slip.0) and asked.has(slip.1)

@@ -4,10 +4,13 @@ import storage
 import ../rules/cards { Card }
 import ../rules/collection { Collection }
 import ../rules/progress { Progress }
+import ./calendar
+import ./library
 
 live saved = storage.slot("progress", Progress {})
 
 pub live progress = @saved.value
+pub live due_words = @progress.review.due_words(library.collection, calendar.today)
 
 // A save writes over progress that couldn't be read. If the page opened on a round, that's before
 // she has been told, so the loss is remembered until the first save after she has.
@@ -25,12 +28,14 @@ fn before_saving() {
 
 pub fn record(card: Card, collection: Collection) {
   before_saving()
-  @saved.change(progress => progress.record(card, collection))
+  today = calendar.refresh()
+  @saved.change(progress => progress.record(card, collection, today))
 }
 
 pub fn skip(card: Card) {
   before_saving()
-  @saved.change(progress => progress.skip(card))
+  today = calendar.refresh()
+  @saved.change(progress => progress.skip(card, today))
 }
 
 pub fn start_over() {

@@ -8,7 +8,7 @@ import ../state/notebook
 
 pub view Layout(children: view()) {
   live section = router.segments().first() else "recipes"
-  live due = notebook.progress.due_pairs(library.collection).size
+  live mixed_up = notebook.progress.due_pairs(library.collection).size
 
   <div class="shell">
     <header>
@@ -21,12 +21,15 @@ pub view Layout(children: view()) {
           <Icon name={icons.book_open}/>
           "Recipes"
         </a>
+        <a href="/review" aria-current={if @section == "review" { "page" }}>
+          <Icon name={icons.calendar_check}/>
+          "Review"
+          <Badge count={notebook.due_words.size} meaning="due"/>
+        </a>
         <a href="/lookalikes" aria-current={if @section == "lookalikes" { "page" }}>
           <Icon name={icons.columns_2}/>
           "Lookalikes"
-          if @due > 0 {
-            <span class="badge warning">{@due}<span class="sr-only">" mixed up"</span></span>
-          }
+          <Badge count={@mixed_up} meaning="mixed up"/>
         </a>
         <a href="/progress" aria-current={if @section == "progress" { "page" }}>
           <Icon name={icons.chart_no_axes_column}/>
@@ -38,6 +41,12 @@ pub view Layout(children: view()) {
     <toasts.ToastList/>
     <dialog.ConfirmDialog/>
   </div>
+}
+
+view Badge(count: Size, meaning: Str) {
+  if count > 0 {
+    <span class="badge">{count}<span class="sr-only">" {meaning}"</span></span>
+  }
 }
 
 pub view Missing(children: view()) {

@@ -17,7 +17,7 @@ import ./missed_words { MissedWords }
 action start_over() {
   skip if running
 
-  detail = "Your scores, restored lines and mix-ups will be erased. Your recipes stay."
+  detail = "Your scores, restored lines, mix-ups and review will be erased. Your recipes stay."
   if await dialog.confirm("Start over?", detail: detail, accept: "Erase", is_destructive: true) {
     notebook.start_over()
   }
