@@ -2,7 +2,8 @@
 import json { Json }
 import time
 import ./cards { Blank, Card }
-import ./collection { Collection }
+import ./collection { Collection, is_asked_in }
+import ./passages { Place }
 import ./syllable { Term }
 
 // A date on her device's calendar, counted from the start of 1970.
@@ -184,4 +185,31 @@ pub fn Review.waiting_words(self, collection: Collection, today: Day) -> List<Wa
 
 pub fn Review.learned_count(self, collection: Collection) -> Size {
   @studies.count((term, study) => study.needed() == 0 and collection.has(term))
+}
+
+// It's none if the word is in no line that can be asked.
+pub fn Review.card(self, term: Term, collection: Collection) -> Card? {
+  claim (result is none) == not collection.has(term)
+  claim if result is some(card) {
+    card.topic == :review(term)
+      and card.passages.size == 1
+      and card.passages[0].line.has_word(term.bare, term.spelling)
+  }
+
+  // It's only the line that she last had if no other wording has the word.
+  claim if result is some(card) and card.passages[0].line.spelling == @last_line(term) {
+    every place: Place {
+      if is_asked_in(collection.dishes, place, term.bare, term.spelling) {
+        collection.line_at(place).spelling == @last_line(term)
+      }
+    }
+  }
+
+  // Taking the next line after that one brings each of them round in turn.
+  places = collection.lines_with(term)
+  last = @last_line(term)
+  from = places.find_where(place => collection.line_at(place).spelling == last) else 0
+  place = places[from..].first_where(place => collection.line_at(place).spelling != last)
+    else try places.first()
+  Card(:review(term), [collection.passage(place)])
 }

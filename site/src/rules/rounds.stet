@@ -4,9 +4,11 @@ import ./cards { Card }
 import ./collection { Collection }
 import ./pairs { Pair, confusion, confusions, pairs_in }
 import ./progress { Progress }
+import ./review { Day, Review }
 
 const lines_per_round = 5
 const pairs_per_round = 5
+const words_per_round = 8
 
 // A round of a recipe ends with at most this many pairs from earlier rounds.
 const pairs_after_lines = 2
@@ -14,15 +16,21 @@ const pairs_after_lines = 2
 // Mistakes make a round longer, up to here. Pairs that don't fit wait for another round.
 pub const max_cards = 10
 
-// A round is about a recipe, a family of lookalikes, or the lookalikes that need it most.
-pub type Subject = dish(id: Text) | family(bare: Text) | lookalikes
+// A round is about a recipe, a family of lookalikes, the lookalikes that need it most, or the words
+// that she has missed.
+pub type Subject = dish(id: Text) | family(bare: Text) | lookalikes | review
 
 // `done` has the cards that were checked, with her answers.
 pub type Round { pub readonly done: List<Card>, pub readonly waiting: List<Card> }
   claim @done.size + @waiting.size <= max_cards
 
 // It's empty if the collection has nothing on the subject.
-pub fn Round.new(subject: Subject, collection: Collection, progress: Progress) -> Round {
+pub fn Round.new(
+  subject: Subject,
+  collection: Collection,
+  progress: Progress,
+  today: Day,
+) -> Round {
   // While a pair is due, each round of a recipe or of lookalikes brings back the one that has
   // waited longest.
   spec is_any_pair_wanted =
@@ -31,8 +39,16 @@ pub fn Round.new(subject: Subject, collection: Collection, progress: Progress) -
     result.has_waiting(oldest)
   }
 
+  // A review takes the first eight of the due words, and nothing else while there are any.
+  spec due = progress.review.due_words(collection, today)
+  claim if subject is :review and not due.is_empty() {
+    result.waiting.size == min(8, due.size)
+      and every at, card in result.waiting { card.topic == :review(due[at]) }
+  }
+
   var cards = match subject {
     :dish(id) => line_cards(id, collection, progress)
+    :review => review_cards(progress.review, collection, today)
     else => List<Card>()
   }
 
@@ -64,6 +80,17 @@ fn line_cards(id: Str, collection: Collection, progress: Progress) -> List<Card>
   places.map(place => Card(:line, [collection.passage(place)]))
 }
 
+// With none due, she practices the waiting words early.
+fn review_cards(review: Review, collection: Collection, today: Day) -> List<Card> {
+  var terms = review.due_words(collection, today)
+  if terms.is_empty() {
+    terms = review.waiting_words(collection, today).map(word => word.term)
+  }
+
+  terms.truncate(words_per_round)
+  terms.map(term => review.card(term, collection) else panic("a listed word has a line"))
+}
+
 fn pairs_for(subject: Subject, collection: Collection, progress: Progress) -> List<Pair> {
   due = progress.due_pairs(collection)
   var pairs = match subject {
@@ -75,6 +102,7 @@ fn pairs_for(subject: Subject, collection: Collection, progress: Progress) -> Li
     :lookalikes if due.is_empty() =>
       shuffled(one_of_each_family(collection, progress.turn), progress.turn)
     :lookalikes => due
+    :review => return []
   }
 
   pairs.truncate(if subject is :dish(_) { pairs_after_lines } else { pairs_per_round })
@@ -91,8 +119,8 @@ fn shuffled(take pairs: List<Pair>, seed: Int) -> List<Pair> {
   pairs
 }
 
-// Takes the first waiting card, as she answered it.
-pub fn Round.check(edit self, card: Card, collection: Collection, seed: Int) {
+// Takes the first waiting card, as she answered it. `progress` has that answer already.
+pub fn Round.check(edit self, card: Card, collection: Collection, progress: Progress) {
   require not @waiting.is_empty()
   claim @done == old @done + [card]
 
@@ -103,11 +131,19 @@ pub fn Round.check(edit self, card: Card, collection: Collection, seed: Int) {
 
   @waiting.remove(0)
   @done.push(card)
+
+  // She may just have missed a word in the very line that was dealt for it.
+  for edit next in @waiting {
+    if next.topic is :review(term) and progress.review.card(term, collection) is some(fresh) {
+      next = fresh
+    }
+  }
+
   confused = confusions(card, collection)
   for at, pair in confused {
     invariant every earlier in confused[..at] { @is_full() or @has_waiting(earlier) }
 
-    @bring_back(pair, collection, seed)
+    @bring_back(pair, collection, progress.turn)
   }
 }
 

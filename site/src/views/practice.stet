@@ -2,6 +2,7 @@
 import icons { Icon }
 import ../rules/cards { Card }
 import ../rules/rounds { Round, Subject }
+import ../state/calendar
 import ../state/library
 import ../state/notebook
 import ./question { Question }
@@ -19,7 +20,7 @@ view Practice(subject: Subject) {
   <Drill key={(subject, library.recipes)} subject={subject}/>
 }
 
-fn deal(subject: Subject) -> Round { Round(subject, library.collection, notebook.progress) }
+fn deal(subject: Subject) -> Round { Round(subject, library.collection, notebook.progress, calendar.today) }
 
 view Drill(subject: Subject) {
   var round = deal(subject)
@@ -38,7 +39,7 @@ view Drill(subject: Subject) {
 
   fn check(card: Card) {
     notebook.record(card, library.collection)
-    @round.check(card, library.collection, notebook.progress.turn)
+    @round.check(card, library.collection, notebook.progress)
     @checked = card
   }
 
