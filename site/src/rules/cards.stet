@@ -225,6 +225,9 @@ pub fn Card.answers(self) -> List<Answer> { @blanks.map(blank => blank.answer) }
 
 pub fn Card.is_begun(self) -> Bool { @blanks.any(blank => blank.answer.given.has_marks()) }
 
+// A line or a pair always has a mark to restore, but a word such as cho has none.
+pub fn Card.can_be_checked(self) -> Bool { @is_begun() or @topic is :review(_) }
+
 pub fn Card.is_right(self) -> Bool { @blanks.all(blank => blank.answer.is_right()) }
 
 // A card isn't right while any syllable that it should ask for is wrong, or was never asked.

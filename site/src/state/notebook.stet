@@ -11,6 +11,7 @@ live saved = storage.slot("progress", Progress {})
 
 pub live progress = @saved.value
 pub live due_words = @progress.review.due_words(library.collection, calendar.today)
+pub live waiting_words = @progress.review.waiting_words(library.collection, calendar.today)
 
 // A save writes over progress that couldn't be read. If the page opened on a round, that's before
 // she has been told, so the loss is remembered until the first save after she has.

@@ -15,12 +15,16 @@ view LookalikePractice() at "/side-by-side" { <Practice subject={:lookalikes}/> 
 
 view FamilyPractice(bare: Text) at "/side-by-side/{bare}" { <Practice subject={:family(bare)}/> }
 
+view ReviewPractice() at "/review/practice" { <Practice subject={:review}/> }
+
 // The round starts over if another tab changes the recipes, so it never marks by an old text.
 view Practice(subject: Subject) {
   <Drill key={(subject, library.recipes)} subject={subject}/>
 }
 
-fn deal(subject: Subject) -> Round { Round(subject, library.collection, notebook.progress, calendar.today) }
+fn deal(subject: Subject) -> Round {
+  Round(subject, library.collection, notebook.progress, calendar.today)
+}
 
 view Drill(subject: Subject) {
   var round = deal(subject)
@@ -35,7 +39,20 @@ view Drill(subject: Subject) {
     none => "End of the round"
   }
 
-  live exit: Href = if subject is :dish(_) { "/" } else { "/lookalikes" }
+  live exit: Href = match subject {
+    :dish(_) => "/"
+    :family(_) | :lookalikes => "/lookalikes"
+    :review => "/review"
+  }
+
+  // With none due, another round would be of the waiting words, where only a miss counts.
+  live again: Text? = if subject is not :review or not notebook.due_words.is_empty() {
+    "Another round"
+  } else if not notebook.waiting_words.is_empty() {
+    "Practice early"
+  } else {
+    none
+  }
 
   fn check(card: Card) {
     notebook.record(card, library.collection)
@@ -69,7 +86,7 @@ view Drill(subject: Subject) {
         on.skip={skip(card)}
       />
     } else {
-      <Summary done={@round.done} exit={@exit} on.again={@round = deal(subject)}/>
+      <Summary done={@round.done} exit={@exit} again={@again} on.again={@round = deal(subject)}/>
     }
   </main>
 }

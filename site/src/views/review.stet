@@ -4,7 +4,6 @@ import locale
 import time
 import extra/data_table { column }
 import ../rules/review { Day, Waiting }
-import ../state/calendar
 import ../state/library
 import ../state/notebook
 import ./ink { InkedText }
@@ -12,7 +11,7 @@ import ./layout { Layout }
 
 view ReviewScreen() at "/review" in Layout {
   live due = notebook.due_words.size
-  live waiting = notebook.progress.review.waiting_words(library.collection, calendar.today)
+  live waiting = notebook.waiting_words
   live learned = notebook.progress.review.learned_count(library.collection)
 
   <title>"Review"</title>
@@ -21,6 +20,11 @@ view ReviewScreen() at "/review" in Layout {
       <h1>"Review"</h1>
       <p>"Each word that you miss comes back over the days, until you know it."</p>
     </hgroup>
+    if @due > 0 {
+      <a class="button primary" href="/review/practice">"Start the review"</a>
+    } else if not @waiting.is_empty() {
+      <a class="button" href="/review/practice">"Practice early"</a>
+    }
   </header>
   <dl class="counts">
     <Count label="Due" count={@due}/>

@@ -1,10 +1,13 @@
 // The end of a round.
 import icons { Icon }
 import ../rules/cards { Card }
-import ./ink { InkedLine }
+import ../rules/words { Word }
+import ../state/notebook
+import ./ink { InkedWords }
 import ./skills { SkillScores }
 
-pub view Summary(done: [Card], exit: Href, on.again) {
+// `again` is the label of the button that deals another round, if there's one to deal.
+pub view Summary(done: [Card], exit: Href, again: Str?, on.again) {
   right = done.count(card => card.is_right())
 
   <section class="paper summary">
@@ -28,7 +31,9 @@ pub view Summary(done: [Card], exit: Href, on.again) {
               <Icon name={if card.is_right() { icons.check } else { icons.rotate_ccw }}/>
             </span>
             <div>
-              for at, passage in card.passages key at { <p><InkedLine line={passage.line}/></p> }
+              for at, passage in card.passages key at {
+                <p><InkedWords words={shown(card, passage.line.words)}/></p>
+              }
             </div>
           </li>
         }
@@ -36,9 +41,16 @@ pub view Summary(done: [Card], exit: Href, on.again) {
     }
   </section>
   <footer class="actions">
-    <a class="button" href={exit}>"Finish"</a>
-    <button class="primary" autofocus on.click={if event.click_count < 2 { on.again() }}>
-      "Another round"
-    </button>
+    <a class="button" href={exit} autofocus={again is none}>"Finish"</a>
+    if again is some(label) {
+      <button class="primary" autofocus on.click={if event.click_count < 2 { on.again() }}>
+        {label}
+      </button>
+    }
   </footer>
+}
+
+// A review can end with words still due, and its lines mustn't give those away.
+fn shown(card: Card, words: [Word]) -> List<Word> {
+  if card.topic is :review(_) { card.shown(words, true, notebook.due_words) } else { words }
 }

@@ -21,9 +21,9 @@ pub view Tapping(edit card: Card, on.check, on.skip) {
 
   fn write(given: Syllable) { @card.write(@cursor, given) }
 
-  // Every card has a mark to restore, so one that has none yet was checked by mistake.
-  fn check() {
-    if @card.is_begun() { on.check() }
+  // A held key or a double click can carry over from Next, to a card that she hasn't looked at.
+  fn check(is_repeat: Bool) {
+    if @card.is_begun() or (@card.can_be_checked() and not is_repeat) { on.check() }
   }
 
   fn press(key: KeyEvent) {
@@ -48,7 +48,7 @@ pub view Tapping(edit card: Card, on.check, on.skip) {
           autofocus={at == 0}
           on.click={move_to(at)}
           on.keydown.space.prevent={move_to(@cursor + 1)}
-          on.keydown.enter.prevent={check()}
+          on.keydown.enter.prevent={check(event.repeat)}
         >
           <Inked syllable={@card.blanks[at].answer.given}/>
         </button>
@@ -58,7 +58,13 @@ pub view Tapping(edit card: Card, on.check, on.skip) {
     <footer class="actions">
       <KeysButton/>
       <button class="ghost" on.click={on.skip()}>"Skip"</button>
-      <button class="primary" disabled={not @card.is_begun()} on.click={check()}>"Check"</button>
+      <button
+        class="primary"
+        disabled={not @card.can_be_checked()}
+        on.click={check(event.click_count > 1)}
+      >
+        "Check"
+      </button>
     </footer>
   </div>
 }

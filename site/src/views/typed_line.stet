@@ -56,6 +56,6 @@ fn problem(typed: Typed) -> Text? {
     (some(stray), some(bare)) => "“{stray}” doesn’t have the letters of “{bare}”, which comes next."
     (some(stray), none) => "“{stray}” is one word too many."
     (none, some(bare)) => "Keep going. The next word is “{bare}”."
-    (none, none) => if typed.card.is_begun() { none } else { "There are no marks on it yet." }
+    (none, none) => if typed.card.can_be_checked() { none } else { "There are no marks on it yet." }
   }
 }
