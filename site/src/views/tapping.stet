@@ -21,9 +21,8 @@ pub view Tapping(edit card: Card, on.check, on.skip) {
 
   fn write(given: Syllable) { @card.write(@cursor, given) }
 
-  // A held key or a double click can carry over from Next, to a card that she hasn't looked at.
-  fn check(is_repeat: Bool) {
-    if @card.is_begun() or (@card.can_be_checked() and not is_repeat) { on.check() }
+  fn check() {
+    if @card.can_be_checked() { on.check() }
   }
 
   fn press(key: KeyEvent) {
@@ -36,7 +35,8 @@ pub view Tapping(edit card: Card, on.check, on.skip) {
     }
   }
 
-  // The tabindex keeps the keys working after a click between the words.
+  // The tabindex keeps the keys working after a click between the words. An Enter that's still held
+  // from Next mustn't check a card that she hasn't looked at.
   <div class="tapping" tabindex="-1" on.keydown={press(event)}>
     <Sheet card={@card}>
       view blank(at) {
@@ -48,7 +48,7 @@ pub view Tapping(edit card: Card, on.check, on.skip) {
           autofocus={at == 0}
           on.click={move_to(at)}
           on.keydown.space.prevent={move_to(@cursor + 1)}
-          on.keydown.enter.prevent={check(event.repeat)}
+          on.keydown.enter.prevent={if not event.repeat { check() }}
         >
           <Inked syllable={@card.blanks[at].answer.given}/>
         </button>
@@ -58,11 +58,7 @@ pub view Tapping(edit card: Card, on.check, on.skip) {
     <footer class="actions">
       <KeysButton/>
       <button class="ghost" on.click={on.skip()}>"Skip"</button>
-      <button
-        class="primary"
-        disabled={not @card.can_be_checked()}
-        on.click={check(event.click_count > 1)}
-      >
+      <button class="primary" disabled={not @card.can_be_checked()} on.click={check()}>
         "Check"
       </button>
     </footer>
