@@ -44,6 +44,8 @@ view Home() at "/" in Layout {
 const dua = [("dừa", "coconut"), ("dứa", "pineapple"), ("dưa", "pickles"), ("đũa", "chopsticks")]
 
 view Welcome() {
+  live due = notebook.due_words.size
+
   <section class="welcome">
     <div class="stack">
       <h1>"You can already say it. Now learn to write it."</h1>
@@ -52,9 +54,15 @@ view Welcome() {
         "and see which vowel shapes, tones and lookalike words catch you out."
       </p>
       <div class="row">
+        if @due > 0 {
+          <a class="button primary" href="/review/practice">
+            "Review {@due.with_noun("word", "words")}"
+            <Icon name={icons.arrow_right}/>
+          </a>
+        }
         if suggested_dish(library.collection, notebook.progress) is some(at) {
           dish = library.collection.dishes[at]
-          <a class="button primary" href="/recipes/{dish.id}/practice">
+          <a class="button" class.primary={@due == 0} href="/recipes/{dish.id}/practice">
             <span>
               if notebook.progress.turn == 0 { "Start with " } else { "Go on with " }
               <span lang="vi">{dish.title.text}</span>

@@ -1,9 +1,11 @@
 .brand {
   font-size: 1.15rem;
+  line-height: 1.15;
 }
 
 .logo {
   display: grid;
+  flex: none;
   place-items: center;
   width: 2rem;
   height: 2rem;
@@ -24,4 +26,18 @@
   max-width: 75rem;
   margin: 0 auto;
   padding: clamp(1.25rem, 4vw, 2.5rem) clamp(1rem, 3vw, 2rem) 4rem;
+}
+
+/* The look draws a count in the navigation as plain text, except on a phone. */
+nav .badge {
+  min-width: 1.25rem;
+  height: 1.25rem;
+  justify-content: center;
+  padding: 0 0.35rem;
+  border-radius: 1rem;
+  background: var(--pen);
+  color: var(--card);
+  font-size: 0.8rem;
+  font-weight: 700;
+  line-height: 1;
 }

@@ -29,3 +29,9 @@ dd {
 .paper {
   --row-background: var(--card);
 }
+
+/* On one line, the last heading would push its numbers off a phone's screen. */
+.paper :global(th),
+.paper :global(th *) {
+  white-space: normal;
+}

@@ -317,3 +317,38 @@ test "a round has the eight that are due earliest, and its end gives away none o
   tab.click("Finish")
   expect on_show(tab)[0] == "3 8 0"
 }
+
+test "Recipes offers the review first, for as long as a word is due" {
+  var tab = miss_spoon()
+  tab.visit("/")
+  expect tab.texts(css(".welcome a.primary")) == ["Go on with Món 1"]
+  come_back(edit tab, 1)
+  tab.click("Recipes")
+  expect tab.texts(css(".welcome a")) == ["Review 1 word", "Go on with Món 1"]
+  expect tab.texts(css(".welcome a.primary")) == ["Review 1 word"]
+  tab.click("Review 1 word")
+  answer(tab, "muỗng")
+  tab.visit("/")
+  expect tab.texts(css(".welcome a")) == ["Go on with Món 1"]
+}
+
+test "the badges and the list are in sight, on a desk and a phone" {
+  set_time_limit(120s)
+  line = "Đun nước dừa với lá dứa cho nghiêng mùi thơm"
+  var tab = open_with([line], "/")
+  restore_line(tab, line.replace("dừa", "dứa"))
+  come_back(edit tab, 1)
+  restore_line(tab, line.replace("nghiêng", "nghieng"))
+  tab.visit("/review")
+  expect tab.texts(css("nav .badge")) == ["1 due", "1 mixed up"]
+  for width in [1280, 800, 340] {
+    tab.resize(width, 800)
+    expect not tab.overflows_horizontally(css("html"))
+    (cell, card) = (tab.bounding_box(css("td:last-child")), tab.bounding_box(css(".card")))
+    expect cell.x + cell.width < card.x + card.width
+    for link in ["/review", "/lookalikes"] {
+      badge = tab.bounding_box(css("nav a[href='{link}'] .badge"))
+      expect badge.width >= 20 and badge.height >= 20 and badge.x + badge.width < F64(width)
+    }
+  }
+}
