@@ -1,4 +1,7 @@
+import json
 import ./cards { Topic }
+import ./progress { Progress }
+import ./rounds { Round }
 import ./helpers { answered, collection_of, march, word }
 
 const salt = "Thêm một muỗng muối rồi khuấy cho đều tay"
@@ -88,4 +91,109 @@ test "a word that's skipped early keeps its date's place" {
   expect review.waiting_words(collection, march(1)).map(it => it.term.spelling)
     == ["rồi", "thêm", "tay"]
   expect spellings(review.due_words(collection, march(3))) == ["rồi", "thêm", "tay"]
+}
+
+// The ticket's schedule, written plainly. A word is known by its text here.
+data Entry { due: Int, needed: Int, line: Text }
+
+fn note_in(edit model: Map<Text, Entry>, card: Card, day: Int) {
+  var wrong = Set<Text>()
+  for blank in card.blanks {
+    spelling = blank.answer.original.spelling()
+    if blank.answer.given.spelling() == spelling { continue }
+    wrong.add(spelling)
+    model[spelling] = Entry {
+      due: day + 1,
+      needed: 4,
+      line: card.passages[blank.passage].line.text,
+    }
+  }
+
+  :review(own) = card.topic else return
+  if wrong.has(own.spelling) { return }
+  edit entry = model.get(own.spelling) else return
+  entry.line = copy card.passages[0].line.text
+  if entry.needed == 0 or day < entry.due { return }
+  entry.needed -= 1
+  entry.due = day + match entry.needed {
+    3 => 3
+    2 => 7
+    else => 21
+  }
+}
+
+const kitchen = [
+  "Đun nước dừa với lá dứa cho dậy mùi thơm",
+  "Nạo dừa rồi vắt lấy nước cốt để riêng ra",
+]
+
+type Slip = nothing | coconut | pineapple | water
+
+table slips_of(slip: Slip) -> List<(Str, Str)> {
+  :nothing   => []
+  :coconut   => [("dừa", "dứa")]
+  :pineapple => [("dứa", "dúa"), ("cho", "chó")]
+  :water     => [("nước", "nuoc"), ("vắt", "vát")]
+}
+
+type Days = Int where -1 <= it <= 22
+type Step = pass_days(Days) | restore(Bool, Slip) | review(Slip) | review_all | skip | swap_recipes
+
+test "the review agrees with a plain schedule, over any days and rounds" (steps: List<Step>) {
+  (both, one) = (collection_of(kitchen), collection_of(kitchen[..1]))
+  var progress = Progress {}, model = Map<Text, Entry>(), day = 1, has_both = true
+  for step in [Step.restore(true, :coconut)][..] + steps {
+    collection = if has_both { both } else { one }
+    var round = Round(:review, collection, progress, march(day))
+    var slip = Slip.nothing, cards = 0
+    match step {
+      :pass_days(days) => day += days
+      :swap_recipes => has_both = not has_both
+      :review(made) => (slip, cards) = (made, 3)
+      :review_all => cards = 10
+      :restore(is_first, made) => {
+        round = Round(:dish(if is_first { "1" } else { "2" }), collection, progress, march(day))
+        (slip, cards) = (made, 2)
+      }
+      :skip => if round.waiting.first() is some(card) and card.topic is :review(own) {
+        progress.skip(card, march(day))
+        due = progress.review.due_words(collection, march(day))
+        expect due.is_empty() or due.last() == own
+      }
+    }
+
+    for _ in 0..cards {
+      card = answered(round.waiting.first() else break, slips: slips_of(slip))
+      if has_both and card.topic is :review(own) and own.spelling is "dừa" | "nước" {
+        expect card.passages[0].line.text != model.get(own.spelling)?.line
+      }
+
+      progress.record(card, collection, march(day))
+      round.check(card, collection, progress)
+      note_in(edit model, card, day)
+    }
+
+    progress = json.decode<Progress>(json.encode(progress))
+    expect_agrees(progress.review, model, if has_both { both } else { one }, day)
+  }
+}
+
+fn expect_agrees(review: Review, model: Map<Text, Entry>, collection: Collection, day: Int) {
+  var due = List<Text>(), waiting = List<(Int, Text, Int)>(), learned = 0
+  for text, entry in model {
+    if not collection.dishes.any(dish => dish.lines[0].text.contains(text)) { continue }
+    if entry.needed == 0 {
+      learned += 1
+    } else if entry.due <= day {
+      due.push(text)
+    } else {
+      waiting.push((march(entry.due), text, entry.needed))
+    }
+  }
+
+  listed = review.waiting_words(collection, march(day))
+  expect spellings(review.due_words(collection, march(day))).sorted() == due.sorted()
+  expect listed.map(it => (it.due, it.term.spelling, it.needed)).sorted() == waiting.sorted()
+  expect listed.map(it => it.due) == waiting.map(it => it.0).sorted()
+  expect review.learned_count(collection) == learned
 }
