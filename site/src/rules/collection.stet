@@ -146,7 +146,13 @@ pub fn Collection.lines_with(self, term: Term) -> [Place] {
 }
 
 pub fn Collection.has(self, term: Term) -> Bool {
-  claim result == any place: Place { is_asked_in(@dishes, place, term.bare, term.spelling) }
+  claim every place: Place {
+    if is_asked_in(@dishes, place, term.bare, term.spelling) { result }
+  }
+
+  claim if result {
+    is_asked_in(@dishes, @lines_with(term)[0], term.bare, term.spelling)
+  }
 
   not @lines_with(term).is_empty()
 }

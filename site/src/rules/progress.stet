@@ -75,6 +75,8 @@ pub fn Progress.record(edit self, card: Card, collection: Collection, today: Day
     if mixup.passes == 1 and card.is_right() and pair.is_on(card) { not @is_due(pair) }
   }
 
+  claim @review == reviewed(old @review, card, today)
+
   // A review card restores no line and unmakes none, and is no pass for any pair.
   claim if card.topic is :review(_) {
     @lines == old @lines
@@ -104,6 +106,12 @@ pub fn Progress.record(edit self, card: Card, collection: Collection, today: Day
     times = @mixups.get(pair)?.times else 0
     @mixups[pair] = Mixup { times: times + 1, passes: 0, turn: @turn }
   }
+}
+
+spec fn reviewed(review: Review, card: Card, today: Day) -> Review {
+  var after = copy review
+  after.record(card, today)
+  after
 }
 
 // A card that's skipped goes to the back of the queue, so that it can't keep the others waiting.

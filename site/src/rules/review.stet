@@ -42,6 +42,13 @@ pub fn Study.due(self) -> Int? {
   (@passed.last() else @missed) + (try waits.get(@passed.size))
 }
 
+pub proof fn learning_takes_four_days(study: Study) {
+  claim (study.due() is none) == (study.needed() == 0)
+  claim if study.needed() == 0 {
+    study.passed is [a, b, c, d] and study.missed < a < b < c < d
+  }
+}
+
 fn Study.is_due(self, today: Int) -> Bool { @due() is some(day) and day <= today }
 
 fn Study.rank(self) -> Rank? { @skipped_to else (try @due(), 0) }
@@ -86,6 +93,23 @@ pub fn Review.record(edit self, card: Card, today: Day) {
     has_missed(card.blanks, term)
       or (card.topic == :review(term) and (old @studies).has(term))
       or @studies.get(term) == (old @studies).get(term)
+  }
+
+  // No word gains an answer but by its own card, when it's due, with none of its blanks wrong.
+  claim every term, study in @studies {
+    if study.needed() < ((old @studies).get(term)?.needed() else 4) {
+      card.topic == :review(term)
+        and old @is_due(term, today)
+        and not has_missed(card.blanks, term)
+        and study.needed() + 1 == (old @studies).get(term)?.needed()
+    }
+  }
+
+  // A due word stays due, on every later day, unless she missed it or this was its card.
+  claim every term: Term, later: Day {
+    if later >= today and old @is_due(term, today) and not @is_due(term, later) {
+      has_missed(card.blanks, term) or card.topic == :review(term)
+    }
   }
 
   // If she missed the card's own word, the loop below starts it again.
@@ -141,6 +165,10 @@ pub fn Review.skip(edit self, term: Term, today: Day) {
   until = max(today, @due_on(term) else return)
   var (day, order) = @rank(term)
   for other, study in @studies {
+    invariant every seen, it in @studies {
+      _rest.has(seen) or not it.is_due(until) or @rank(seen) <= (day, order)
+    }
+
     if study.is_due(until) and @rank(other) > (day, order) { (day, order) = @rank(other) }
   }
 
@@ -159,8 +187,22 @@ pub fn Review.due_words(self, collection: Collection, today: Day) -> List<Term> 
     }
   }
 
+  // Among those that she hasn't skipped, the earliest date is first.
+  claim every later in 0..result.size {
+    every earlier in 0..later {
+      if @unskipped_date(result[earlier]) is some(one)
+          and @unskipped_date(result[later]) is some(other) {
+        one <= other
+      }
+    }
+  }
+
   due = @studies.keys().filter(term => @is_due(term, today) and collection.has(term))
   due.sorted_by(term => @rank(term))
+}
+
+spec fn Review.unskipped_date(self, term: Term) -> Int? {
+  if @studies.get(term)?.skipped_to is none { @due_on(term) } else { none }
 }
 
 pub data Waiting { term: Term, due: Int, needed: Int }
@@ -205,11 +247,28 @@ pub fn Review.card(self, term: Term, collection: Collection) -> Card? {
     }
   }
 
-  // Taking the next line after that one brings each of them round in turn.
   places = collection.lines_with(term)
-  last = @last_line(term)
-  from = places.find_where(place => collection.line_at(place).spelling == last) else 0
-  place = places[from..].first_where(place => collection.line_at(place).spelling != last)
-    else try places.first()
+  if places.is_empty() { return none }
+  spellings = places.map(place => collection.line_at(place).spelling)
+  prove every place in places { spellings.has(collection.line_at(place).spelling) }
+  card_at(places[next_line(spellings, @last_line(term))], term, collection)
+}
+
+fn card_at(place: Place, term: Term, collection: Collection) -> Card {
+  proved require is_asked_in(collection.dishes, place, term.bare, term.spelling)
+  claim result.topic == :review(term) and result.passages.size == 1
+  claim result.passages[0].line == collection.line_at(place)
+  claim result.passages[0].line.has_word(term.bare, term.spelling)
+
   Card(:review(term), [collection.passage(place)])
+}
+
+// Taking the next line after the `last` brings each of them round in turn.
+fn next_line(spellings: [Text], last: Text?) -> Size {
+  require not spellings.is_empty()
+  claim result < spellings.size
+  claim spellings[result] != last or every spelling in spellings { spelling == last }
+
+  from = spellings.find_where(spelling => spelling == last) else return 0
+  from + (spellings[from..].find_where(spelling => spelling != last) else return 0)
 }
