@@ -352,3 +352,10 @@ test "the badges and the list are in sight, on a desk and a phone" {
     }
   }
 }
+
+test "no session of random steps breaks a review" {
+  set_time_limit(120s)
+  tab = three_due()
+  tab.click("Start the review")
+  tab.run_random_steps(60)
+}
