@@ -1,6 +1,5 @@
 // Today's date on her device.
 import locale
-import tab
 import ../rules/review { Day }
 
 pub var today = date_now()
@@ -10,8 +9,6 @@ pub var today = date_now()
 const tick_ms = 30_000
 
 task follow_the_clock {
-  restart on tab.visible
-
   loop {
     _ = refresh()
     await sleep(Duration.from_ms(tick_ms - Clock.now().ms().floor_mod(tick_ms)))
