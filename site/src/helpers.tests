@@ -1,6 +1,6 @@
 // Steps that the page tests share.
 import json
-import test_tabs { BrowserTab, css, open_tab }
+import test_tabs { BrowserTab, css, open_tab, wait }
 import ./rules/recipes { Recipe }
 
 pub const soup = "Đổ nước dừa vào nồi.\nCho 200 g cá và cà chua.\nHòa đường với muối."
@@ -29,4 +29,32 @@ pub fn tap_all(tab: BrowserTab, labels: [Str]) {
 pub fn restore_first_line(tab: BrowserTab) {
   tap_all(tab, ["đ", "ô", "hỏi", "ư", "ơ", "sắc", "ư", "huyền", "huyền", "ô", "huyền"])
   tab.click("Check")
+}
+
+pub fn answer(tab: BrowserTab, text: Str) {
+  tab.click("Type it")
+  tab.type(css("#typed"), text)
+  tab.click("Check")
+}
+
+pub fn restore_line(tab: BrowserTab, text: Str) {
+  tab.visit("/recipes/r1/practice")
+  answer(tab, text)
+}
+
+// The page is closed meanwhile, so that its timer needn't run.
+pub fn come_back(edit tab: BrowserTab, days: Int) {
+  tab.close()
+  wait(24h * days)
+  tab = open_tab("/review")
+}
+
+// The words that are due, waiting and learned, and then the rows of the list.
+pub fn on_show(tab: BrowserTab) -> List<Text> {
+  [tab.texts(css(".counts dd")).join(" ")] + tab.texts(css("tbody tr"))
+}
+
+pub fn standing(tab: BrowserTab) -> List<Text> {
+  tab.visit("/review")
+  on_show(tab)
 }

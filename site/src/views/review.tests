@@ -1,45 +1,17 @@
 import json
 import test_tabs { BrowserTab, css, open_blank_tab, open_tab, wait }
-import ../helpers { asked, open_with, tap_all }
+import ../helpers { answer, asked, come_back, on_show, open_with, restore_line, standing, tap_all }
 import ../rules/recipes { Recipe }
 
 with test_tabs
 
 const salt = "Thêm một muỗng muối rồi khuấy cho đều tay"
 
-fn answer(tab: BrowserTab, text: Str) {
-  tab.click("Type it")
-  tab.type(css("#typed"), text)
-  tab.click("Check")
-}
-
-fn restore_line(tab: BrowserTab, text: Str) {
-  tab.visit("/recipes/r1/practice")
-  answer(tab, text)
-}
-
 // The clock starts on the morning of 1 March.
 fn miss_spoon() -> BrowserTab {
   tab = open_with([salt], "/")
   restore_line(tab, salt.replace("muỗng", "muổng"))
   tab
-}
-
-// The page is closed meanwhile, so that its timer needn't run.
-fn come_back(edit tab: BrowserTab, days: Int) {
-  tab.close()
-  wait(24h * days)
-  tab = open_tab("/review")
-}
-
-// The words that are due, waiting and learned, and then the rows of the list.
-fn on_show(tab: BrowserTab) -> List<Text> {
-  [tab.texts(css(".counts dd")).join(" ")] + tab.texts(css("tbody tr"))
-}
-
-fn standing(tab: BrowserTab) -> List<Text> {
-  tab.visit("/review")
-  on_show(tab)
 }
 
 test "with no words, Review says how they get there" {
