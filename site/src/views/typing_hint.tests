@@ -2,7 +2,11 @@ import json
 import test_tabs { BrowserTab, css, open_tab }
 import unicode
 import ../helpers { answer, asked, come_back, open_with, restore_line, standing }
+import ../rules/helpers as rule_helpers { all_syllables, word }
+import ../rules/reading { read_syllable }
 import ../rules/recipes { Recipe }
+import ../rules/syllable { Syllable }
+import ../rules/typing { read_typed }
 
 with test_tabs
 
@@ -73,4 +77,79 @@ test "nước is hidden on its pair's card" {
 test "the tone buttons keep their names, even when one is asked" {
   tab = open_with(["Bánh hỏi ăn với thịt quay và rau sống"], "/recipes/r1/practice")
   expect tab.texts(css(".tones button small")) == ["ngang", "sắc", "huyền", "hỏi", "ngã", "nặng"]
+}
+
+fn tokens(text: Str) -> List<Str> {
+  unicode.split_where(text, c => not unicode.is_letter(c) and not c.is_digit())
+}
+
+// A blank for each run of bare letters that Vietnamese has.
+fn all_blanks() -> List<Syllable> {
+  Map.of(all_syllables().map(text => word(text)), it => (it.bare(), it.stripped())).values()
+}
+
+// The words with marks that are anywhere on the screen, and whatever she'd get by copying any part
+// of the hint into a blank.
+fn spelled_out(tab: BrowserTab, blanks: [Syllable]) -> List<Syllable> {
+  (screen, help) = (tab.screen(), hint(tab))
+  marked = tokens(screen).filter_map(token => read_syllable(token)).filter(it => it.has_marks())
+  marked + tokens(help).flat_map(token => blanks.filter_map(blank => read_typed(token, blank)))
+}
+
+// How the card comes to keep a word back.
+type Secret = in_line | in_pair | in_review | due
+
+// Opens a card to type, whose recipe has the `words`. A pair or a word's review is of the first.
+fn open_hiding(words: [Syllable], secret: Secret) -> BrowserTab {
+  written = words.map(it => it.written()).join(" ")
+  retoned =
+    words.map(it => it.with_tone(if it.tone == :heavy { :rising } else { :heavy }).written())
+  var tab = open_soup("{water} {written}")
+  match secret {
+    :in_line => tab.visit("/recipes/r1/practice")
+    :in_pair => {
+      tab = open_soup("{water} {written}\nMẹ dặn con nhớ {retoned[0]}")
+      tab.visit("/side-by-side/{words[0].bare()}")
+    }
+    :in_review | :due => {
+      start = if secret == :due { water.replace("Đổ", "Đỗ") } else { Text(water) }
+      restore_line(tab, "{start} {retoned.join(" ")}")
+      come_back(edit tab, 1)
+      tab.click("Start the review")
+    }
+  }
+
+  tab.click("Type it")
+  tab
+}
+
+// Adds to the line whatever its card spells out, until it spells out nothing new.
+fn words_ever_spelled_out(blanks: [Syllable]) -> List<Syllable> {
+  var found = Map<Text, Syllable>()
+  loop {
+    known = found.size
+    tab = open_hiding(found.values(), :in_line)
+    for it in spelled_out(tab, blanks) { _ = found.get_or_insert(it.bare(), it) }
+    tab.close()
+    if found.size == known { return found.values() }
+  }
+}
+
+test "whatever a card can spell out, it doesn't when those letters are asked or due" {
+  set_time_limit(120s)
+  blanks = all_blanks()
+  var words = words_ever_spelled_out(blanks)
+  expect not words.is_empty()
+  secret = Secret.all[each(0..Secret.all.size)]
+  if secret is :in_pair | :in_review { words = [words[each(0..words.size)]] }
+
+  // It's the letters that count, and not the marks or the capitals.
+  if each(false, true) {
+    words = words.map(it => word(unicode.upper(it.stripped().with_tone(:broken).written())))
+  }
+
+  tab = open_hiding(words, secret)
+  hidden = words.map(it => it.bare())
+  expect has_hint(tab)
+  expect spelled_out(tab, blanks).filter(it => hidden.has(it.bare())).map(it => it.written()) == []
 }
