@@ -1,5 +1,7 @@
 // Restores a card from a text field, and shows how each word was read as she goes.
+import ../rules/examples { Example, example_for }
 import ../rules/typing { Typed }
+import ../state/notebook
 import ./ink { Inked }
 import ./key_help { KeysButton }
 import ./sheet { Sheet }
@@ -38,16 +40,23 @@ pub view TypedLine(edit text: Text, typed: Typed, on.check, on.skip) {
     if @was_refused and problem(typed) is some(message) {
       <p class="danger viet" role="alert">{message}</p>
     }
-    <p id="typing-hint" class="muted">
-      "Any Vietnamese keyboard will do. Without one, type " <b lang="vi">"nước"</b>
-      " in Telex as " <kbd>"nuowcs"</kbd> ", or in VNI as " <kbd>"nuoc71"</kbd> "."
-    </p>
+    <Hint example={example_for(typed.card, notebook.due_words)}/>
     <footer class="actions">
       <KeysButton/>
       <button type="button" class="ghost" on.click={on.skip()}>"Skip"</button>
       <button class="primary">"Check"</button>
     </footer>
   </form>
+}
+
+view Hint(example: Example?) {
+  <p id="typing-hint" class="muted">
+    "Any Vietnamese keyboard will do."
+    if example is some(shown) {
+      " Without one, type " <b lang="vi">{shown.word.written()}</b>
+      " in Telex as " <kbd>{shown.telex}</kbd> ", or in VNI as " <kbd>{shown.vni}</kbd> "."
+    }
+  </p>
 }
 
 fn problem(typed: Typed) -> Text? {

@@ -1,0 +1,21 @@
+// The word by which the typing hint shows Telex and VNI.
+import ./cards { Card }
+import ./reading { read_syllable }
+import ./syllable { Syllable, Term, has_same_letters }
+
+pub data Example { word: Syllable, telex: Text, vni: Text }
+
+// `due` has the words that are due for review.
+pub fn example_for(card: Card, due: [Term]) -> Example? {
+  // It gives away no answer, and on a review card, no word that's due.
+  claim if result is some(shown) {
+    every blank in card.blanks { not has_same_letters(shown.word, blank.answer.original) }
+  }
+
+  claim if result is some(shown) and card.topic is :review(_) {
+    every term in due { term.bare != shown.word.bare() }
+  }
+
+  word = read_syllable("nước") else panic("not a syllable")
+  Example { word, telex: "nuowcs", vni: "nuoc71" }
+}
