@@ -221,6 +221,11 @@ fn Card.has_blank_like(self, syllable: Syllable) -> Bool {
   @blanks.any(blank => has_same_letters(syllable, blank.answer.original))
 }
 
+// Whether showing this syllable before the card is checked would give something away.
+pub fn Card.is_spoiled_by(self, syllable: Syllable, due: [Term]) -> Bool {
+  @has_blank_like(syllable) or @keeps_back(syllable, due)
+}
+
 pub fn Card.answers(self) -> List<Answer> { @blanks.map(blank => blank.answer) }
 
 pub fn Card.is_begun(self) -> Bool { @blanks.any(blank => blank.answer.given.has_marks()) }

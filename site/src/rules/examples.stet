@@ -5,7 +5,14 @@ import ./syllable { Syllable, Term, has_same_letters }
 
 pub data Example { word: Syllable, telex: Text, vni: Text }
 
-// `due` has the words that are due for review.
+// It means a school, so few recipes have it.
+fn school() -> Example {
+  word = read_syllable("trường") else panic("not a syllable")
+  Example { word, telex: "truowngf", vni: "truong72" }
+}
+
+// `due` has the words that are due for review. Any number can be, so however many examples there
+// were, a card could be left with none.
 pub fn example_for(card: Card, due: [Term]) -> Example? {
   // It gives away no answer, and on a review card, no word that's due.
   claim if result is some(shown) {
@@ -16,6 +23,6 @@ pub fn example_for(card: Card, due: [Term]) -> Example? {
     every term in due { term.bare != shown.word.bare() }
   }
 
-  word = read_syllable("nước") else panic("not a syllable")
-  Example { word, telex: "nuowcs", vni: "nuoc71" }
+  example = school()
+  if card.is_spoiled_by(example.word, due) { none } else { example }
 }

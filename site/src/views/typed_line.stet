@@ -49,12 +49,17 @@ pub view TypedLine(edit text: Text, typed: Typed, on.check, on.skip) {
   </form>
 }
 
+// No English word here can be copied into a blank, as "in" could, or "as", which is Telex for á.
 view Hint(example: Example?) {
   <p id="typing-hint" class="muted">
-    "Any Vietnamese keyboard will do."
+    "Any Vietnamese keyboard works. Without one, "
     if example is some(shown) {
-      " Without one, type " <b lang="vi">{shown.word.written()}</b>
-      " in Telex as " <kbd>{shown.telex}</kbd> ", or in VNI as " <kbd>{shown.vni}</kbd> "."
+      "both " <kbd>{shown.telex}</kbd> " (Telex) and " <kbd>{shown.vni}</kbd> " (VNI) give "
+      <b lang="vi">{shown.word.written()}</b> "."
+    } else {
+      "type each tone after your word. For rising, falling, dipping, broken and heavy, Telex takes "
+      <kbd>"s f r x j"</kbd> " and VNI takes " <kbd>"1 2 3 4 5"</kbd> ". "
+      "Press Keys for all other marks."
     }
   </p>
 }

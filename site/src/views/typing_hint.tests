@@ -1,8 +1,9 @@
 import json
-import test_tabs { BrowserTab, css, open_tab }
+import test_tabs { BrowserTab, css, open_tab, wait }
 import unicode
 import ../helpers { answer, asked, come_back, open_with, restore_line, standing }
 import ../rules/helpers as rule_helpers { all_syllables, word }
+import ../rules/letters { Tone }
 import ../rules/reading { read_syllable }
 import ../rules/recipes { Recipe }
 import ../rules/syllable { Syllable }
@@ -152,4 +153,54 @@ test "whatever a card can spell out, it doesn't when those letters are asked or 
   hidden = words.map(it => it.bare())
   expect has_hint(tab)
   expect spelled_out(tab, blanks).filter(it => hidden.has(it.bare())).map(it => it.written()) == []
+}
+
+test "the example's keys type its word" {
+  tab = open_hiding([], :in_line)
+  expect hint(tab)
+    == "Any Vietnamese keyboard works. Without one, "
+      + "both truowngf (Telex) and truong72 (VNI) give trường."
+  (example, ways) = (tab.texts(css("#typing-hint b")), tab.texts(css("#typing-hint kbd")))
+
+  other = open_hiding([word(example[0])], :in_line)
+  for keys in ways {
+    other.type(css("#typed"), "{water} {keys}")
+    expect asked(other) == ["{water} {example[0]}"]
+  }
+}
+
+test "without an example, the hint has a key for each tone, which types that tone" {
+  tab = open_hiding([word("trường")], :in_line)
+  tones = Tone.all.filter(tone => tone != :level)
+  expect hint(tab).contains(
+    "For rising, falling, dipping, broken and heavy, Telex takes s f r x j and VNI takes 1 2 3 4 5."
+  )
+  expect tones.map(tone => tone.label).join(" ") == "rising falling dipping broken heavy"
+
+  blanks = all_blanks()
+  for keys in tab.texts(css("#typing-hint kbd")) {
+    for at, key in keys.words().list() {
+      tab.type(css("#typed"), "{water} truong{key}")
+      expect asked(tab) == ["{water} {word("truong").with_tone(tones[at]).written()}"]
+      expect blanks.filter(it => read_typed(it.bare() + key, it) != it.with_tone(tones[at])) == []
+    }
+  }
+}
+
+test "a due word takes the example off review cards alone, and only while it's due" {
+  var tab = open_soup("{water}\nTrường hợp nước cạn thì thêm chút nữa")
+  restore_line(tab, water.replace("Đổ", "Đỗ"))
+  come_back(edit tab, 1)
+  tab.visit("/recipes/r1/practice")
+  tab.click("Skip")
+  answer(tab, "Trương hợp nước cạn thì thêm chút nữa")
+
+  // Only đổ is due, until midnight comes with its card on show.
+  tab.visit("/review/practice")
+  expect tab.texts(css(".tile")) == ["Do"] and hint(tab).contains("trường")
+  wait(15h + 1m)
+  expect has_hint(tab) and showing(tab, ["trường", "truowngf", "truong72"]) == []
+
+  tab.visit("/recipes/r1/practice")
+  expect asked(tab) == ["Do nuoc vao noi roi dun toi khi soi"] and hint(tab).contains("trường")
 }
