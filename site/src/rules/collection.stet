@@ -79,12 +79,14 @@ pub fn dish_of(recipe: Recipe) -> Dish {
     id: recipe.id,
     title: Line.of(unicode.nfc(recipe.title)),
     lines: split_lines(unicode.nfc(recipe.text)),
+    left_out: recipe.left_out,
   }
 }
 
 // However a recipe is encoded, it has the same lines, and so the same cards and lookalikes.
 pub proof fn equivalent_recipes_make_one_dish(a: Recipe, b: Recipe) {
   require a.id == b.id and are_equivalent(a.title, b.title) and are_equivalent(a.text, b.text)
+  require a.left_out == b.left_out
 
   claim dish_of(a) == dish_of(b)
 

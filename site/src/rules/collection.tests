@@ -68,3 +68,20 @@ test "any word is found in the lines that can be asked, however it's written the
   // One is in a line with no marks, one in a line with too little around it, and one is nowhere.
   for text in ["tan", "bột", "hoa"] { expect not collection.has(word(text).term()) }
 }
+
+test "a left-out line is known by its text, whatever its encoding and invisible characters" {
+  line = "Con nho bo it duong thoi nhé, dung bo nhieu"
+  alike = [line, unicode.nfd(line), "\u{200b} " + line.replace("é", "e\u{ad}\u{301}")]
+  others = ["{line}!", line.replace("Con", "CON"), line.replace("nhé", "nhá con")]
+  collection = collection_of([(alike[..] + others).join("\n")], left_out: [line])
+  expect collection.asked[0].map(place => place.line) == [3, 4, 5]
+}
+
+test "a left-out line gives no lookalikes, and a word that's only there is put aside" {
+  hurried = "Con nho bo it duong thoi nhé"
+  text = "{hurried}\nThả thịt bò vào nồi, nhớ vớt bọt cho con"
+  expect families(collection_of([text])) == ["nho nhớ", "bo bò"]
+  collection = collection_of([text], left_out: [hurried])
+  expect families(collection) == [] and not collection.has(word("nho").term())
+  expect collection.lines_with(word("con").term()) == [Place { dish: 0, line: 1 }]
+}

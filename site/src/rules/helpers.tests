@@ -16,12 +16,14 @@ pub fn march(day: Int) -> Day {
   time.Date { year: 2027, month: 3, day: 1 }.day_number() + day - 1
 }
 
-// A collection of recipes with these texts, whose ids and titles are "1", "2" and so on.
-pub fn collection_of(texts: [Str]) -> Collection {
+// A collection of recipes with these texts, whose ids and titles are "1", "2" and so on. Each
+// leaves out any of the `left_out` lines that it has.
+pub fn collection_of(texts: [Str], left_out: [Text] = []) -> Collection {
   Collection.of(List.filled_by(texts.size, at => Recipe {
     id: "{at + 1}",
     title: "{at + 1}",
     text: texts[at],
+    left_out,
   }))
 }
 

@@ -1,5 +1,6 @@
 // Cuts a recipe into lines that are short enough to restore in one go.
 import unicode
+import ./letters { is_unseen }
 import ./reading { decomposed, less_marks }
 import ./syllable { text_of }
 import ./words {
@@ -61,6 +62,11 @@ fn spelled_words(words: [Word]) -> Text {
   claim result == words.map(word => word.spelling()).join(" ")
 
   words.map(word => word.spelling()).join(" ")
+}
+
+// What a line that's left out is known by. Its capitals, digits and punctuation all count.
+pub fn Line.visible_text(self) -> Text {
+  unicode.nfc(unicode.trim(unicode.split_where(@text, is_unseen).join("")))
 }
 
 pub fn Line.has_marks(self) -> Bool { @words.any(word => word.syllable?.has_marks() else false) }

@@ -7,11 +7,21 @@ part proofs/passages
 
 pub const min_words_shown = 8
 
-// The most lines that are shown on either side.
+// The furthest that a line which is shown can be from the one that's asked.
 pub const max_reach = 7
 
-// A recipe that has been cut into lines.
-pub data Dish { id: Text, title: Line, lines: List<Line> }
+// A recipe that has been cut into lines. Those that are left out keep their places.
+pub data Dish { id: Text, title: Line, lines: List<Line>, left_out: List<Text> }
+
+pub fn Dish.leaves_out(self, line: Line) -> Bool {
+  claim result == @left_out.has(line.visible_text())
+
+  not @left_out.is_empty() and @left_out.has(line.visible_text())
+}
+
+pub fn Dish.less_left_out(self, lines: [Line]) -> List<Line> {
+  lines.filter(line => not @leaves_out(line))
+}
 
 // A line of the collection, by the position of its dish and its position in that.
 pub data Place { dish: Size, line: Size }
@@ -39,19 +49,29 @@ pub fn has_place(dishes: [Dish], place: Place) -> Bool {
   place.dish < dishes.size and place.line < dishes[place.dish].lines.size
 }
 
-// Returns none if the line's surroundings are too few to recognize it by.
+// Returns none if the line is left out, or its surroundings are too few to recognize it by.
 pub fn passage_at(dishes: [Dish], place: Place) -> Passage? {
   require has_place(dishes, place)
   spec own = dishes[place.dish].lines
+  spec left_out = dishes[place.dish].left_out
   claim (result is none) == (reach_for(dishes, place) is none)
 
-  // What's shown is the line that was asked for, with the lines that really are around it.
-  claim if result is some(passage) {
+  // What's shown is the line that was asked for, with the lines that really are around it, less
+  // those that are left out.
+  claim if result is some(passage) and reach_for(dishes, place) is some(far) {
     passage.line == own[place.line]
-      and passage.before.size <= place.line
-      and passage.before == own[place.line - passage.before.size..place.line]
-      and place.line + passage.after.size < own.size
-      and passage.after == own[place.line + 1..place.line + 1 + passage.after.size]
+      and passage.before
+        == dishes[place.dish].less_left_out(own[max(0, place.line - far)..place.line])
+      and passage.after == dishes[place.dish].less_left_out(
+        own[place.line + 1..min(own.size, place.line + 1 + far)]
+      )
+  }
+
+  // A line that's left out is neither asked nor shown.
+  claim if result is some(passage) {
+    not left_out.has(passage.line.visible_text())
+      and (every line in passage.before { not left_out.has(line.visible_text()) })
+      and (every line in passage.after { not left_out.has(line.visible_text()) })
   }
 
   // Wherever else the collection has this passage's bare letters, the answer is the same.
@@ -75,13 +95,8 @@ pub fn passage_at(dishes: [Dish], place: Place) -> Passage? {
 
   reach = try reach_for(dishes, place)
   dish = dishes[place.dish]
-  (from, to) = window(dish.lines, place.line, reach)
-  Passage {
-    title: dish.title,
-    before: dish.lines[from..place.line],
-    line: dish.lines[place.line],
-    after: dish.lines[place.line + 1..to],
-  }
+  (before, after) = dish.around(place.line, reach)
+  Passage { title: dish.title, before, line: dish.lines[place.line], after }
 }
 
 spec fn has_one_answer(before: [Line], asked: Line, after: [Line], lines: [Line]) -> Bool {
@@ -104,7 +119,7 @@ spec fn reads_as(before: [Line], asked: Line, after: [Line], lines: [Line], at: 
     and (every i, line in after { lines[at + 1 + i].bare == line.bare })
 }
 
-// How many lines to show on each side. It's the fewest that are enough, and never less than one.
+// How many lines to go on each side. It's the fewest that are enough, and never less than one.
 pub fn reach_for(dishes: [Dish], place: Place) -> Int? {
   require has_place(dishes, place)
   claim if result is some(reach) { 1 <= reach <= max_reach and is_enough(dishes, place, reach) }
@@ -112,10 +127,18 @@ pub fn reach_for(dishes: [Dish], place: Place) -> Int? {
     every reach in 1..=max_reach { not is_enough(dishes, place, reach) }
   }
 
-  // A line isn't held back if it and the two beside it have eight words, and it has no rival.
-  spec own = dishes[place.dish].lines
-  spec beside = own[max(0, place.line - 1)..min(own.size, place.line + 2)]
-  claim if count_words(beside) >= 8 and not has_rival(dishes, own[place.line]) { result == 1 }
+  // A line isn't held back if it and the two beside it have eight words, and it has no rival. That
+  // goes for the lines that aren't left out.
+  spec dish = dishes[place.dish]
+  spec asked = dish.lines[place.line]
+  spec beside = dish.lines[max(0, place.line - 1)..min(dish.lines.size, place.line + 2)]
+  claim if not dish.leaves_out(asked)
+      and count_words(dish.less_left_out(beside)) >= 8
+      and not has_rival(dishes, asked) {
+    result == 1
+  }
+
+  claim if dish.leaves_out(asked) { result is none }
 
   for reach in 1..=max_reach {
     if is_enough(dishes, place, reach) { return reach }
@@ -133,15 +156,20 @@ spec fn has_rival(dishes: [Dish], line: Line) -> Bool {
 fn is_enough(dishes: [Dish], place: Place, reach: Int) -> Bool {
   require has_place(dishes, place) and 1 <= reach <= max_reach
 
-  lines = dishes[place.dish].lines
-  (from, to) = window(lines, place.line, reach)
-  (before, asked, after) = (lines[from..place.line], lines[place.line], lines[place.line + 1..to])
+  own = dishes[place.dish]
+  asked = own.lines[place.line]
+  if own.leaves_out(asked) { return false }
+  (before, after) = own.around(place.line, reach)
   if count_words(before) + asked.word_count + count_words(after) < min_words_shown { return false }
   not dishes.any(dish => could_be_taken_for(before, asked, after, dish.lines))
 }
 
-fn window(lines: [Line], at: Size, reach: Int) -> (Int, Int) {
-  (max(0, at - reach), min(lines.size, at + 1 + reach))
+// The lines to show before and after the one `at`.
+fn Dish.around(self, at: Size, reach: Int) -> (List<Line>, List<Line>) {
+  require at < @lines.size and 1 <= reach <= max_reach
+
+  (from, to) = (max(0, at - reach), min(@lines.size, at + 1 + reach))
+  (@less_left_out(@lines[from..at]), @less_left_out(@lines[at + 1..to]))
 }
 
 // She can't tell two passages apart by a link, so nor can she by a line of links that one lacks.

@@ -1,8 +1,8 @@
 import ./helpers { collection_of }
 
 // The lines on show for a line of the first recipe.
-fn shown(texts: [Str], line: Size) -> List<Text>? {
-  passage = try passage_at(collection_of(texts).dishes, Place { dish: 0, line })
+fn shown(texts: [Str], line: Size, left_out: [Text] = []) -> List<Text>? {
+  passage = try passage_at(collection_of(texts, left_out: left_out).dishes, Place { dish: 0, line })
   (passage.before + [passage.line] + passage.after).map(it => it.text)
 }
 
@@ -85,4 +85,21 @@ test "the words beyond a link, and a line of stars, still tell twins apart" {
   expect shown(["{coconut}\na.com\n{closing}", "{pineapple}\na.com\nChanh"], 0)
     == some([coconut, "a.com", closing])
   expect shown(["{coconut}\n***", pineapple], 0) is not none
+}
+
+const hurried = "Con nho bo it duong thoi nhé"
+
+test "a left-out line isn't asked, and its neighbors do without it" {
+  long = "Phi tỏi cho thơm rồi đổ nước vào nồi"
+  text = "Muối\n{long}\n{hurried}\nTỏi"
+  expect shown([text], 1) == some(["Muối", long, hurried]) and shown([text], 2) is not none
+  expect shown([text], 1, left_out: [hurried]) == some(["Muối", long])
+  expect shown([text], 2, left_out: [hurried]) is none
+}
+
+test "its words aren't among the eight, so a short neighbor gets more lines or isn't asked" {
+  text = "Thêm muối\n{hurried}\n{opening}"
+  expect shown([text], 0) == some(["Thêm muối", hurried])
+  expect shown([text], 0, left_out: [hurried]) is none
+  expect shown(["{text}\nỚt\nTỏi"], 0, left_out: [hurried]) == some(["Thêm muối", opening, "Ớt"])
 }

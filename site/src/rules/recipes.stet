@@ -1,7 +1,8 @@
 // The recipes as they're saved. Their text is kept exactly as it was pasted.
 import json { Json }
 
-pub data Recipe { key id: Text, title: Text, text: Text }
+// `left_out` has the visible text of each line that she doesn't want to be drilled on.
+pub data Recipe { key id: Text, title: Text, text: Text, left_out: List<Text> = [] }
 pub Recipe is Json
 
 // Saves what she made of the recipe that she `opened`, and returns its id. If it's new, or the

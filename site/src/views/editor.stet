@@ -45,7 +45,7 @@ view Editor(heading: Str, recipe: Recipe) {
       return Window.focus(if @has_title { "text" } else { "title" })
     }
 
-    id = library.save(recipe, Recipe { id: recipe.id, title: unicode.trim(@title), text: @text })
+    id = library.save(recipe, Recipe { ..recipe, title: unicode.trim(@title), text: @text })
     router.replace("/recipes/{id}")
     if id != recipe.id {
       message = "This recipe changed while you were editing, so both versions are kept."
