@@ -161,7 +161,33 @@ fn is_enough(dishes: [Dish], place: Place, reach: Int) -> Bool {
   if own.leaves_out(asked) { return false }
   (before, after) = own.around(place.line, reach)
   if count_words(before) + asked.word_count + count_words(after) < min_words_shown { return false }
-  not dishes.any(dish => could_be_taken_for(before, asked, after, dish.lines))
+  if dishes.any(dish => could_be_taken_for(before, asked, after, dish.lines)) { return false }
+  are_unbroken(before, after, own.lines, place.line)
+    or not dishes.any(dish => has_scattered_twin(before, asked, after, dish.lines))
+}
+
+// Whether these come straight before and after the line `at`, with none skipped.
+fn are_unbroken(before: [Line], after: [Line], lines: [Line], at: Size) -> Bool {
+  at < lines.size
+    and before.size <= at
+    and after.size < lines.size - at
+    and before == lines[at - before.size..at]
+    and after == lines[at + 1..at + 1 + after.size]
+}
+
+// A card doesn't say where it skips a line. So one that does could be taken for any rival that has
+// the card's other lines somewhere before and after it, whatever its own recipe leaves out.
+fn has_scattered_twin(before: [Line], asked: Line, after: [Line], lines: [Line]) -> Bool {
+  for at, line in lines {
+    if line.bare != asked.bare or line.spelling == asked.spelling { continue }
+    if are_among(before, lines[..at]) and are_among(after, lines[at + 1..]) { return true }
+  }
+
+  false
+}
+
+fn are_among(shown: [Line], lines: [Line]) -> Bool {
+  shown.all(line => line.is_only_links or lines.any(other => other.bare == line.bare))
 }
 
 // The lines to show before and after the one `at`.

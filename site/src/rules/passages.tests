@@ -103,3 +103,87 @@ test "its words aren't among the eight, so a short neighbor gets more lines or i
   expect shown([text], 0, left_out: [hurried]) is none
   expect shown(["{text}\nỚt\nTỏi"], 0, left_out: [hurried]) == some(["Thêm muối", opening, "Ớt"])
 }
+
+test "a twin isn't asked just because the line that told it apart is left out" {
+  coconut = "{opening}\n{hurried}\n1 trái dừa\n{closing}"
+  pineapple = "{opening}\nMẹ dặn mua ở chợ\n1 trái dứa\n{closing}"
+  expect shown([coconut, pineapple], 2) is not none
+  expect shown([coconut, pineapple], 2, left_out: [hurried, "Mẹ dặn mua ở chợ"]) is none
+  expect shown([coconut, pineapple], 2, left_out: [hurried]) is none
+
+  // The other recipe isn't affected.
+  expect shown([pineapple, coconut], 2, left_out: [hurried]) == shown([pineapple, coconut], 2)
+}
+
+test "nor because a line that the twins share is left out" {
+  coconut = "{opening}\n{hurried}\n1 trái dừa\n{closing}"
+  expect shown([coconut, coconut.replace("dừa", "dứa")], 2, left_out: [hurried]) is none
+}
+
+test "the lines beyond a left-out one still tell twins apart" {
+  coconut = "Món kho\n{opening}\n{hurried}\n1 trái dừa\n{closing}"
+  pineapple = "Món xào\n{opening}\n{hurried}\n1 trái dứa\n{closing}"
+  expect shown([coconut, pineapple], 3, left_out: [hurried])
+    == some(["Món kho", opening, "1 trái dừa", closing])
+}
+
+// So few lines that twins are common. The last two are long enough to stand alone.
+table Stock | text: Str {
+  coconut   | "1 trái dừa"
+  pineapple | "1 trái dứa"
+  salt      | "Muối và tiêu"
+  link      | "a.com"
+  pork      | "Nửa ký thịt ba chỉ"
+  beef      | "Thả thịt bò vào nồi cho thật kỹ"
+  bundle    | "Thả thịt bó vào nồi cho thật kỹ"
+}
+
+data Draft { lines: List<Stock>, left_out: List<Stock> }
+  where lines.size <= 9 and left_out.size <= 2
+
+fn dish_from(draft: Draft) -> Dish {
+  lines = draft.lines.map(stock => Line.of(stock.text))
+  Dish {
+    id: "",
+    title: Line.of(""),
+    lines,
+    left_out: draft.left_out.map(stock => Text(stock.text)),
+  }
+}
+
+fn passages_of(dishes: [Dish], dish: Size) -> List<Passage?> {
+  List.filled_by(dishes[dish].lines.size, line => passage_at(dishes, Place { dish, line }))
+}
+
+// All that she has to go by.
+fn look_of(passage: Passage) -> List<List<Text>> {
+  [passage.before, [passage.line], passage.after].map(
+    lines => lines.filter(line => line.text != "a.com").map(line => line.bare)
+  )
+}
+
+test "whatever is left out, cards that look alike have one answer" (draft: Draft, out: Stock) {
+  // The second recipe is the first with other marks, and other lines left out.
+  lines = draft.lines.map(stock => match stock {
+    :coconut => Stock.pineapple
+    :beef => :bundle
+    else => stock
+  })
+
+  dishes = [dish_from(draft), dish_from(Draft { lines, left_out: [out] })]
+  all = (passages_of(dishes, 0) + passages_of(dishes, 1)).filter_map(passage => passage)
+  for one in all {
+    for other in all {
+      expect look_of(one) != look_of(other) or one.line.text == other.line.text
+    }
+  }
+}
+
+test "leaving lines out adds no card, and changes none of another recipe's" (a: Draft, b: Draft) {
+  dishes = [dish_from(a), dish_from(b)]
+  whole = [dish_from(Draft { ..a, left_out: [] }), dish_from(b)]
+  expect passages_of(dishes, 1) == passages_of(whole, 1)
+  for at, passage in passages_of(whole, 0) {
+    expect passage is not none or passages_of(dishes, 0)[at] is none
+  }
+}
