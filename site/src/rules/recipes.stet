@@ -5,6 +5,33 @@ import json { Json }
 pub data Recipe { key id: Text, title: Text, text: Text, left_out: List<Text> = [] }
 pub Recipe is Json
 
+// Which lines are left out makes no version of its own.
+fn Recipe.is_same_version(self, other: Recipe) -> Bool {
+  @id == other.id and @title == other.title and @text == other.text
+}
+
+// Leaves out the lines of one recipe that have this visible text, or brings them back.
+pub fn set_left_out_in(edit all: List<Recipe>, id: Str, line: Text, is_left_out: Bool) {
+  // No recipe's name or text changes, and the other recipes don't change at all.
+  claim all.size == old all.size and every at, was in old all {
+    all[at].is_same_version(was) and (was.id == id or all[at] == was)
+  }
+
+  // That line stands as she chose, and every other line as it did.
+  claim every at, was in old all {
+    every text: Text {
+      all[at].left_out.has(text)
+        == if was.id == id and text == line { is_left_out } else { was.left_out.has(text) }
+    }
+  }
+
+  for edit recipe in all {
+    if recipe.id != id { continue }
+    recipe.left_out.retain(text => text != line)
+    if is_left_out { recipe.left_out.push(line) }
+  }
+}
+
 // Saves what she made of the recipe that she `opened`, and returns its id. If it's new, or the
 // saved one has changed since, it goes first as a recipe of its own.
 pub fn save_in(edit all: List<Recipe>, opened: Recipe, edited: Recipe, spare_id: Str) -> Text {

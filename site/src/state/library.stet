@@ -2,7 +2,8 @@
 import page
 import storage
 import ../rules/collection { Collection }
-import ../rules/recipes { Recipe, add_to, samples, save_in }
+import ../rules/lines { Line }
+import ../rules/recipes { Recipe, add_to, samples, save_in, set_left_out_in }
 
 live saved = storage.slot<List<Recipe>>("recipes", samples(), area: :unsent)
 
@@ -17,6 +18,11 @@ pub fn find(id: Str) -> Recipe? { @recipes.first_where(recipe => recipe.id == id
 pub fn save(opened: Recipe, edited: Recipe) -> Text {
   spare_id = page.uuid()
   @saved.change(all => save_in(edit all, opened, edited, spare_id))
+}
+
+pub fn set_left_out(id: Str, line: Line, is_left_out: Bool) {
+  text = line.visible_text()
+  @saved.change(all => set_left_out_in(edit all, id, text, is_left_out))
 }
 
 // Returns the recipe and where it was, for `put_back`. It's none if another tab got there first.

@@ -12,7 +12,7 @@ test "a pasted recipe goes first, and its original is kept exactly" {
   tab.paste("Recipe", pasted)
   expect tab.texts(css("#intake")) == ["2 lines to restore, and 1 that won’t be asked."]
   tab.click("Save")
-  expect tab.texts(css(".lines li"))
+  expect tab.texts(css(".line"))
     == ["Rua rau cho sach.", "Phi toi cho thom.", "Enjoy! No marks to restore"]
   expect tab.browser_messages().is_empty()
 
@@ -52,7 +52,7 @@ test "correcting one line keeps the progress of the others" {
   tab.visit("/recipes/r1/edit")
   tab.type("Recipe", "Rửa rau.\n{soup}")
   tab.click("Save")
-  expect tab.texts(css(".lines li"))[..2] == ["Rua rau.", "Đổ nước dừa vào nồi. Restored"]
+  expect tab.texts(css(".line"))[..2] == ["Rua rau.", "Đổ nước dừa vào nồi. Restored"]
   expect tab.texts(css(".count")) == ["1 of 4 lines restored"]
 }
 

@@ -65,7 +65,7 @@ test "a link isn't enough to recognize a line by, though a saved recipe still op
 
   tab = open_with([text], "/recipes/r1")
   expect tab.texts(css(".count")) == ["0 of 0 lines restored"]
-  expect tab.texts(css(".lines li")) == [
+  expect tab.texts(css(".line")) == [
     "Phở bò Too little around it to ask",
     "https://www.example.com/cach-nau-pho-bo No marks to restore",
   ]

@@ -18,13 +18,20 @@
 }
 
 .lines li {
+  display: grid;
+  grid-template-columns: minmax(0, 1fr) 6rem;
+  align-items: center;
+  gap: 0.5rem;
+  margin: 0;
+  padding: 0.5rem 0;
+}
+
+.line {
   display: flex;
   flex-wrap: wrap;
   align-items: center;
   justify-content: space-between;
   gap: 0 1rem;
-  margin: 0;
-  padding: 0.5rem 0;
 }
 
 .lines li + li {

@@ -61,7 +61,10 @@ view Recipe(at: Size) {
         for number, line in dish.lines key number {
           <LineRow
             line={line}
+            number={number + 1}
             is_asked={library.collection.asked[at].has(Place { dish: at, line: number })}
+            is_left_out={dish.leaves_out(line)}
+            on.choose={library.set_left_out(dish.id, line, value)}
           />
         }
       </ol>
@@ -69,22 +72,35 @@ view Recipe(at: Size) {
   </div>
 }
 
-view LineRow(line: Line, is_asked: Bool) {
+// `on.choose` is told whether the line is to be left out.
+view LineRow(line: Line, number: Int, is_asked: Bool, is_left_out: Bool, on.choose: Bool) {
   standing = notebook.progress.standing(line)
   is_bare = is_asked and standing != :restored
+  choice = if is_left_out { "Bring back" } else { "Leave out" }
 
-  <li class.is-bare={is_bare}>
-    <span lang="vi">
-      <InkedLine line={line} hiding={if is_bare { :line } else { none }}/>
-    </span>
-    if not is_asked {
-      <small>
-        if line.has_marks() { "Too little around it to ask" } else { "No marks to restore" }
-      </small>
-    } else if standing == :restored {
-      <span class="badge success">"Restored"</span>
-    } else if standing == :missed {
-      <span class="badge warning">"Try again"</span>
-    }
+  <li>
+    <div class="line" class.is-bare={is_bare}>
+      <span lang="vi">
+        <InkedLine line={line} hiding={if is_bare { :line } else { none }}/>
+      </span>
+      if is_left_out {
+        <span class="badge">"Left out"</span>
+      } else if not is_asked {
+        <small>
+          if line.has_marks() { "Too little around it to ask" } else { "No marks to restore" }
+        </small>
+      } else if standing == :restored {
+        <span class="badge success">"Restored"</span>
+      } else if standing == :missed {
+        <span class="badge warning">"Try again"</span>
+      }
+    </div>
+    <button
+      class="ghost small"
+      aria-label="{choice} line {number}"
+      on.click={on.choose(not is_left_out)}
+    >
+      {choice}
+    </button>
   </li>
 }

@@ -8,7 +8,7 @@ test "a missed line stays bare, until she asks for the original" {
   tap_all(tab, ["đ"])
   tab.click("Check")
   tab.visit("/recipes/r1")
-  expect tab.texts(css(".lines li"))
+  expect tab.texts(css(".line"))
     == ["Do nuoc dua vao noi. Try again", "Cho 200 g ca va ca chua.", "Hoa duong voi muoi."]
   tab.click("Show the original")
   expect tab.texts(css(".original")) == [soup.replace("\n", " ")]
@@ -16,7 +16,7 @@ test "a missed line stays bare, until she asks for the original" {
 
 test "a line that can't be told from another recipe's says why it isn't asked" {
   tab = open_with([soup, soup.replace("dừa", "dứa")], "/recipes/r1")
-  expect tab.texts(css(".lines li"))[0] == "Đổ nước dừa vào nồi. Too little around it to ask"
+  expect tab.texts(css(".line"))[0] == "Đổ nước dừa vào nồi. Too little around it to ask"
   expect tab.texts(css(".count")) == ["0 of 2 lines restored"]
 }
 

@@ -1,0 +1,169 @@
+// Leaving a line out, from her side of the screen.
+import test_tabs { BrowserTab, css, open_tab }
+import ../helpers { answer, asked, come_back, open_with, standing }
+
+with test_tabs
+
+const pour = "Đổ nước vào nồi rồi đun tới khi sôi"
+const hurried = "Con nho bo it duong thoi nhé, dung bo nhieu"
+const beef = "Thả thịt bò vào nồi, nhớ vớt bọt cho kỹ"
+const canh = "{pour}\n{hurried}\n{beef}"
+
+const bare_pour = "Do nuoc vao noi roi dun toi khi soi"
+const bare_beef = "Tha thit bo vao noi, nho vot bot cho ky"
+
+fn press(tab: BrowserTab, label: Str) {
+  tab.visit("/recipes/r1")
+  tab.click(label)
+}
+
+fn open_without_hurried() -> BrowserTab {
+  tab = open_with([canh], "/recipes/r1")
+  tab.click("Leave out line 2")
+  tab
+}
+
+fn rows(tab: BrowserTab) -> List<Text> { tab.texts(css(".lines li")) }
+
+fn count(tab: BrowserTab, id: Str = "r1") -> Text {
+  tab.visit("/recipes/{id}")
+  tab.texts(css(".count"))[0].replace(" restored", "")
+}
+
+fn lookalikes(tab: BrowserTab) -> List<Text> {
+  tab.visit("/lookalikes")
+  tab.texts(css(".family dt"))
+}
+
+fn badges(tab: BrowserTab) -> List<Text> { tab.texts(css("nav .badge")) }
+
+// Every line that's on the card.
+fn sheet(tab: BrowserTab) -> List<Text> { tab.texts(css(".sheet p")) }
+
+test "a left-out line keeps its place and its marks, but isn't counted and has no lookalikes" {
+  tab = open_with([canh], "/")
+  expect count(tab) == "0 of 3 lines" and lookalikes(tab) == ["nho", "nhớ", "bo", "bò"]
+  press(tab, "Leave out line 2")
+  expect tab.is_focused("Bring back line 2")
+  for _ in 0..2 {
+    expect lookalikes(tab) == [] and count(tab) == "0 of 2 lines"
+    expect rows(tab)
+      == ["{bare_pour} Leave out", "{hurried} Left out Bring back", "{bare_beef} Leave out"]
+    tab.reload()
+  }
+
+  tab.click("Show the original")
+  expect tab.texts(css(".original")) == [canh.replace("\n", " ")]
+  tab.click("Edit")
+  expect tab.value("Recipe") == canh
+}
+
+test "a round neither asks nor shows it, and it counts again once it's back" {
+  tab = open_without_hurried()
+  tab.click("Practice")
+  for (bare, line) in [(bare_pour, pour), (bare_beef, beef)] {
+    expect sheet(tab) == [bare]
+    answer(tab, line)
+    expect tab.is_visible("Đúng rồi! Just as it was written.") and sheet(tab).size == 1
+    tab.click("Next")
+  }
+
+  expect tab.is_visible("Giỏi quá! 2 of 2 just as written") and count(tab) == "2 of 2 lines"
+  tab.click("Bring back line 2")
+  expect count(tab) == "2 of 3 lines" and lookalikes(tab) == ["nho", "nhớ", "bo", "bò"]
+}
+
+// The clock starts on the morning of 1 March.
+fn correct_her_mother() -> BrowserTab {
+  tab = open_with([canh], "/recipes/r1/practice")
+  tab.click("Skip")
+  answer(tab, hurried.replace("nho", "nhớ"))
+  tab.click("Leave this round")
+  tab
+}
+
+test "its review word and its mix-up are put aside, and come back as they stood" {
+  var tab = correct_her_mother()
+  come_back(edit tab, 1)
+  expect badges(tab) == ["1 due", "1 mixed up"]
+  saved = tab.stored(:local, "progress")
+  press(tab, "Leave out line 2")
+  expect badges(tab) == [] and standing(tab) == ["0 0 0"]
+
+  come_back(edit tab, 3)
+  press(tab, "Bring back line 2")
+  expect rows(tab)[1] == "Con nho bo it duong thoi nhe, dung bo nhieu Try again Leave out"
+  expect badges(tab) == ["1 due", "1 mixed up"]
+  expect saved is not none and tab.stored(:local, "progress") == saved
+
+  // It had four to go, so a right answer leaves three.
+  tab.visit("/review/practice")
+  answer(tab, "nho")
+  expect standing(tab) == ["0 1 0", "nho Mar 8, 2027 3"]
+}
+
+test "a review card does without it" {
+  var tab = open_without_hurried()
+  tab.click("Practice")
+  tab.click("Skip")
+  answer(tab, beef.replace("bò", "bó"))
+  come_back(edit tab, 1)
+  tab.click("Start the review")
+  expect sheet(tab) == [beef.replace("bò", "bo")] and tab.texts(css(".tile")) == ["bo"]
+}
+
+test "so does a pair's card" {
+  tab = open_with([canh, "Bó hành lại cho chặt rồi thả vào nồi"], "/recipes/r1")
+  tab.click("Leave out line 2")
+  tab.visit("/side-by-side/bo")
+  expect sheet(tab).sorted() == ["Bo hành lại cho chặt rồi thả vào nồi", beef.replace("bò", "bo")]
+}
+
+test "lines with the same text go together, but only in their own recipe" {
+  tab = open_with(["{canh}\n{hurried}", hurried], "/recipes/r1")
+  tab.click("Leave out line 2")
+  expect rows(tab).map(row => row.contains("Left out")) == [false, true, false, true]
+  expect count(tab) == "0 of 2 lines" and count(tab, id: "r2") == "0 of 1 line"
+  press(tab, "Bring back line 4")
+  expect count(tab) == "0 of 4 lines" and not tab.is_visible("Left out")
+}
+
+test "with every line left out, there's nothing to practice" {
+  tab = open_without_hurried()
+  tab.click("Leave out line 1")
+  expect tab.is_visible("Practice")
+  tab.click("Leave out line 3")
+  expect not tab.is_visible("Practice") and count(tab) == "0 of 0 lines"
+  expect tab.texts(css(".lines button")) == ["Bring back", "Bring back", "Bring back"]
+  tab.visit("/recipes/r1/practice")
+  expect sheet(tab) == [] and tab.is_visible("Nothing was marked")
+}
+
+test "a line that's too short without it isn't asked, and says why" {
+  tab = open_with(["Thêm muối\n{hurried}"], "/recipes/r1")
+  tab.click("Leave out line 2")
+  expect rows(tab)[0] == "Thêm muối Too little around it to ask Leave out"
+  tab.click("Bring back line 2")
+  expect count(tab) == "0 of 2 lines"
+}
+
+test "a round that's open in another tab drops the line at once" {
+  drill = open_with([canh], "/recipes/r1/practice")
+  drill.click("Skip")
+  expect asked(drill) == [hurried.replace("é", "e")]
+  open_tab("/recipes/r1").click("Leave out line 2")
+  expect sheet(drill) == [bare_pour]
+}
+
+test "a recipe that was saved before has no line left out" {
+  tab = open_tab("/")
+  tab.store(:unsent, "recipes", `[{"id":"r1","title":"Canh","text":"` + hurried + `"}]`)
+  expect count(tab) == "0 of 1 line" and tab.texts(css(".lines button")) == ["Leave out"]
+}
+
+test "a sample's line can be left out too" {
+  tab = open_tab("/recipes/pho-bo")
+  tab.click("Leave out line 1")
+  tab.reload()
+  expect count(tab, id: "pho-bo") == "0 of 8 lines"
+}
