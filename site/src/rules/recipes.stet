@@ -1,5 +1,6 @@
 // The recipes as they're saved. Their text is kept exactly as it was pasted.
 import json { Json }
+import ./collection { dish_of }
 
 // `left_out` has the visible text of each line that she doesn't want to be drilled on.
 pub data Recipe { key id: Text, title: Text, text: Text, left_out: List<Text> = [] }
@@ -33,25 +34,66 @@ pub fn set_left_out_in(edit all: List<Recipe>, id: Str, line: Text, is_left_out:
 }
 
 // Saves what she made of the recipe that she `opened`, and returns its id. If it's new, or the
-// saved one has changed since, it goes first as a recipe of its own.
+// saved one has been edited since, it goes first as a recipe of its own.
 pub fn save_in(edit all: List<Recipe>, opened: Recipe, edited: Recipe, spare_id: Str) -> Text {
-  claim all.has(Recipe { ..edited, id: result })
+  claim any recipe in all { recipe.is_same_version(Recipe { ..edited, id: result }) }
 
   // Nothing is written over but the very text that she was editing.
-  claim every recipe in old all { recipe == opened or all.has(recipe) }
+  claim every recipe in old all { recipe.is_same_version(opened) or all.has(recipe) }
 
-  at = all.find(opened) else return add_to(edit all, 0, edited, spare_id)
-  all[at] = edited
+  // The choices that last are the saved ones, since another tab may have made them.
+  claim if (old all).find_where(recipe => recipe.is_same_version(opened)) is some(at) {
+    every text: Text {
+      all[at].left_out.has(text) == ((old all)[at].left_out.has(text) and edited.has_line(text))
+    }
+  }
+
+  at = all.find_where(recipe => recipe.is_same_version(opened))
+    else return add_to(edit all, 0, edited.leaving_out(opened.left_out), spare_id)
+
+  all[at] = edited.leaving_out(all[at].left_out)
   edited.id
 }
 
-// Adds the recipe unless it's there already, and returns its id. That's `spare_id` if another
-// version of it has its own.
-pub fn add_to(edit all: List<Recipe>, at: Size, recipe: Recipe, spare_id: Str) -> Text {
+// A line that has been changed is forgotten, so it isn't left out if she changes it back.
+fn Recipe.leaving_out(self, texts: [Text]) -> Recipe {
+  lines = dish_of(self).lines.map(line => line.visible_text())
+  Recipe { ..self, left_out: texts.filter(text => lines.has(text)) }
+}
+
+spec fn Recipe.has_line(self, text: Text) -> Bool {
+  any line in dish_of(self).lines { line.visible_text() == text }
+}
+
+// Undoes a deletion. If the recipe is back already, as a sample can be, that one gets her choices.
+pub fn put_back_in(edit all: List<Recipe>, at: Size, recipe: Recipe, spare_id: Str) {
+  claim any it in all {
+    it.keeps(recipe) or it.keeps(Recipe { ..recipe, id: spare_id })
+  }
+
+  claim every other in old all {
+    all.has(other) or other.is_same_version(recipe) and any it in all { it.keeps(other) }
+  }
+
+  if all.find_where(other => other.is_same_version(recipe)) is some(found) {
+    all[found].left_out += recipe.left_out.filter(text => not all[found].left_out.has(text))
+  } else {
+    _ = add_to(edit all, at, recipe, spare_id)
+  }
+}
+
+spec fn Recipe.keeps(self, other: Recipe) -> Bool {
+  @is_same_version(other) and every text in other.left_out { @left_out.has(text) }
+}
+
+// Adds the recipe unless that version is there already, and returns its id. That's `spare_id` if
+// another version of it has its own.
+fn add_to(edit all: List<Recipe>, at: Size, recipe: Recipe, spare_id: Str) -> Text {
   claim all.has(Recipe { ..recipe, id: result })
+    or result == recipe.id and any other in old all { other.is_same_version(recipe) }
   claim every other in old all { all.has(other) }
 
-  if all.has(recipe) { return recipe.id }
+  if all.any(other => other.is_same_version(recipe)) { return recipe.id }
   id: Text = if all.any(other => other.id == recipe.id) { spare_id } else { recipe.id }
   all.insert(min(at, all.size), Recipe { ..recipe, id })
   id

@@ -3,7 +3,7 @@ import page
 import storage
 import ../rules/collection { Collection }
 import ../rules/lines { Line }
-import ../rules/recipes { Recipe, add_to, samples, save_in, set_left_out_in }
+import ../rules/recipes { Recipe, put_back_in, samples, save_in, set_left_out_in }
 
 live saved = storage.slot<List<Recipe>>("recipes", samples(), area: :unsent)
 
@@ -35,7 +35,7 @@ pub fn remove(id: Str) -> (Size, Recipe)? {
 
 pub fn put_back(at: Size, recipe: Recipe) {
   spare_id = page.uuid()
-  _ = @saved.change(all => add_to(edit all, at, recipe, spare_id))
+  @saved.change(all => put_back_in(edit all, at, recipe, spare_id))
 }
 
 pub fn restore_samples() {

@@ -167,3 +167,75 @@ test "a sample's line can be left out too" {
   tab.reload()
   expect count(tab, id: "pho-bo") == "0 of 8 lines"
 }
+
+fn edit_to(tab: BrowserTab, text: Str) {
+  press(tab, "Edit")
+  tab.type("Recipe", text)
+  tab.click("Save")
+}
+
+// The numbers of the lines that say "Left out".
+fn left_out(tab: BrowserTab) -> List<Int> {
+  all = rows(tab)
+  List.filled_by(all.size, at => at + 1).filter(number => all[number - 1].contains("Left out"))
+}
+
+const rinse = "Rửa rau cho sạch rồi để cho ráo nước"
+
+test "it stays out when it moves, until she changes it" {
+  tab = open_without_hurried()
+  moved = "{rinse}\n{canh}"
+  edit_to(tab, moved)
+  expect left_out(tab) == [3] and count(tab) == "0 of 3 lines"
+  edit_to(tab, moved.replace(hurried, "Con nhớ bỏ ít đường thôi nhé, đừng bỏ nhiều"))
+  expect left_out(tab) == [] and count(tab) == "0 of 4 lines"
+  edit_to(tab, moved)
+  expect left_out(tab) == []
+}
+
+test "it stays out through Delete and Undo, and through Start over" {
+  tab = open_without_hurried()
+  tab.click("Delete")
+  tab.click("Undo")
+  expect count(tab) == "0 of 2 lines" and left_out(tab) == [2]
+  tab.click("Practice")
+  answer(tab, pour)
+  expect count(tab) == "1 of 2 lines"
+  tab.visit("/progress")
+  tab.click("Start over")
+  tab.click("Erase")
+  expect count(tab) == "0 of 2 lines" and left_out(tab) == [2]
+}
+
+test "a sample that's brought back is whole, and Undo then gives it her choice" {
+  tab = open_tab("/recipes/pho-bo")
+  tab.click("Leave out line 2")
+  tab.click("Delete")
+  tab.click("Bring back the samples")
+  expect tab.texts(css(".dish small"))[5] == "0 of 9 lines restored"
+  tab.click("Undo")
+  expect tab.texts(css(".dish small"))[5..] == ["0 of 8 lines restored"]
+}
+
+test "choices that are made while she edits in another tab are kept, in one version" {
+  editor = open_without_hurried()
+  editor.click("Edit")
+  other = open_tab("/recipes/r1")
+  other.click("Bring back line 2")
+  other.click("Leave out line 3")
+  editor.type("Recipe", "{rinse}\n{canh}")
+  editor.click("Save")
+  expect editor.address() == "/recipes/r1" and left_out(editor) == [4] and left_out(other) == [4]
+  editor.visit("/")
+  expect editor.count(css(".dish")) == 1
+}
+
+test "when both versions are kept, each keeps out the lines that it left alone" {
+  stale = open_without_hurried()
+  stale.click("Edit")
+  other = open_tab("/")
+  edit_to(other, canh.replace("Con nho", "Con nhớ"))
+  stale.type("Recipe", "{rinse}\n{canh}")
+  stale.click("Save")
+  expect stale.address() != "/recipes/r1" and left_out(stale) == [3] and left_out(other) == []
+}
