@@ -30,7 +30,8 @@ view Editor(heading: Str, recipe: Recipe) {
   var was_refused = false
 
   live others = library.collection.dishes.filter(dish => dish.id != recipe.id)
-  live intake = intake_of(@text, others: @others)
+  live left_out = (library.find(recipe.id) else recipe).left_out
+  live intake = intake_of(@text, others: @others, left_out: @left_out)
   live has_title = not unicode.trim(@title).is_empty()
 
   task guard_typing {

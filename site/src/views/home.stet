@@ -90,11 +90,12 @@ const lines_on_card = 3
 view DishCard(at: Size) {
   dish = library.collection.dishes.get(at) else return
   score = dish_score(library.collection, notebook.progress, at)
+  lines = dish.less_left_out(dish.lines)
 
   <li class="paper dish">
     <h3 lang="vi"><a href="/recipes/{dish.id}"><InkedLine line={dish.title}/></a></h3>
     <div class="opening" lang="vi">
-      for number, line in dish.lines[..min(lines_on_card, dish.lines.size)] key number {
+      for number, line in lines[..min(lines_on_card, lines.size)] key number {
         is_restored = notebook.progress.standing(line) == :restored
         <p class.restored={is_restored}>
           <InkedLine line={line} hiding={if is_restored { none } else { :line }}/>

@@ -239,3 +239,20 @@ test "when both versions are kept, each keeps out the lines that it left alone" 
   stale.click("Save")
   expect stale.address() != "/recipes/r1" and left_out(stale) == [3] and left_out(other) == []
 }
+
+test "the editor counts it as a line that won't be asked, and saves though none is" {
+  tab = open_without_hurried()
+  tab.click("Edit")
+  expect tab.texts(css("#intake")) == ["2 lines to restore, and 1 that won’t be asked."]
+  tab.type("Recipe", hurried)
+  expect tab.texts(css("#intake")) == ["0 lines to restore, and 1 that won’t be asked."]
+  tab.click("Save")
+  expect tab.address() == "/recipes/r1" and left_out(tab) == [1]
+}
+
+test "the recipe's card on Recipes does without it" {
+  tab = open_without_hurried()
+  tab.visit("/")
+  expect tab.texts(css(".opening p")) == [bare_pour, bare_beef]
+  expect tab.texts(css(".dish small")) == ["0 of 2 lines restored"]
+}
