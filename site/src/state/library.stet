@@ -14,6 +14,12 @@ pub live missing_samples = samples().filter(sample => find(sample.id) is none)
 
 pub fn find(id: Str) -> Recipe? { @recipes.first_where(recipe => recipe.id == id) }
 
+// The collection as it would be with every line brought back.
+pub fn whole_collection() -> Collection {
+  if @recipes.all(recipe => recipe.left_out.is_empty()) { return @collection }
+  Collection.of(@recipes.map(recipe => Recipe { ..recipe, left_out: [] }))
+}
+
 // Returns the id that it's saved under.
 pub fn save(opened: Recipe, edited: Recipe) -> Text {
   spare_id = page.uuid()

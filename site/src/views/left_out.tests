@@ -256,3 +256,13 @@ test "the recipe's card on Recipes does without it" {
   expect tab.texts(css(".opening p")) == [bare_pour, bare_beef]
   expect tab.texts(css(".dish small")) == ["0 of 2 lines restored"]
 }
+
+test "her past scores stay as they were, even the one for lookalikes" {
+  tab = correct_her_mother()
+  tab.visit("/progress")
+  expect tab.texts(css(".totals li"))[3] == "Lookalikes 66% 2 of 3"
+  scores = tab.texts(css("main"))
+  press(tab, "Leave out line 2")
+  tab.visit("/progress")
+  expect tab.texts(css("main")) == scores
+}

@@ -26,6 +26,9 @@ action start_over() {
 view ProgressScreen() at "/progress" in Layout {
   live answers = notebook.progress.recent_answers()
 
+  // Leaving a line out mustn't change a past score.
+  live collection = library.whole_collection()
+
   <title>"Progress"</title>
   <header class="heading">
     <hgroup>
@@ -51,7 +54,7 @@ view ProgressScreen() at "/progress" in Layout {
       for skill in Skill.all {
         <Total label={skill.label} score={skill_score(@answers, skill)}/>
       }
-      <Total label="Lookalikes" score={lookalike_score(@answers, library.collection)}/>
+      <Total label="Lookalikes" score={lookalike_score(@answers, @collection)}/>
     </ul>
     <Tones answers={@answers}/>
     <Letters answers={@answers}/>
