@@ -95,11 +95,7 @@ view LineRow(line: Line, number: Int, is_asked: Bool, is_left_out: Bool, on.choo
         <span class="badge warning">"Try again"</span>
       }
     </div>
-    <button
-      class="ghost small"
-      aria-label="{choice} line {number}"
-      on.click={on.choose(not is_left_out)}
-    >
+    <button class="small" aria-label="{choice} line {number}" on.click={on.choose(not is_left_out)}>
       {choice}
     </button>
   </li>
