@@ -95,6 +95,15 @@ pub proof fn equivalent_recipes_make_one_dish(a: Recipe, b: Recipe) {
   equivalent_texts_compose_alike(a.text, b.text)
 }
 
+// The counts, the lookalikes and the review's words all come from the lines that can be asked.
+pub proof fn a_left_out_line_is_not_asked(recipes: [Recipe], place: Place) {
+  spec dishes = recipes.map(dish_of)
+
+  claim if can_ask(dishes, place) {
+    not recipes[place.dish].left_out.has(dishes[place.dish].lines[place.line].visible_text())
+  }
+}
+
 // A line with no marks has nothing to restore, and may only be one that was typed in a hurry.
 pub fn places_to_ask(dishes: [Dish], dish: Size) -> List<Place> {
   require dish < dishes.size

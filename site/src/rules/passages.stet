@@ -20,6 +20,8 @@ pub fn Dish.leaves_out(self, line: Line) -> Bool {
 }
 
 pub fn Dish.less_left_out(self, lines: [Line]) -> List<Line> {
+  claim result == lines.filter(line => not @left_out.has(line.visible_text()))
+
   lines.filter(line => not @leaves_out(line))
 }
 
@@ -93,6 +95,13 @@ pub fn passage_at(dishes: [Dish], place: Place) -> Passage? {
     }
   }
 
+  // If it skips a line, so it is wherever its lines are found around the asked one, near or far.
+  claim if result is some(passage) {
+    are_unbroken(passage.before, passage.after, own, place.line) or every dish in dishes {
+      has_one_scattered_answer(passage.before, passage.line, passage.after, dish.lines)
+    }
+  }
+
   reach = try reach_for(dishes, place)
   dish = dishes[place.dish]
   (before, after) = dish.around(place.line, reach)
@@ -104,6 +113,27 @@ spec fn has_one_answer(before: [Line], asked: Line, after: [Line], lines: [Line]
 
   every at, line in lines {
     if reads_as(before, asked, after, lines, at) { line.spelling == asked.spelling }
+  }
+}
+
+spec fn has_one_scattered_answer(
+  before: [Line],
+  asked: Line,
+  after: [Line],
+  lines: [Line],
+) -> Bool {
+  every at, line in lines {
+    if line.bare == asked.bare
+        and occur_in(before, lines[..at])
+        and occur_in(after, lines[at + 1..]) {
+      line.spelling == asked.spelling
+    }
+  }
+}
+
+spec fn occur_in(shown: [Line], lines: [Line]) -> Bool {
+  every line in shown {
+    line.is_only_links or any other in lines { other.bare == line.bare }
   }
 }
 
@@ -139,6 +169,11 @@ pub fn reach_for(dishes: [Dish], place: Place) -> Int? {
   }
 
   claim if dish.leaves_out(asked) { result is none }
+
+  prove beside
+    == dish.lines[max(0, place.line - 1)..place.line]
+      + [asked]
+      + dish.lines[place.line + 1..min(dish.lines.size, place.line + 2)]
 
   for reach in 1..=max_reach {
     if is_enough(dishes, place, reach) { return reach }
@@ -178,6 +213,11 @@ fn are_unbroken(before: [Line], after: [Line], lines: [Line], at: Size) -> Bool 
 // A card doesn't say where it skips a line. So one that does could be taken for any rival that has
 // the card's other lines somewhere before and after it, whatever its own recipe leaves out.
 fn has_scattered_twin(before: [Line], asked: Line, after: [Line], lines: [Line]) -> Bool {
+  claim result or has_one_scattered_answer(before, asked, after, lines)
+  claim if result {
+    any line in lines { line.bare == asked.bare and line.spelling != asked.spelling }
+  }
+
   for at, line in lines {
     if line.bare != asked.bare or line.spelling == asked.spelling { continue }
     if are_among(before, lines[..at]) and are_among(after, lines[at + 1..]) { return true }
