@@ -95,7 +95,7 @@ pub fn passage_at(dishes: [Dish], place: Place) -> Passage? {
     }
   }
 
-  // If it skips a line, so it is wherever its lines are found around the asked one, near or far.
+  // If the passage skips a line, the answer is the same however far apart its lines are found.
   claim if result is some(passage) {
     are_unbroken(passage.before, passage.after, own, place.line) or every dish in dishes {
       has_one_scattered_answer(passage.before, passage.line, passage.after, dish.lines)
