@@ -84,7 +84,7 @@ view LineRow(line: Line, number: Int, is_asked: Bool, is_left_out: Bool, on.choo
         <InkedLine line={line} hiding={if is_bare { :line } else { none }}/>
       </span>
       if is_left_out {
-        <span class="badge">"Left out"</span>
+        <small>"Left out"</small>
       } else if not is_asked {
         <small>
           if line.has_marks() { "Too little around it to ask" } else { "No marks to restore" }
