@@ -63,3 +63,81 @@ I saw each of these. They may be deliberate, and README.md gives the first four.
 - **Should a word that isn't asked be accepted in Telex or VNI?** For
   `Cho pâté và bơ vào bánh mì rồi ăn nóng`, typing `Cho paates vaf…` is refused with "“paates” doesn’t
   have the letters of “va”". It isn't scored, and omitting *pâté* works, but the message doesn't say so.
+
+## 9 January 2027, second review, at 92ba119
+
+I read the code, and drove the released site in Chromium, where the review above hadn't looked. I tried
+touch and double taps, phone sizes, dark and high-contrast colors, composing with an input method, Caps
+Lock and other keyboard layouts, and the Keys dialog. I tried six time zones, in five languages, near
+midnight and changes of the clocks. I tried blocked storage, a killed browser, going offline, Back to a
+stale page, Undo after a round, and 1,500 random steps, which raised no error. I pasted the same recipe
+twice, tables, numbered steps and broken Unicode, and a paragraph of 25,000 words saves in a second.
+The devices and keyboards were emulated, and I didn't try a screen reader or another browser.
+
+### Bugs, worst first
+
+They're numbered on from those above, which are still open. In 3 and 4, the recipes named are the only ones.
+
+**3. A fully marked recipe is refused as too short, if a hurried copy of it was saved first.**
+
+- Input: save this as "Canh". It gives "1 line to restore, and 2 that won’t be asked."
+
+      Do nuoc vao noi roi dun toi khi soi
+      Tha thit bo vao noi, nho vot bot cho ky
+      Nem muoi va duong cho vua an nhé
+
+  Then paste her mother's proper version as a new recipe, and press Save.
+
+      Đổ nước vào nồi rồi đun tới khi sôi
+      Thả thịt bò vào nồi, nhớ vớt bọt cho kỹ
+      Nêm muối và đường cho vừa ăn nhé
+
+- Right answer: it's saved, and at least its first two lines are asked. Their hurried copies have no
+  marks and are never asked, so they have no other answer to be confused with. If the owner wants even
+  those to block a line, as the proved rule in README.md has it, the page has to give that as its reason.
+- What it did: it won't save, and says "That’s too little to recognize once it’s bare. A line needs 8
+  words, counting those around it." The recipe has 27 words, and nothing points to the other recipe.
+  Leaving out the hurried copy's one asked line doesn't help.
+- In the other order, a working recipe stops with no warning. Save the proper version, and miss *nước*.
+  Then save the hurried one, under a first line of `Con ơi, mẹ gửi lại công thức nấu canh nè`. The proper
+  one goes from three lines to "0 of 0 lines restored", and *nước* leaves the review. A new name for it is
+  then refused with the same message.
+
+**4. An *ì* or *í* that's encoded as a dotless i and an accent isn't read as that letter.** Text that's
+copied from a PDF can have these. Here `<ì>` is U+0131 U+0300, and `<í>` is U+0131 U+0301.
+
+- Input: paste `Luộc m<ì> cho ch<í>n rồi vớt mì ra tô`, and practice it. On screen, the first *mì* looks
+  just like the second.
+- Right answer: the card is `Luoc mi cho chin roi vot mi ra to`, with nine blanks. SPEC.md says that the
+  same accented letter is accepted however it was encoded. README.md says that no syllable with marks is
+  passed over as a foreign word, and it reads other stand-ins, such as Ð and ǎ.
+- What it did: the card is `Luoc mì cho chín roi vot mi ra to`. Those two words keep their marks and
+  aren't asked, and the first shows the answer to the blank *mi*. Typing the line correctly, as
+  `Luộc mì cho chín rồi vớt mì ra tô`, is refused with "“mì” doesn’t have the letters of “cho”".
+- An answer has the same fault. For a recipe with the usual *mì*, `m<ì>` is refused with "“mì” doesn’t
+  have the letters of “mi”".
+
+**5. With high-contrast colors, the word that she's marking can hardly be read.**
+
+- Input: turn on forced colors, as Windows' contrast themes do. I emulated `forced-colors: active`. Open
+  the sample Phở bò's practice, on "Tap the marks".
+- Right answer: the current word is as readable as the others, since it's the one that she has to look at.
+- What it did: in the light theme it's white on pale yellow, a contrast of about 1.2 to 1. In the dark
+  one it's black on dark brown, about 2 to 1. The other words, and "Type it", are readable.
+
+### For the owner to decide
+
+I saw each of these, and they may be deliberate.
+
+- **Should a crash lose her last cards?** I killed the browser 20 s after a right card, and the line was
+  no longer restored, with no notice. After 75 s it was kept. The pasted recipe was kept both times.
+- **Should "Practice early" reach every waiting word?** With ten waiting, three rounds in a row, all
+  right, dealt the same eight words. The other two never came up.
+- **Should changing tabs drop what she typed after a typo?** Type `Đổ nước vaog nồi rồi đun tới khi sôi`,
+  go to "Tap the marks", mend *vào*, and go back. The field has `Đổ nước vào noi roi dun toi khi soi`.
+- **Is a no-break space the same text as a space?** Of two lines that differ only in that, leaving out
+  one leaves the other asked, though they look the same.
+- **Should a round ask one line twice?** A recipe that repeats `Đảo đều tay cho tới khi hành thơm lên`
+  has it dealt twice in one round, though one right answer restores both.
+- **Should tapping work on a phone that's held sideways?** At 667 by 331, she has to scroll down to the
+  tones, and choosing one scrolls back up to the line.
