@@ -19,6 +19,16 @@ pub fn open_with(texts: [Str], address: Str) -> BrowserTab {
   tab
 }
 
+// Pastes a new recipe and presses Save. Returns what the editor said of it before that.
+pub fn paste_recipe(tab: BrowserTab, name: Str, text: Str) -> Text {
+  tab.visit("/new")
+  tab.type("Name of the dish", name)
+  tab.paste("Recipe", text)
+  said = tab.texts(css("#intake"))[0]
+  tab.click("Save")
+  said
+}
+
 pub fn asked(tab: BrowserTab) -> List<Text> { tab.texts(css(".asked")) }
 
 pub fn tap_all(tab: BrowserTab, labels: [Str]) {
