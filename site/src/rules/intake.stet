@@ -9,6 +9,12 @@ pub type Intake = blank | unmarked | too_short | ready(asked: Size, unasked: Siz
 // `others` are the rest of her recipes, since a line isn't asked if it could be taken for one of
 // theirs. Lines that are `left_out` lower the count, but never stop a save.
 pub fn intake_of(text: Str, others: [Dish] = [], left_out: [Text] = []) -> Intake {
+  // "Too little" is only for too few words, whatever her other recipes have.
+  spec whole = dish_of(Recipe { id: "", title: "", text })
+  claim if result == :too_short {
+    every at, line in whole.lines { not line.has_marks() or whole.words_in_reach(at) < 8 }
+  }
+
   if unicode.trim(text).is_empty() { return :blank }
   var dishes = others + [dish_of(Recipe { id: "", title: "", text, left_out })]
   (lines, asked) = (dishes[others.size].lines, places_to_ask(dishes, others.size).size)

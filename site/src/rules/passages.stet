@@ -183,9 +183,19 @@ pub fn reach_for(dishes: [Dish], place: Place) -> Int? {
 }
 
 spec fn has_rival(dishes: [Dish], line: Line) -> Bool {
-  any dish in dishes {
-    any other in dish.lines { other.bare == line.bare and other.spelling != line.spelling }
+  any dish in dishes { has_rival_in(dish.lines, line) }
+}
+
+// Only a line that has marks is ever an answer, so only such a line can be a rival.
+spec fn has_rival_in(lines: [Line], line: Line) -> Bool {
+  any other in lines {
+    other.has_marks() and other.bare == line.bare and other.spelling != line.spelling
   }
+}
+
+// The words of the line `at`, and of all that could be shown with it.
+pub spec fn Dish.words_in_reach(self, at: Int) -> Int {
+  @less_left_out(@lines[max(0, at - 7)..min(@lines.size, at + 8)]).sum(line => line.word_count)
 }
 
 fn is_enough(dishes: [Dish], place: Place, reach: Int) -> Bool {

@@ -187,3 +187,9 @@ test "leaving lines out adds no card, and changes none of another recipe's" (a: 
     expect passage is not none or passages_of(dishes, 0)[at] is none
   }
 }
+
+test "a copy with no marks changes none of a recipe's cards" (draft: Draft) {
+  dish = dish_from(draft)
+  unmarked = Dish { ..dish, lines: dish.lines.map(line => Line.of(line.bare)) }
+  expect passages_of([dish, unmarked], 0) == passages_of([dish], 0)
+}
