@@ -1,6 +1,6 @@
 import random
 import test_tabs { css, open_tab }
-import ./helpers { open_with, soup }
+import ./helpers { open_with, paste_recipe, soup }
 import ./rules/recipes { samples }
 
 with test_tabs
@@ -19,6 +19,18 @@ test "every screen fits a phone, even with a word that can't be broken" {
     "/progress", "/review",
   ] {
     tab.visit(address)
+    expect not tab.overflows_horizontally(css("html"))
+  }
+}
+
+test "so does a likeness, with such a word in the line and in the other recipe's name" {
+  long = "https://example.com/" + "x".repeat(80)
+  tab = open_with(["{long} {soup}"], "/")
+  tab.resize(340, 700)
+  _ = paste_recipe(tab, long, soup.replace("dừa", "dứa"))
+  for address in ["/recipes/r1", "/recipes/r1/edit"] {
+    tab.visit(address)
+    expect tab.has_text(css("main"), "like a line in {long}")
     expect not tab.overflows_horizontally(css("html"))
   }
 }

@@ -3,7 +3,7 @@ import unicode
 import ./encodings { are_equivalent, equivalent_texts_compose_alike }
 import ./families { Family, drop_lone_words, find_families, is_at, is_listed }
 import ./lines { Line, split_lines }
-import ./passages { Dish, Passage, Place, has_place, passage_at, reach_for }
+import ./passages { Dish, Passage, Place, Reason, has_place, passage_at, reach_for, reason_for }
 import ./recipes { Recipe }
 import ./syllable { Syllable, Term }
 
@@ -133,6 +133,14 @@ pub fn Collection.passage(self, place: Place) -> Passage {
   claim passage_at(@dishes, place) == result and result.line == @line_at(place)
 
   passage_at(@dishes, place) else panic("this line can't be asked")
+}
+
+// Why the line isn't asked, or none if it is.
+pub fn Collection.reason(self, place: Place) -> Reason? {
+  require has_place(@dishes, place)
+  claim (result is none) == can_ask(@dishes, place)
+
+  if @asked[place.dish].has(place) { none } else { reason_for(@dishes, place) }
 }
 
 // The lines that a word is in. There are none unless it has a lookalike.

@@ -1,30 +1,57 @@
 // Says whether a pasted text can be practiced.
 import unicode
 import ./collection { dish_of, places_to_ask }
-import ./passages { Dish, min_words_shown }
+import ./passages { Dish, Place, min_words_shown, reason_for }
 import ./recipes { Recipe }
 
-pub type Intake = blank | unmarked | too_short | ready(asked: Size, unasked: Size)
+pub type Intake =
+  | blank
+  | unmarked
+  | too_short
+  | ready(asked: Size, unasked: Size, alike: List<Likeness>)
+
+// The lines that aren't asked because they look like lines of one `recipe`.
+pub data Likeness { recipe: Text, lines: List<Text> }
 
 // `others` are the rest of her recipes, since a line isn't asked if it could be taken for one of
-// theirs. Lines that are `left_out` lower the count, but never stop a save.
+// theirs. Such lines, and those that are `left_out`, lower the count but never stop a save.
 pub fn intake_of(text: Str, others: [Dish] = [], left_out: [Text] = []) -> Intake {
   // "Too little" is only for too few words, whatever her other recipes have.
   spec whole = dish_of(Recipe { id: "", title: "", text })
-  claim if result == :too_short {
-    every at, line in whole.lines { not line.has_marks() or whole.words_in_reach(at) < 8 }
-  }
+  claim if result == :too_short { has_too_few_words(whole) }
+  claim if result is :ready(..) { not has_too_few_words(whole) }
 
   if unicode.trim(text).is_empty() { return :blank }
-  var dishes = others + [dish_of(Recipe { id: "", title: "", text, left_out })]
-  (lines, asked) = (dishes[others.size].lines, places_to_ask(dishes, others.size).size)
-  if not lines.any(line => line.has_marks()) { return :unmarked }
-  if asked == 0 {
-    dishes[others.size].left_out.clear()
-    if places_to_ask(dishes, others.size).is_empty() { return :too_short }
+  draft = dish_of(Recipe { id: "", title: "", text })
+  if not draft.lines.any(line => line.has_marks()) { return :unmarked }
+  if is_too_short(draft) { return :too_short }
+  dishes = others + [Dish { ..draft, left_out }]
+  asked = places_to_ask(dishes, others.size)
+
+  var alike = Map<Size, Likeness>()
+  for at, line in dishes[others.size].lines {
+    place = Place { dish: others.size, line: at }
+    if not asked.has(place) and reason_for(dishes, place) is :looks_like(dish) {
+      recipe = others.get(dish)?.title.text else "this recipe"
+      alike.get_or_insert(dish, Likeness { recipe, lines: [] }).lines.push(line.text)
+    }
   }
 
-  :ready(asked, lines.size - asked)
+  :ready(asked.size, dishes[others.size].lines.size - asked.size, alike.values())
+}
+
+spec fn has_too_few_words(dish: Dish) -> Bool {
+  every at, line in dish.lines { not line.has_marks() or dish.words_in_reach(at) < 8 }
+}
+
+fn is_too_short(dish: Dish) -> Bool {
+  claim result == has_too_few_words(dish)
+
+  for at, line in dish.lines {
+    if line.has_marks() and dish.has_words_for(at) { return false }
+  }
+
+  true
 }
 
 pub fn Intake.message(self) -> Text {
@@ -32,15 +59,28 @@ pub fn Intake.message(self) -> Text {
     :blank => "Paste the recipe, with its marks."
     :unmarked => "There are no Vietnamese marks here, so there’s nothing to put back."
     :too_short => "That’s too little to recognize once it’s bare. A line needs {min_words_shown} words, counting those around it."
-    :ready(asked, 0) => "{asked.with_noun("line", "lines")} to restore."
-    :ready(asked, unasked) =>
+    :ready(asked, 0, _) => "{asked.with_noun("line", "lines")} to restore."
+    :ready(asked, unasked, alike) =>
       "{asked.with_noun("line", "lines")} to restore, and {unasked} that won’t be asked."
+        + alike.map(likeness => " {likeness.message()}").join("")
+  }
+}
+
+fn Likeness.message(self) -> Text {
+  first = "“{@lines[0]}” looks like a line in {@recipe}."
+  match @lines.size {
+    1 => first
+    2 => "{first} So does 1 more."
+    else => "{first} So do {@lines.size - 1} more."
   }
 }
 
 expect intake_of(" \n\u{a0}") == :blank
 expect intake_of("Phi toi cho thom roi do nuoc vao noi") == :unmarked
 expect intake_of("Phở bò") == :too_short
-expect intake_of("Phi tỏi cho thơm\n***\nĐổ nước vào nồi") == :ready(2, 1)
-expect intake_of("Phi tỏi cho thơm\nĐổ nước vào nồi", left_out: ["Đổ nước vào nồi"]) == :ready(0, 2)
+expect intake_of("Phi tỏi cho thơm\n***\nĐổ nước vào nồi") == :ready(2, 1, [])
+
+expect intake_of("Phi tỏi cho thơm\nĐổ nước vào nồi", left_out: ["Đổ nước vào nồi"])
+  == :ready(0, 2, [])
+
 expect intake_of("Phở bò", left_out: ["Phở bò"]) == :too_short

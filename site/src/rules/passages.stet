@@ -76,7 +76,8 @@ pub fn passage_at(dishes: [Dish], place: Place) -> Passage? {
       and (every line in passage.after { not left_out.has(line.visible_text()) })
   }
 
-  // Wherever else the collection has this passage's bare letters, the answer is the same.
+  // Wherever else the collection has this passage's bare letters, the answer is the same. A line
+  // with no marks has no answer.
   claim if result is some(passage) {
     every dish in dishes {
       has_one_answer(passage.before, passage.line, passage.after, dish.lines)
@@ -112,7 +113,9 @@ spec fn has_one_answer(before: [Line], asked: Line, after: [Line], lines: [Line]
   opaque
 
   every at, line in lines {
-    if reads_as(before, asked, after, lines, at) { line.spelling == asked.spelling }
+    if line.has_marks() and reads_as(before, asked, after, lines, at) {
+      line.spelling == asked.spelling
+    }
   }
 }
 
@@ -123,7 +126,8 @@ spec fn has_one_scattered_answer(
   lines: [Line],
 ) -> Bool {
   every at, line in lines {
-    if line.bare == asked.bare
+    if line.has_marks()
+        and line.bare == asked.bare
         and occur_in(before, lines[..at])
         and occur_in(after, lines[at + 1..]) {
       line.spelling == asked.spelling
@@ -206,9 +210,61 @@ fn is_enough(dishes: [Dish], place: Place, reach: Int) -> Bool {
   if own.leaves_out(asked) { return false }
   (before, after) = own.around(place.line, reach)
   if count_words(before) + asked.word_count + count_words(after) < min_words_shown { return false }
-  if dishes.any(dish => could_be_taken_for(before, asked, after, dish.lines)) { return false }
-  are_unbroken(before, after, own.lines, place.line)
-    or not dishes.any(dish => has_scattered_twin(before, asked, after, dish.lines))
+  skips = not are_unbroken(before, after, own.lines, place.line)
+  not dishes.any(dish => holds_back(before, asked, after, skips, dish.lines))
+}
+
+// Whether the line `at` has enough words, with as many lines around it as could be shown.
+pub fn Dish.has_words_for(self, at: Size) -> Bool {
+  require at < @lines.size
+  claim result == (@words_in_reach(at) >= 8)
+
+  count_words(@less_left_out(@lines[max(0, at - max_reach)..min(@lines.size, at + 1 + max_reach)]))
+    >= min_words_shown
+}
+
+// Why a line isn't asked. `looks_like` has the position of a dish, which may be the line's own.
+pub type Reason = left_out | unmarked | too_few_words | looks_like(dish: Size)
+
+pub fn reason_for(dishes: [Dish], place: Place) -> Reason {
+  require has_place(dishes, place)
+  spec dish = dishes[place.dish]
+  spec line = dish.lines[place.line]
+  proved require not line.has_marks() or reach_for(dishes, place) is none
+
+  // The reason is true, and a likeness is given only if nothing else holds the line back.
+  claim match result {
+    :left_out => dish.leaves_out(line)
+    :unmarked => not line.has_marks()
+    :too_few_words => dish.words_in_reach(place.line) < 8
+    :looks_like(other) => other < dishes.size
+      and has_rival_in(dishes[other].lines, line)
+      and not dish.leaves_out(line)
+      and line.has_marks()
+      and dish.words_in_reach(place.line) >= 8
+  }
+
+  own = dishes[place.dish]
+  asked = own.lines[place.line]
+  if own.leaves_out(asked) { return :left_out }
+  if not asked.has_marks() { return :unmarked }
+  if not own.has_words_for(place.line) { return :too_few_words }
+  (before, after) = own.around(place.line, max_reach)
+  skips = not are_unbroken(before, after, own.lines, place.line)
+  found = dishes.find_where(other => holds_back(before, asked, after, skips, other.lines))
+  :looks_like(found else panic("nothing holds this line back"))
+}
+
+// Whether `lines` has a twin of this passage, which `skips` a left-out line or doesn't.
+fn holds_back(before: [Line], asked: Line, after: [Line], skips: Bool, lines: [Line]) -> Bool {
+  // Few dishes have a rival, and the others needn't be looked at again.
+  lines.any(line => is_rival(line, asked))
+    and (could_be_taken_for(before, asked, after, lines)
+      or skips and has_scattered_twin(before, asked, after, lines))
+}
+
+fn is_rival(line: Line, asked: Line) -> Bool {
+  line.bare == asked.bare and line.spelling != asked.spelling and line.has_marks()
 }
 
 // Whether these come straight before and after the line `at`, with none skipped.
@@ -224,12 +280,9 @@ fn are_unbroken(before: [Line], after: [Line], lines: [Line], at: Size) -> Bool 
 // the card's other lines somewhere before and after it, whatever its own recipe leaves out.
 fn has_scattered_twin(before: [Line], asked: Line, after: [Line], lines: [Line]) -> Bool {
   claim result or has_one_scattered_answer(before, asked, after, lines)
-  claim if result {
-    any line in lines { line.bare == asked.bare and line.spelling != asked.spelling }
-  }
 
   for at, line in lines {
-    if line.bare != asked.bare or line.spelling == asked.spelling { continue }
+    if not is_rival(line, asked) { continue }
     if are_among(before, lines[..at]) and are_among(after, lines[at + 1..]) { return true }
   }
 
@@ -253,11 +306,6 @@ fn could_be_taken_for(before: [Line], asked: Line, after: [Line], lines: [Line])
   claim result or has_one_answer(before, asked, after, lines)
   claim result or has_one_answer(less_links(before), asked, less_links(after), less_links(lines))
 
-  // Few dishes have a rival, and the others needn't be looked at again.
-  if not lines.any(line => line.bare == asked.bare and line.spelling != asked.spelling) {
-    return false
-  }
-
   (above, below, all) = (outlines(before), outlines(after), outlines(lines))
   if has_twin(above, asked, below, all) { return true }
   proof no_twin_means_one_answer(before, asked, after, lines, above, below, all)
@@ -278,9 +326,11 @@ fn could_be_taken_for(before: [Line], asked: Line, after: [Line], lines: [Line])
 }
 
 // What a line is compared by. A list of these is much cheaper to make than one of lines.
-data Outline { bare: Str, spelling: Str }
+data Outline { bare: Str, spelling: Str, has_marks: Bool }
 
-fn outline(line: Line) -> Outline { Outline { bare: line.bare, spelling: line.spelling } }
+fn outline(line: Line) -> Outline {
+  Outline { bare: line.bare, spelling: line.spelling, has_marks: line.has_marks() }
+}
 
 fn outlines(lines: [Line]) -> List<Outline> { lines.map(outline) }
 
@@ -294,6 +344,7 @@ fn outlines_less_links(lines: [Line]) -> List<Outline> {
 fn has_twin(before: [Outline], asked: Line, after: [Outline], lines: [Outline]) -> Bool {
   for at in before.size..lines.size - after.size {
     if lines[at].bare != asked.bare or lines[at].spelling == asked.spelling { continue }
+    if not lines[at].has_marks { continue }
     if looks_the_same(lines[at - before.size..at], before)
         and looks_the_same(lines[at + 1..at + 1 + after.size], after) {
       return true

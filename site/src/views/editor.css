@@ -6,6 +6,7 @@ form {
 
 p {
   margin: 0;
+  overflow-wrap: anywhere;
 }
 
 input,

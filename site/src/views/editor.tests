@@ -69,7 +69,9 @@ test "a round in another tab is marked by the corrected text" {
 test "the count leaves out a line that could be taken for another recipe's, but not for its old self" {
   tab = open_with([soup], "/new")
   tab.type("Recipe", soup.replace("dừa", "dứa"))
-  expect tab.texts(css("#intake")) == ["2 lines to restore, and 1 that won’t be asked."]
+  expect tab.texts(css("#intake")) == [
+    "2 lines to restore, and 1 that won’t be asked. “Đổ nước dứa vào nồi.” looks like a line in Món 1.",
+  ]
 
   other = open_tab("/recipes/r1/edit")
   other.type("Recipe", soup.replace("dừa", "dứa"))

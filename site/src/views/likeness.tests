@@ -64,3 +64,29 @@ test "a recipe is saved though every line of it looks like another's" {
       + "“Đổ nước vào nôi rồi đun tới khi sôi” looks like a line in Món 1. So do 2 more."
   expect reasons(tab) == List.filled(3, Text("Looks like a line in Món 1"))
 }
+
+test "the recipe that's named has the twin, and not just a line with the same letters" {
+  elsewhere = "Phi tỏi cho thơm rồi đổ nước vào nồi\nNêm muối và đường cho vừa ăn nhe"
+  tab = open_with([elsewhere, voi, canh], "/recipes/r3")
+  expect reasons(tab) == ["Looks like a line in Món 2"]
+}
+
+test "it can be the line's own recipe" {
+  stir = "Khuấy đều\n".repeat(7)
+  tab = open_with([], "/")
+  expect paste_recipe(tab, "Chè", "Cho dừa\n{stir}Cho dứa\n{stir}")
+    == "15 lines to restore, and 1 that won’t be asked. “Cho dừa” looks like a line in this recipe."
+  expect reasons(tab) == ["Looks like a line in Chè"]
+}
+
+test "a line that has too few words says so, though it has a twin as well" {
+  tab = open_with(["Cho dừa vào nồi", "Cho dứa vào nồi"], "/recipes/r1")
+  expect reasons(tab) == ["Too little around it to ask"]
+}
+
+test "a twin that only leaving a line out has made is named too" {
+  rest = "Cho dừa vào nồi rồi nấu thêm năm phút"
+  tab = open_with(["Món kho\n{rest}", "Món xào\n{rest.replace("dừa", "dứa")}"], "/recipes/r1")
+  tab.click("Leave out line 1")
+  expect reasons(tab) == ["Left out", "Looks like a line in Món 2"]
+}

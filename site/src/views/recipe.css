@@ -32,6 +32,7 @@
   align-items: center;
   justify-content: space-between;
   gap: 0 1rem;
+  overflow-wrap: anywhere;
 }
 
 .lines li + li {

@@ -3,7 +3,7 @@ import icons { Icon }
 import router
 import widgets/toasts
 import ../rules/lines { Line }
-import ../rules/passages { Place }
+import ../rules/passages { Place, Reason }
 import ../rules/scores { dish_score }
 import ../state/library
 import ../state/notebook
@@ -62,8 +62,7 @@ view Recipe(at: Size) {
           <LineRow
             line={line}
             number={number + 1}
-            is_asked={library.collection.asked[at].has(Place { dish: at, line: number })}
-            is_left_out={dish.leaves_out(line)}
+            reason={library.collection.reason(Place { dish: at, line: number })}
             on.choose={library.set_left_out(dish.id, line, value)}
           />
         }
@@ -72,10 +71,11 @@ view Recipe(at: Size) {
   </div>
 }
 
-// `on.choose` is told whether the line is to be left out.
-view LineRow(line: Line, number: Int, is_asked: Bool, is_left_out: Bool, on.choose: Bool) {
+// A line that's asked has no `reason`. `on.choose` is told whether it's to be left out.
+view LineRow(line: Line, number: Int, reason: Reason?, on.choose: Bool) {
   standing = notebook.progress.standing(line)
-  is_bare = is_asked and standing != :restored
+  is_bare = reason is none and standing != :restored
+  is_left_out = reason is some(:left_out)
   choice = if is_left_out { "Bring back" } else { "Leave out" }
 
   <li>
@@ -83,11 +83,16 @@ view LineRow(line: Line, number: Int, is_asked: Bool, is_left_out: Bool, on.choo
       <span lang="vi">
         <InkedLine line={line} hiding={if is_bare { :line } else { none }}/>
       </span>
-      if is_left_out {
-        <small>"Left out"</small>
-      } else if not is_asked {
+      if reason is some(why) {
         <small>
-          if line.has_marks() { "Too little around it to ask" } else { "No marks to restore" }
+          match why {
+            :left_out => "Left out"
+            :unmarked => "No marks to restore"
+            :too_few_words => "Too little around it to ask"
+            :looks_like(
+              dish
+            ) => "Looks like a line in {library.collection.dishes.get(dish)?.title.text else ""}"
+          }
         </small>
       } else if standing == :restored {
         <span class="badge success">"Restored"</span>

@@ -16,7 +16,7 @@ test "a missed line stays bare, until she asks for the original" {
 
 test "a line that can't be told from another recipe's says why it isn't asked" {
   tab = open_with([soup, soup.replace("dừa", "dứa")], "/recipes/r1")
-  expect tab.texts(css(".line"))[0] == "Đổ nước dừa vào nồi. Too little around it to ask"
+  expect tab.texts(css(".line"))[0] == "Đổ nước dừa vào nồi. Looks like a line in Món 2"
   expect tab.texts(css(".count")) == ["0 of 2 lines restored"]
 }
 
