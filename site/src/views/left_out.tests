@@ -266,3 +266,40 @@ test "her past scores stay as they were, even the one for lookalikes" {
   tab.visit("/progress")
   expect tab.texts(css("main")) == scores
 }
+
+const paragraph = "{pour}. {hurried}."
+
+test "a sentence stays out while she edits the others of its paragraph, until she corrects it" {
+  tab = open_with([paragraph], "/recipes/r1")
+  tab.click("Leave out line 2")
+  tab.click("Edit")
+  tab.type("Recipe", "{paragraph} Ăn nóng.")
+  expect tab.texts(css("#intake")) == ["1 line to restore, and 1 that won’t be asked."]
+  tab.click("Save")
+  expect rows(tab)[1] == "{hurried}. Ăn nóng. Left out Bring back" and count(tab) == "0 of 1 line"
+  tab.click("Practice")
+  expect sheet(tab) == ["{bare_pour}."]
+  tab.click("Skip")
+  expect sheet(tab) == []
+
+  edit_to(tab, paragraph)
+  expect left_out(tab) == [2]
+  edit_to(tab, "{pour}. Con nhớ bỏ ít đường thôi nhé, đừng bỏ nhiều.")
+  expect left_out(tab) == [] and count(tab) == "0 of 2 lines"
+}
+
+test "it stays out when the sentence before it becomes too short to stand alone" {
+  tab = open_with(["Thêm chút muối. {hurried}."], "/recipes/r1")
+  tab.click("Leave out line 2")
+  edit_to(tab, "Thêm muối. {hurried}.")
+  expect rows(tab) == ["Thêm muối. {hurried}. Left out Bring back"]
+  tab.click("Bring back line 1")
+  expect count(tab) == "0 of 1 line"
+}
+
+test "a shorter sentence doesn't keep a corrected line out" {
+  tab = open_with(["Bước 1. Cho it duong vao noi roi nau thêm nam phut."], "/recipes/r1")
+  tab.click("Leave out line 1")
+  edit_to(tab, "Bước 1. Cho ít đường vào nồi rồi nấu thêm năm phút.")
+  expect left_out(tab) == [] and count(tab) == "0 of 1 line"
+}
