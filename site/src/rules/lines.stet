@@ -65,9 +65,10 @@ fn spelled_words(words: [Word]) -> Text {
 }
 
 // What a line that's left out is known by. Its capitals, digits and punctuation all count.
-pub fn Line.visible_text(self) -> Text {
-  unicode.nfc(unicode.trim(unicode.split_where(@text, is_unseen).join("")))
-}
+pub fn Line.visible_text(self) -> Text { unicode.trim(visible(@text)) }
+
+// The text in one encoding, without its invisible characters.
+pub fn visible(text: Str) -> Text { unicode.nfc(unicode.split_where(text, is_unseen).join("")) }
 
 pub fn Line.has_marks(self) -> Bool { @words.any(word => word.syllable?.has_marks() else false) }
 
@@ -99,16 +100,20 @@ pub proof fn bare_is_the_original_less_its_marks(line: Line) {
 }
 
 pub fn split_lines(text: Str) -> List<Line> {
-  var lines = List<Line>()
+  split_paragraphs(text).flat_map(lines => lines.map(line => Line.of(unicode.trim(line))))
+}
+
+// The text of each paragraph's lines, with the white space that's between them.
+pub fn split_paragraphs(text: Str) -> List<List<Text>> {
+  var paragraphs = List<List<Text>>()
   for paragraph in unicode.split_where(text, c => c is '\n' | '\r' | '\u{2028}' | '\u{2029}') {
     trimmed = unicode.trim(paragraph)
     if trimmed.is_empty() { continue }
-    for piece in cut(unread_words(split_runs(trimmed))) {
-      lines.push(Line.of(unicode.trim(piece.map(word => word.whole()).join(""))))
-    }
+    pieces = cut(unread_words(split_runs(trimmed)))
+    paragraphs.push(pieces.map(piece => piece.map(word => word.whole()).join("")))
   }
 
-  lines
+  paragraphs
 }
 
 fn cut(words: [Word]) -> List<List<Word>> {
@@ -143,7 +148,7 @@ fn first_piece_size(words: [Word]) -> Int {
   min(words.size / 2, max_line_words)
 }
 
-const sentence_ends = ascii_set(".!?;")
+pub const sentence_ends = ascii_set(".!?;")
 const pauses = ascii_set(",:")
 
 // Only punctuation that touches the word counts, so the point in "thêm 1.5 lít" ends nothing. If a

@@ -1,6 +1,7 @@
 // The recipes as they're saved. Their text is kept exactly as it was pasted.
 import json { Json }
 import ./collection { dish_of }
+import ./sentences { lines_keeping }
 
 // `left_out` has the visible text of each line that she doesn't want to be drilled on.
 pub data Recipe { key id: Text, title: Text, text: Text, left_out: List<Text> = [] }
@@ -44,22 +45,46 @@ pub fn save_in(edit all: List<Recipe>, opened: Recipe, edited: Recipe, spare_id:
   // The choices that last are the saved ones, since another tab may have made them.
   claim if (old all).find_where(recipe => recipe.is_same_version(opened)) is some(at) {
     every text: Text {
-      all[at].left_out.has(text) == ((old all)[at].left_out.has(text) and edited.has_line(text))
+      all[at].left_out.has(text) == (old all)[at].keeps_out(text, edited)
     }
   }
 
+  saved = Recipe { ..edited, left_out: left_out_once_saved(all, opened, edited) }
   at = all.find_where(recipe => recipe.is_same_version(opened))
-    else return add_to(edit all, 0, edited.leaving_out(opened.left_out), spare_id)
+    else return add_to(edit all, 0, saved, spare_id)
 
-  all[at] = edited.leaving_out(all[at].left_out)
+  all[at] = saved
   edited.id
 }
 
-// A line that has been changed is forgotten, so it isn't left out if she changes it back.
-fn Recipe.leaving_out(self, texts: [Text]) -> Recipe {
-  lines = dish_of(self).lines.map(line => line.visible_text())
-  Recipe { ..self, left_out: texts.filter(text => lines.has(text)) }
+// The lines of `edited` that a save would leave out. The editor counts by these too.
+pub fn left_out_once_saved(all: [Recipe], opened: Recipe, edited: Recipe) -> List<Text> {
+  at = all.find_where(recipe => recipe.is_same_version(opened))
+    else return opened.left_out_in(edited)
+
+  all[at].left_out_in(edited)
 }
+
+// A line that's gone is forgotten, so it isn't left out if she types it again.
+fn Recipe.left_out_in(self, edited: Recipe) -> List<Text> {
+  claim every text: Text { result.has(text) == @keeps_out(text, edited) }
+
+  if @left_out.is_empty() { return [] }
+  (before, after) = (@line_texts(), edited.line_texts())
+  keeping = lines_keeping(@text, @left_out, edited.text).filter(text => not before.has(text))
+  after.filter(text => @left_out.has(text) or keeping.has(text))
+}
+
+// An unchanged line stands as it did, and any other is left out if it keeps a left-out sentence.
+spec fn Recipe.keeps_out(self, text: Text, edited: Recipe) -> Bool {
+  edited.has_line(text)
+    and (@left_out.has(text)
+      or (not @has_line(text)
+        and not @left_out.is_empty()
+        and lines_keeping(@text, @left_out, edited.text).has(text)))
+}
+
+fn Recipe.line_texts(self) -> List<Text> { dish_of(self).lines.map(line => line.visible_text()) }
 
 spec fn Recipe.has_line(self, text: Text) -> Bool {
   any line in dish_of(self).lines { line.visible_text() == text }

@@ -56,3 +56,54 @@ test "whatever she does to the other sentences, just the lines of hers are left 
     }
   }
 }
+
+// The lines that are left out once the text `was` has become `now`.
+fn out_after(was: Str, now: Str) -> List<Text> { edited(without_fish(was), now).left_out }
+
+test "a sentence with no stop is kept if another follows it, but not if it's lengthened" {
+  for added in [" Ăn nóng.", ". ăn nóng"] {
+    expect out_after("Cho cá vao", "Cho cá vao{added}") == ["Cho cá vao{added}"]
+  }
+
+  for added in [" nồi", ", ăn nóng", "o", "!", " 2"] {
+    expect out_after("Cho cá vao", "Cho cá vao{added}") == []
+  }
+}
+
+test "it's kept whatever happens to the stop, the bullet or the line break before it" {
+  for (was, now) in [
+    ("Đun cho sôi. Cho cá vao.", "Đun cho sôi Cho cá vao."),
+    ("Đun cho sôi.\nCho cá vao.", "Đun cho sôi.Cho cá vao."),
+    ("Bước 1. Cho cá vao.", "Bước 2. Cho cá vao."),
+    ("1) Cho cá vao.", "2) Cho cá vao."),
+    ("- Cho cá vao.", "- Xong. Cho cá vao."),
+  ] {
+    expect out_after(was, now) == [now]
+  }
+}
+
+test "its letters, capitals, digits and punctuation count, but not its encoding" {
+  was = "2 con cá, 1.5 lít nuoc."
+  for (part, other) in [("nuoc", "nước"), ("con", "Con"), ("2", "12"), (",", ""), ("c.", "c!")] {
+    expect out_after(was, "{was.replace(part, other)} Xong.") == []
+  }
+
+  expect out_after(was, unicode.nfd("{was.replace("con", "c\u{ad}on")} Xong.")) == ["{was} Xong."]
+}
+
+test "three words are enough, and neither numbers nor links are among them" {
+  expect out_after("Kho cá tộ. Xong.", "Kho cá tộ. Hết.") == ["Kho cá tộ. Hết."]
+  expect out_after("Kho 2 cá a.com. Xong.", "Kho 2 cá a.com. Hết.") == []
+}
+
+test "an unchanged line stands as it did, though it has a left-out sentence" {
+  text = "Cho cá vao.\nCho cá vao. Xong."
+  recipe = Recipe { id: "1", title: "1", text, left_out: ["Cho cá vao."] }
+  expect edited(recipe, "{text}\nCho cá vao. Hết.").left_out == ["Cho cá vao.", "Cho cá vao. Hết."]
+}
+
+test "of a long sentence, just the part that she left out is kept out" {
+  (start, end) =
+    ("Phi tỏi cho thơm, đổ nước vào nồi, chờ cho sôi,", "tha cá vao nau them nam phut.")
+  expect out_after("{start} {end}", "Xong. {start} {end} Hết.") == ["{end} Hết."]
+}

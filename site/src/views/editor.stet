@@ -4,7 +4,7 @@ import router
 import unicode
 import widgets/toasts
 import ../rules/intake { intake_of }
-import ../rules/recipes { Recipe }
+import ../rules/recipes { Recipe, left_out_once_saved }
 import ../state/library
 import ./layout { Layout, Missing }
 
@@ -30,7 +30,7 @@ view Editor(heading: Str, recipe: Recipe) {
   var was_refused = false
 
   live others = library.collection.dishes.filter(dish => dish.id != recipe.id)
-  live left_out = (library.find(recipe.id) else recipe).left_out
+  live left_out = left_out_once_saved(library.recipes, recipe, Recipe { ..recipe, text: @text })
   live intake = intake_of(@text, others: @others, left_out: @left_out)
   live has_title = not unicode.trim(@title).is_empty()
 

@@ -236,6 +236,7 @@ test "when both versions are kept, each keeps out the lines that it left alone" 
   other = open_tab("/")
   edit_to(other, canh.replace("Con nho", "Con nhớ"))
   stale.type("Recipe", "{rinse}\n{canh}")
+  expect stale.texts(css("#intake")) == ["3 lines to restore, and 1 that won’t be asked."]
   stale.click("Save")
   expect stale.address() != "/recipes/r1" and left_out(stale) == [3] and left_out(other) == []
 }
