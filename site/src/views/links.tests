@@ -1,5 +1,5 @@
 import test_tabs { BrowserTab, css }
-import ../helpers { asked, open_with }
+import ../helpers { asked, open_with, paste_recipe }
 
 with test_tabs
 
@@ -74,7 +74,10 @@ test "a link isn't enough to recognize a line by, though a saved recipe still op
 test "a link doesn't tell two passages apart, nor does the lack of one" {
   tab = open_with(["Cho dừa vào nồi rồi nấu thêm năm phút\nhttps://example.com/che"], "/new")
   ending = each("\nhttps://example.com/canh", " https://example.com/canh", "")
-  expect is_refused(tab, "Cho dứa vào nồi rồi nấu thêm năm phút{ending}")
+  line = "Cho dứa vào nồi rồi nấu thêm năm phút"
+  _ = paste_recipe(tab, "Chè", "{line}{ending}")
+  expect tab.is_visible("0 of 0 lines restored")
+  expect tab.texts(css(".line small"))[0] == "Looks like a line in Món 1"
 }
 
 test "progress from when links were asked still opens, and a mix-up with one isn't due" {
