@@ -1,5 +1,4 @@
 import ./cards { Card }
-import ./collection { Collection }
 import ./helpers { collection_of }
 import ./letters { Tone }
 import ./typing { fill }

@@ -1,7 +1,6 @@
 // Cuts a recipe into lines that are short enough to restore in one go.
 import unicode
-import ./letters { is_unseen }
-import ./reading { decomposed, less_marks }
+import ./reading { as_visible, decomposed, less_marks }
 import ./syllable { text_of }
 import ./words {
   Word, joined, split_runs, split_words, starts_with_letter, texts_of, texts_outside_links,
@@ -65,10 +64,7 @@ fn spelled_words(words: [Word]) -> Text {
 }
 
 // What a line that's left out is known by. Its capitals, digits and punctuation all count.
-pub fn Line.visible_text(self) -> Text { unicode.trim(visible(@text)) }
-
-// The text in one encoding, without its invisible characters.
-pub fn visible(text: Str) -> Text { unicode.nfc(unicode.split_where(text, is_unseen).join("")) }
+pub fn Line.visible_text(self) -> Text { unicode.trim(as_visible(@text)) }
 
 pub fn Line.has_marks(self) -> Bool { @words.any(word => word.syllable?.has_marks() else false) }
 

@@ -1,6 +1,7 @@
 // Says what a link is. Text can't always settle that, so there's one fixed rule.
 import unicode
 import ./letters { is_letter, is_unseen }
+import ./reading { as_visible }
 
 const domains = [".com", ".net", ".org", ".vn"]
 
@@ -21,5 +22,5 @@ fn has_domain(run: Str, domain: Str) -> Bool {
 // What a typed link is known by. Capitals and punctuation are never marked, in a link or out of
 // one.
 pub fn link_key(link: Str) -> List<Char> {
-  unicode.lower(link).char_list().filter(c => is_letter(c) or c.is_digit())
+  unicode.lower(as_visible(link)).char_list().filter(c => is_letter(c) or c.is_digit())
 }

@@ -36,6 +36,18 @@ pub data Progress {
 
 pub Progress is Json
 
+// A line may have been saved before the page read a dotless i, and so under another spelling. If
+// it's there under both, the later attempt stands.
+pub fn Progress.brought_up_to_date(take self) -> Progress {
+  for saved in @lines.keys().filter(spelling => spelling.contains("ı")) {
+    attempt = @lines.swap_remove(saved) else continue
+    line = Line.of(saved)
+    if attempt.turn >= @last_turn(line) { @lines[line.spelling] = attempt }
+  }
+
+  self
+}
+
 pub fn Progress.record(edit self, card: Card, collection: Collection, today: Day) {
   // Each pair that she confused on the card is due, and has no passes to its name.
   claim every blank in card.blanks {

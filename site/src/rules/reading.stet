@@ -2,7 +2,7 @@
 // encoded.
 import unicode
 import ./encodings { are_equivalent, equivalent_texts_decompose_alike }
-import ./letters { Letter, Sign, Tone, can_take }
+import ./letters { Letter, Sign, Tone, can_take, is_unseen }
 import ./syllable { Syllable }
 
 part proofs/reading
@@ -50,9 +50,41 @@ fn read_chars(chars: [Char]) -> Syllable? {
 pub fn decomposed(word: Str) -> List<Char> {
   spec visible = unicode.nfd(word).char_list().filter(c => not unicode.is_default_ignorable(c))
   claim result.size == visible.size
-  claim every at, c in visible { result[at] == c or is_styled(c, result[at]) }
+  claim every at, c in visible {
+    result[at] == c
+      or is_styled(c, result[at])
+      or (result[at] == 'i' and is_under_tone(result, at) and (c == 'ı' or is_styled(c, 'ı')))
+  }
 
-  unicode.nfd(word).char_list().filter(c => not unicode.is_default_ignorable(c)).map(unstyled)
+  claim every at, c in result { c != 'ı' or not is_under_tone(result, at) }
+
+  dotted(
+    unicode.nfd(word).char_list().filter(c => not unicode.is_default_ignorable(c)).map(unstyled)
+  )
+}
+
+// The text in one encoding, without its invisible characters.
+pub fn as_visible(text: Str) -> Text {
+  composed = unicode.nfc(unicode.split_where(text, is_unseen).join(""))
+  if not composed.contains("ı") { return composed }
+  unicode.nfc(dotted(composed.char_list()).map(c => "{c}").join(""))
+}
+
+// A tone mark takes the place of an i's dot, so text from a PDF can have it on a dotless one.
+fn dotted(take chars: List<Char>) -> List<Char> {
+  claim result.size == old chars.size and every at, c in old chars {
+    result[at] == if c == 'ı' and is_under_tone(old chars, at) { 'i' } else { c }
+  }
+
+  for at in 1..chars.size {
+    if chars[at - 1] == 'ı' and tone_of(chars[at]) is not none { chars[at - 1] = 'i' }
+  }
+
+  chars
+}
+
+spec fn is_under_tone(chars: [Char], at: Int) -> Bool {
+  chars.get(at + 1) is some(next) and tone_of(next) is not none
 }
 
 spec fn is_styled(c: Char, plain: Char) -> Bool {

@@ -31,6 +31,7 @@ test "stand-ins and invisible characters read as the letters that they look like
   expect word("ca\u{341}") == word("cá") and word("ca\u{340}") == word("cà")
   expect word("\u{1ce}n") == word("ăn")
   expect word("\u{feff}nư\u{200b}ớc") == word("nước")
+  expect word("mı\u{300}") == word("mì") and word("vı\u{323}t") == word("vịt")
   expect word("ｃá") == word("cá")
   expect word("cá\u{301}") == word("cá")
 }
@@ -48,6 +49,8 @@ test "a word that can't be one syllable isn't read as one" {
     "ĕ",
     "â\u{306}n",
     "ü",
+    "mı",
+    "mı\u{302}",
     "\u{301}a",
     "汤",
     "ºC",

@@ -1,11 +1,18 @@
 // The recipes as they're saved. Their text is kept exactly as it was pasted.
 import json { Json }
 import ./collection { dish_of }
+import ./reading { as_visible }
 import ./sentences { lines_keeping }
 
 // `left_out` has the visible text of each line that she doesn't want to be drilled on.
 pub data Recipe { key id: Text, title: Text, text: Text, left_out: List<Text> = [] }
 pub Recipe is Json
+
+// A choice may have been saved before the page read a dotless i, and has to go on matching its
+// line.
+pub fn Recipe.brought_up_to_date(self) -> Recipe {
+  Recipe { ..self, left_out: @left_out.map(text => as_visible(text)) }
+}
 
 // Which lines are left out makes no version of its own.
 fn Recipe.is_same_version(self, other: Recipe) -> Bool {

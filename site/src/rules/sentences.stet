@@ -2,7 +2,8 @@
 // sentence may come to share a line, or be spread over two.
 import unicode
 import ./letters { is_letter }
-import ./lines { sentence_ends, split_paragraphs, visible }
+import ./lines { sentence_ends, split_paragraphs }
+import ./reading { as_visible }
 import ./words { split_runs, unread_words }
 
 // A shorter sentence, such as "Bước 1.", says too little about the line that it's in.
@@ -30,7 +31,7 @@ pub fn lines_keeping(old_text: Str, left_out: [Text], new_text: Str) -> List<Tex
 }
 
 fn paragraphs_of(text: Str) -> List<List<Text>> {
-  split_paragraphs(unicode.nfc(text)).map(lines => lines.map(line => visible(line)))
+  split_paragraphs(unicode.nfc(text)).map(lines => lines.map(line => as_visible(line)))
 }
 
 // If only part of a long sentence is left out, that part counts as one.

@@ -7,7 +7,7 @@ import ../rules/recipes { Recipe, put_back_in, samples, save_in, set_left_out_in
 
 live saved = storage.slot<List<Recipe>>("recipes", samples(), area: :unsent)
 
-pub live recipes = @saved.value
+pub live recipes = @saved.value.map(recipe => recipe.brought_up_to_date())
 pub live is_unreadable = @saved.is_unreadable
 pub live collection = Collection.of(@recipes)
 pub live missing_samples = samples().filter(sample => find(sample.id) is none)
@@ -20,20 +20,27 @@ pub fn whole_collection() -> Collection {
   Collection.of(@recipes.map(recipe => Recipe { ..recipe, left_out: [] }))
 }
 
+fn change<R: Owned>(apply: fn(edit List<Recipe>) -> R) -> R {
+  @saved.change(all => {
+    all = all.map(recipe => recipe.brought_up_to_date())
+    apply(edit all)
+  })
+}
+
 // Returns the id that it's saved under.
 pub fn save(opened: Recipe, edited: Recipe) -> Text {
   spare_id = page.uuid()
-  @saved.change(all => save_in(edit all, opened, edited, spare_id))
+  change(all => save_in(edit all, opened, edited, spare_id))
 }
 
 pub fn set_left_out(id: Str, line: Line, is_left_out: Bool) {
   text = line.visible_text()
-  @saved.change(all => set_left_out_in(edit all, id, text, is_left_out))
+  change(all => set_left_out_in(edit all, id, text, is_left_out))
 }
 
 // Returns the recipe and where it was, for `put_back`. It's none if another tab got there first.
 pub fn remove(id: Str) -> (Size, Recipe)? {
-  @saved.change(all => {
+  change(all => {
     at = try all.find_where(recipe => recipe.id == id)
     some((at, all.remove(at)))
   })
@@ -41,7 +48,7 @@ pub fn remove(id: Str) -> (Size, Recipe)? {
 
 pub fn put_back(at: Size, recipe: Recipe) {
   spare_id = page.uuid()
-  @saved.change(all => put_back_in(edit all, at, recipe, spare_id))
+  change(all => put_back_in(edit all, at, recipe, spare_id))
 }
 
 pub fn restore_samples() {

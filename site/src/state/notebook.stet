@@ -9,7 +9,7 @@ import ./library
 
 live saved = storage.slot("progress", Progress {})
 
-pub live progress = @saved.value
+pub live progress = @saved.value.brought_up_to_date()
 pub live due_words = @progress.review.due_words(library.collection, calendar.today)
 pub live waiting_words = @progress.review.waiting_words(library.collection, calendar.today)
 
@@ -27,16 +27,23 @@ fn before_saving() {
   @was_told = false
 }
 
+fn change(apply: fn(edit Progress)) {
+  @saved.change(progress => {
+    progress = progress.brought_up_to_date()
+    apply(edit progress)
+  })
+}
+
 pub fn record(card: Card, collection: Collection) {
   before_saving()
   today = calendar.refresh()
-  @saved.change(progress => progress.record(card, collection, today))
+  change(progress => progress.record(card, collection, today))
 }
 
 pub fn skip(card: Card) {
   before_saving()
   today = calendar.refresh()
-  @saved.change(progress => progress.skip(card, today))
+  change(progress => progress.skip(card, today))
 }
 
 pub fn start_over() {
