@@ -9,6 +9,9 @@ const canh = `Đổ nước vào nồi rồi đun tới khi sôi
 Thả thịt bò vào nồi, nhớ vớt bọt cho kỹ
 Nêm muối và đường cho vừa ăn nhé`;
 
+const addresses =
+  ["/", "/recipes/pho-bo", "/new", "/review", "/lookalikes", "/lookalikes/dua", "/progress"];
+
 // This runs in the page. It gives each piece of text in `selector`, with the commonest color in its
 // box as its `ground`, and the `contrast` that the next commonest has with that.
 async function measureIn(picture, selector) {
@@ -30,7 +33,9 @@ async function measureIn(picture, selector) {
     const range = document.createRange();
     range.selectNode(node);
     const [box] = range.getClientRects();
-    if (!box || !/[\p{L}\p{N}]/u.test(node.data) || !node.parentElement.closest(selector)) continue;
+    const parent = node.parentElement;
+    if (!box || box.bottom > innerHeight || !/[\p{L}\p{N}]/u.test(node.data)) continue;
+    if (!parent.closest(selector) || parent.closest(":disabled, .sr-only")) continue;
 
     const area = [box.x, box.y, box.width, box.height].map((size) => size * devicePixelRatio);
     const counts = new Map();
@@ -47,6 +52,11 @@ async function measureIn(picture, selector) {
 }
 
 async function measure(tab, selector) {
+  await tab.run(async () => {
+    await new Promise(requestAnimationFrame);
+    await Promise.allSettled(document.getAnimations().map((animation) => animation.finished));
+  });
+
   const { data } = await tab.send("Page.captureScreenshot");
   return tab.run(measureIn, data, selector);
 }
@@ -95,5 +105,23 @@ for (const theme of ["light", "dark"]) {
     await tab.click(".pad [aria-label=đ]");
     await tab.waitFor(".tile .marked");
     await expectCurrentWord(tab, `${theme}, a marked word`);
+    await tab.click("#blank-1");
+    await tab.waitFor("#blank-1[aria-current=true]");
+    await expectCurrentWord(tab, `${theme}, a word under the pointer`);
+    await tab.click("#blank-0");
+
+    // The same goes for all the text on every screen.
+    const expectScreen = (name) => expectReadable(tab, `${theme}, ${name}`, "body");
+    await expectScreen("tapping");
+    await tab.click("[role=tab]:last-of-type");
+    await tab.type("#typed", "Đô nước vào nôi rồi đun tôi khi sôi");
+    await expectScreen("typing");
+    await tab.click(".actions .primary");
+    await tab.waitFor("#verdict");
+    await expectScreen("a checked card");
+    for (const address of addresses) {
+      await tab.visit(address, "main h1");
+      await expectScreen(address);
+    }
   });
 }

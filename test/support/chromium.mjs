@@ -50,7 +50,9 @@ function tabOf(send, origin) {
     },
 
     async waitFor(selector) {
+      const start = Date.now();
       while (!(await tab.run((it) => !!document.querySelector(it), selector))) {
+        if (Date.now() - start > 30_000) throw new Error(`${selector} never appeared`);
         await new Promise((resolve) => setTimeout(resolve, 20));
       }
     },
@@ -73,8 +75,10 @@ function tabOf(send, origin) {
       }
     },
 
+    // Replaces what's in the field.
     async type(selector, text) {
       await tab.click(selector);
+      await tab.run((it) => document.querySelector(it).select(), selector);
       await send("Input.insertText", { text });
     },
   };
