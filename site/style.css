@@ -110,3 +110,17 @@ button.tile:hover {
   box-shadow: 0 3px 0 var(--ring);
   outline-color: transparent;
 }
+
+/* Colors aren't forced on whatever is current or pressed, so ours would mix with the system's. */
+@media (forced-colors: active) {
+  :root {
+    --pen: currentColor;
+  }
+
+  .tile[aria-current="true"],
+  button.tile[aria-current="true"]:hover {
+    background: Highlight;
+    color: HighlightText;
+    box-shadow: none;
+  }
+}
