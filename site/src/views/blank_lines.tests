@@ -1,0 +1,36 @@
+// Text from the web, whose blank lines can hold characters that can't be seen.
+import test_tabs { BrowserTab, css }
+import ../helpers { open_with, paste_recipe }
+
+with test_tabs
+
+fn rows(tab: BrowserTab) -> List<Text> { tab.texts(css(".line")) }
+
+test "such a line has no row, and doesn't tell two cards apart" {
+  blank = each("\u{200b}", "")
+  coconut = "Cho dừa vào nồi rồi nấu thêm năm phút"
+  pineapple = "Cho dứa vào nồi rồi nấu thêm năm phút"
+  tab = open_with([], "/")
+  _ = paste_recipe(tab, "Chè dừa", "{coconut}\n{blank}")
+  first = tab.address()
+  _ = paste_recipe(tab, "Chè dứa", "{blank}\n{pineapple}")
+  for (address, row) in [
+    (tab.address(), "{pineapple} Looks like a line in Chè dừa"),
+    (first, "{coconut} Looks like a line in Chè dứa"),
+  ] {
+    tab.visit(address)
+    expect rows(tab) == [row]
+    tab.visit("{address}/practice")
+    expect tab.count(css(".sheet")) == 0 and tab.is_visible("Nothing was marked")
+  }
+}
+
+test "nor does it keep a line's neighbors out of reach" {
+  spices = ["Tỏi", "Ớt", "Gừng", "Sả", "Hành", "Nghệ", "Riềng", "Tiêu"]
+  tab = open_with([], "/")
+  expect paste_recipe(tab, "Gia vị", spices.join("\n\u{200b}\n")) == "8 lines to restore."
+  expect rows(tab).size == 8
+  expect paste_recipe(tab, "Thiếu", spices[..7].join("\n\u{200b}\n"))
+    .starts_with("That’s too little to recognize")
+  expect tab.address() == "/new"
+}
