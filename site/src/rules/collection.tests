@@ -85,3 +85,54 @@ test "a left-out line gives no lookalikes, and a word that's only there is put a
   expect families(collection) == [] and not collection.has(word("nho").term())
   expect collection.lines_with(word("con").term()) == [Place { dish: 0, line: 1 }]
 }
+
+// Enough to make blank lines, sentences, lines of links and twins.
+table Scrap | text: Str {
+  coconut   | "Cho dừa vào nồi rồi nấu thêm năm phút"
+  fish      | "2 con cá kho"
+  link      | "a.com"
+  stop      | "."
+  space     | " "
+  newline   | "\n"
+  sentence  | " ở a.com. Ăn với cơm"
+  links     | "\n a.com \n"
+}
+
+table Unseen  | text: Str {
+  zero_width  | "\u{200b}"
+  soft_hyphen | "\u{ad}"
+  direction   | "\u{200e}"
+  joiner      | "\u{2060}"
+  variation   | "\u{fe0f}"
+  byte_order  | "\u{feff}"
+}
+
+// Each line as it looks, and whether it's asked or why not.
+fn rows_of(texts: [Str]) -> List<List<(Text, Reason?)>> {
+  collection = collection_of(texts)
+  List.filled_by(texts.size, dish => List.filled_by(collection.dishes[dish].lines.size, line => {
+    place = Place { dish, line }
+    (collection.line_at(place).visible_text(), collection.reason(place))
+  }))
+}
+
+// It goes before every character whose position is a multiple of `step`, and at the end.
+fn sprinkled(text: Str, unseen: Unseen, step: Int) -> Text {
+  var all = ""
+  for at, c in text.char_list() {
+    all.add(if at % step == 0 { "{unseen.text}{c}" } else { "{c}" })
+  }
+
+  all + unseen.text
+}
+
+test "invisible characters change no line, and nothing that's asked, wherever they are" (
+  one: List<Scrap>,
+  other: List<Scrap>,
+  unseen: Unseen,
+  step: u8,
+) {
+  first = one.map(scrap => scrap.text).join("")
+  second = other.map(scrap => scrap.text).join("").replace("dừa", "dứa")
+  expect rows_of([sprinkled(first, unseen, 1 + Int(step) % 4), second]) == rows_of([first, second])
+}

@@ -87,3 +87,16 @@ test "sixteen words stay in one line, with any number of links" {
   expect split_lines("cá a.com/oc-nuong ".repeat(16)).map(line => line.word_count) == [16]
   expect split_lines("cá a.com/oc-nuong ".repeat(17)).map(line => line.word_count) == [8, 9]
 }
+
+test "a line of white space and any character that draws nothing is blank" {
+  ranges = unicode.property_ranges("Default_Ignorable_Code_Point") else panic("no such property")
+  var codes: List<Int> = [0, 0x1f, 0x7f, 0x2800]
+  for range in ranges.chunks(2) {
+    for code in range[0]..=range[1] { codes.push(code) }
+  }
+
+  for code in codes {
+    c = Char.of(u32(code)) else panic("not a character")
+    expect (code, texts("Muối\n{c}\n {c}\u{a0}{c}\nTiêu")) == (code, ["Muối", "Tiêu"])
+  }
+}
