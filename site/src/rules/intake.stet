@@ -1,6 +1,6 @@
 // Says whether a pasted text can be practiced.
-import unicode
 import ./collection { dish_of, places_to_ask }
+import ./letters { looks_blank }
 import ./passages { Dish, Place, min_words_shown, reason_for }
 import ./recipes { Recipe }
 
@@ -21,7 +21,7 @@ pub fn intake_of(text: Str, others: [Dish] = [], left_out: [Text] = []) -> Intak
   claim if result == :too_short { has_too_few_words(whole) }
   claim if result is :ready(..) { not has_too_few_words(whole) }
 
-  if unicode.trim(text).is_empty() { return :blank }
+  if looks_blank(text) { return :blank }
   draft = dish_of(Recipe { id: "", title: "", text })
   if not draft.lines.any(line => line.has_marks()) { return :unmarked }
   if is_too_short(draft) { return :too_short }
@@ -75,7 +75,7 @@ fn Likeness.message(self) -> Text {
   }
 }
 
-expect intake_of(" \n\u{a0}") == :blank
+expect intake_of(" \n\u{a0}") == :blank and intake_of("\u{200b}\n\u{3164}") == :blank
 expect intake_of("Phi toi cho thom roi do nuoc vao noi") == :unmarked
 expect intake_of("Phở bò") == :too_short
 expect intake_of("Phi tỏi cho thơm\n***\nĐổ nước vào nồi") == :ready(2, 1, [])

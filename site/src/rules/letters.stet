@@ -68,6 +68,15 @@ pub fn is_letter(c: Char) -> Bool {
 // Soft hyphens and zero-width characters come along with text that's copied from the web.
 pub fn is_unseen(c: Char) -> Bool { unicode.is_default_ignorable(c) and not unicode.is_letter(c) }
 
+// Fillers and the empty Braille cell take up room, but have no ink either.
+pub fn draws_nothing(c: Char) -> Bool {
+  c.is_space()
+    or unicode.is_default_ignorable(c)
+    or c is '\u{0}'..='\u{1f}' | '\u{7f}'..='\u{9f}' | '\u{2800}'
+}
+
+pub fn looks_blank(text: Str) -> Bool { unicode.trim_where(text, draws_nothing).is_empty() }
+
 expect Letter { base: 'o', sign: :horn }.written(tone: :heavy) == "ợ"
 expect Letter { base: 'd', sign: :bar, is_capital: true }.written() == "Đ"
 expect Letter { base: 'a' }.signs() == [:plain, :breve, :hat]

@@ -1,5 +1,6 @@
 // Cuts a recipe into lines that are short enough to restore in one go.
 import unicode
+import ./letters { draws_nothing, looks_blank }
 import ./reading { as_visible, decomposed, less_marks }
 import ./syllable { text_of }
 import ./words {
@@ -49,7 +50,9 @@ pub fn Line.of(text: Str) -> Line {
   }
 }
 
-fn are_all_links(text: Str) -> Bool { split_runs(text).all(run => run.is_link) }
+fn are_all_links(text: Str) -> Bool {
+  split_runs(text).all(run => run.is_link or looks_blank(run.text))
+}
 
 fn bare_words(words: [Word]) -> Text {
   claim result == words.map(word => word.bare()).join(" ")
@@ -103,9 +106,8 @@ pub fn split_lines(text: Str) -> List<Line> {
 pub fn split_paragraphs(text: Str) -> List<List<Text>> {
   var paragraphs = List<List<Text>>()
   for paragraph in unicode.split_where(text, c => c is '\n' | '\r' | '\u{2028}' | '\u{2029}') {
-    trimmed = unicode.trim(paragraph)
-    if trimmed.is_empty() { continue }
-    pieces = cut(unread_words(split_runs(trimmed)))
+    if looks_blank(paragraph) { continue }
+    pieces = cut(unread_words(split_runs(unicode.trim(paragraph))))
     paragraphs.push(pieces.map(piece => piece.map(word => word.whole()).join("")))
   }
 
@@ -151,6 +153,7 @@ const pauses = ascii_set(",:")
 // link follows the word, its last character counts too.
 fn ends_with(word: Word, punctuation: AsciiSet) -> Bool {
   (touching, spaced) = unicode.split_prefix_where(word.after, c => not c.is_space())
-  if unicode.trim(spaced).bytes.last() is some(last) and punctuation.has(last) { return true }
+  link = unicode.trim_where(spaced, draws_nothing)
+  if link.bytes.last() is some(last) and punctuation.has(last) { return true }
   not spaced.is_empty() and touching.bytes.find_in(punctuation) is not none
 }

@@ -44,9 +44,19 @@ table Scrap | text: Str {
   newline   | "\n"
 }
 
-test "nothing but white space is lost" (scraps: List<Scrap>, extra: Text) {
+fn has_ink(c: Char) -> Bool {
+  not c.is_space()
+    and not unicode.is_default_ignorable(c)
+    and unicode.category(c) != :control
+    and c != '\u{2800}'
+}
+
+test "nothing but white space and blank lines is lost" (scraps: List<Scrap>, extra: Text) {
   text = scraps.map(scrap => scrap.text).join("").repeat(3) + extra
-  expect without_spaces(texts(text).join("")) == without_spaces(text)
+  written = unicode
+    .split_where(text, c => c is '\n' | '\r' | '\u{2028}' | '\u{2029}')
+    .filter(line => line.char_list().any(has_ink))
+  expect without_spaces(texts(text).join("")) == without_spaces(written.join(""))
 }
 
 test "cutting a paragraph changes none of its words, and leaves at most 16 in a line" (
@@ -81,11 +91,20 @@ test "a link ends a sentence only with its last character" {
   expect texts("Xem cách làm ở example.com/a?b=c;d rồi rửa cá cho sạch").size == 1
   expect texts("Xem cách làm ở example.com. 2 con cá là đủ")
     == ["Xem cách làm ở example.com.", "2 con cá là đủ"]
+  expect texts("Xem cách làm ở example.com.\u{200b} 2 con cá là đủ").size == 2
 }
 
 test "sixteen words stay in one line, with any number of links" {
   expect split_lines("cá a.com/oc-nuong ".repeat(16)).map(line => line.word_count) == [16]
   expect split_lines("cá a.com/oc-nuong ".repeat(17)).map(line => line.word_count) == [8, 9]
+}
+
+test "a line's own text is cut into just that line" (scraps: List<Scrap>, extra: Text) {
+  text = (scraps.map(scrap => scrap.text).join("") + extra).repeat(5)
+  for line in split_lines(unicode.nfc(text)) {
+    seen = line.visible_text()
+    expect split_lines(seen).map(it => it.visible_text()) == [seen]
+  }
 }
 
 test "a line of white space and any character that draws nothing is blank" {

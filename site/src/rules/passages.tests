@@ -65,7 +65,7 @@ test "a character that can't be seen doesn't hide a twin" {
 
 test "a line of links doesn't hide a twin, in whichever recipe it is" {
   pineapple = "{opening}\n1 trái dứa\n{closing}"
-  for links in ["a.com", "(a.com/oc) https://b.vn", "a.com\nb.com"] {
+  for links in ["a.com", "(a.com/oc) https://b.vn", "a.com\nb.com", "\u{200b} a.com"] {
     coconut = "{opening}\n{links}\n1 trái dừa\n{links}\n{closing}"
     at = 1 + links.lines().size
     expect shown([coconut], at) is not none and shown([coconut, pineapple], at) is none

@@ -1,17 +1,18 @@
 // The recipes as they're saved. Their text is kept exactly as it was pasted.
 import json { Json }
 import ./collection { dish_of }
-import ./reading { as_visible }
+import ./lines { split_lines }
 import ./sentences { lines_keeping }
 
 // `left_out` has the visible text of each line that she doesn't want to be drilled on.
 pub data Recipe { key id: Text, title: Text, text: Text, left_out: List<Text> = [] }
 pub Recipe is Json
 
-// A choice may have been saved before the page read a dotless i, and has to go on matching its
-// line.
+// A choice may have been saved when the page read or cut its line differently, as with a dotless i.
+// So it's read afresh, as its line is.
 pub fn Recipe.brought_up_to_date(self) -> Recipe {
-  Recipe { ..self, left_out: @left_out.map(text => as_visible(text)) }
+  lines = @left_out.flat_map(text => split_lines(text))
+  Recipe { ..self, left_out: lines.map(line => line.visible_text()) }
 }
 
 // Which lines are left out makes no version of its own.

@@ -1,6 +1,8 @@
 // Text from the web, whose blank lines can hold characters that can't be seen.
+import json
 import test_tabs { BrowserTab, css }
 import ../helpers { open_with, paste_recipe }
+import ../rules/recipes { Recipe }
 
 with test_tabs
 
@@ -33,4 +35,28 @@ test "nor does it keep a line's neighbors out of reach" {
   expect paste_recipe(tab, "Thiếu", spices[..7].join("\n\u{200b}\n"))
     .starts_with("That’s too little to recognize")
   expect tab.address() == "/new"
+}
+
+test "a name of nothing but such characters is no name" {
+  tab = open_with([], "/")
+  _ = paste_recipe(tab, "\u{200b} \u{3164}", "Cho dừa vào nồi rồi nấu thêm năm phút")
+  expect tab.is_visible("Give it a name. That’s shown with each line.")
+}
+
+test "choices that were saved while such characters made lines, or joined them, still stand" {
+  (source, note) = ("Xem thêm ở a.com.", "Con nho bo it duong nhé.")
+  recipe = Recipe {
+    id: "r1",
+    title: "Chè",
+    text: "Cho dừa vào nồi rồi nấu thêm năm phút\n\u{200b}\n{source}\u{200b} {note}",
+    left_out: ["", "{source} {note}"],
+  }
+
+  tab = open_with([], "/")
+  tab.store(:unsent, "recipes", json.encode([recipe]))
+  tab.visit("/recipes/r1")
+  expect rows(tab)
+    == ["Cho dua vao noi roi nau them nam phut", "{source}\u{200b} Left out", "{note} Left out"]
+  tab.click("Bring back line 2")
+  expect tab.is_visible("0 of 2 lines restored")
 }

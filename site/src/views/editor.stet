@@ -4,6 +4,7 @@ import router
 import unicode
 import widgets/toasts
 import ../rules/intake { intake_of }
+import ../rules/letters { looks_blank }
 import ../rules/recipes { Recipe, left_out_once_saved }
 import ../state/library
 import ./layout { Layout, Missing }
@@ -32,7 +33,7 @@ view Editor(heading: Str, recipe: Recipe) {
   live others = library.collection.dishes.filter(dish => dish.id != recipe.id)
   live left_out = left_out_once_saved(library.recipes, recipe, Recipe { ..recipe, text: @text })
   live intake = intake_of(@text, others: @others, left_out: @left_out)
-  live has_title = not unicode.trim(@title).is_empty()
+  live has_title = not looks_blank(@title)
 
   task guard_typing {
     run while @title != recipe.title or @text != recipe.text
