@@ -1,5 +1,8 @@
 # Reviews
 
+Nothing here is open. Bugs 1 to 5 are fixed, and the owner has settled all thirteen questions, which
+README.md gives under Limits.
+
 ## 9 January 2027, at dc338a6
 
 I read the code, and drove the built page in Chromium. I tried leaving lines out with edits, Undo and a
