@@ -2,8 +2,9 @@
 import icons { Icon }
 import router
 import widgets/toasts
+import ../rules/collection { Collection }
 import ../rules/lines { Line }
-import ../rules/passages { Place, Reason }
+import ../rules/passages { Place }
 import ../rules/scores { dish_score }
 import ../state/library
 import ../state/notebook
@@ -62,7 +63,8 @@ view Recipe(at: Size) {
           <LineRow
             line={line}
             number={number + 1}
-            reason={library.collection.reason(Place { dish: at, line: number })}
+            reason={why_not_asked(library.collection, Place { dish: at, line: number })}
+            is_left_out={dish.leaves_out(line)}
             on.choose={library.set_left_out(dish.id, line, value)}
           />
         }
@@ -71,11 +73,19 @@ view Recipe(at: Size) {
   </div>
 }
 
+fn why_not_asked(collection: Collection, place: Place) -> Text? {
+  match try collection.reason(place) {
+    :left_out => "Left out"
+    :unmarked => "No marks to restore"
+    :too_few_words => "Too little around it to ask"
+    :looks_like(dish) => "Looks like a line in {collection.dishes[dish].title.text}"
+  }
+}
+
 // A line that's asked has no `reason`. `on.choose` is told whether it's to be left out.
-view LineRow(line: Line, number: Int, reason: Reason?, on.choose: Bool) {
+view LineRow(line: Line, number: Int, reason: Text?, is_left_out: Bool, on.choose: Bool) {
   standing = notebook.progress.standing(line)
   is_bare = reason is none and standing != :restored
-  is_left_out = reason is some(:left_out)
   choice = if is_left_out { "Bring back" } else { "Leave out" }
 
   <li>
@@ -84,16 +94,7 @@ view LineRow(line: Line, number: Int, reason: Reason?, on.choose: Bool) {
         <InkedLine line={line} hiding={if is_bare { :line } else { none }}/>
       </span>
       if reason is some(why) {
-        <small>
-          match why {
-            :left_out => "Left out"
-            :unmarked => "No marks to restore"
-            :too_few_words => "Too little around it to ask"
-            :looks_like(
-              dish
-            ) => "Looks like a line in {library.collection.dishes.get(dish)?.title.text else ""}"
-          }
-        </small>
+        <small>{why}</small>
       } else if standing == :restored {
         <span class="badge success">"Restored"</span>
       } else if standing == :missed {
