@@ -1,23 +1,20 @@
 import unicode
 import ./collection { Collection }
-import ./helpers { collection_of, word }
+import ./helpers { collection_of, first_card, word }
 import ./recipes { Recipe }
 
-fn card_about(topic: Topic) -> Card {
-  collection = collection_of(["Bỏ 200 g thịt bò vào nồi\nNấu năm phút"])
-  Card(topic, [collection.passage(collection.asked[0][0])])
-}
+const beef = "Bỏ 200 g thịt bò vào nồi\nNấu năm phút"
 
 fn given(card: Card) -> List<Text> { card.answers().map(answer => answer.given.written()) }
 
 test "a line's card starts with every syllable bare" {
-  card = card_about(:line)
+  card = first_card(collection_of([beef]))
   expect given(card) == ["Bo", "thit", "bo", "vao", "noi"]
   expect card.blank_at(0, 1) is none and card.blank_at(0, 2) == some(1)
 }
 
 test "a card about lookalikes asks only for those, and is right when they all are" {
-  var card = card_about(:lookalikes("bo"))
+  var card = first_card(collection_of([beef]), topic: :lookalikes("bo"))
   expect given(card) == ["Bo", "bo"]
   card.write(0, word("bỏ"))
   expect not card.is_right()
@@ -29,7 +26,7 @@ test "the heading is bare by its letters, whatever its capitals, marks or encodi
   title = unicode.nfd("BÒ Đỏ nấu phở, bó (nồi2)")
   text = "Bỏ thịt do mẹ mua vào nồi pho.com nhé"
   collection = Collection.of([Recipe { id: "1", title, text }])
-  card = Card(:line, [collection.passage(collection.asked[0][0])])
+  card = first_card(collection)
   expect card.heading(0, false, []).filter_map(it => it.syllable?.written())
     == ["BO", "Do", "nấu", "phở", "bo", "noi"]
 }
@@ -41,8 +38,8 @@ fn drawn(words: [Word]) -> Text {
 test "a review card hides its word until it's checked, and the due words even then" {
   text = "Bỏ thịt bò vào nồi\nBó hành, nấu với THỊT"
   collection = Collection.of([Recipe { id: "1", title: "Thịt bò nấu", text }])
-  passage = collection.passage(collection.asked[0][0])
-  card = Card(:review(word("bò").term()), [passage])
+  card = first_card(collection, topic: :review(word("bò").term()))
+  passage = card.passages[0]
   expect given(card) == ["Bo", "bo"]
 
   due = [word("thịt").term(), word("nối").term()]
@@ -53,7 +50,7 @@ test "a review card hides its word until it's checked, and the due words even th
   expect drawn(card.shown(passage.after[0].words, true, due)) == "Bó hành, nấu với THIT"
 
   // A pair's card takes no notice of what's due.
-  pair = Card(:lookalikes("bo"), [passage])
+  pair = first_card(collection, topic: :lookalikes("bo"))
   expect drawn(pair.heading(0, true, due)) == "Thịt bo nấu"
   expect drawn(pair.shown(passage.after[0].words, true, due)) == "Bo hành, nấu với THỊT"
 }

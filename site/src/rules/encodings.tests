@@ -1,5 +1,4 @@
-import ./cards { Card }
-import ./helpers { collection_of }
+import ./helpers { collection_of, first_card }
 import ./letters { Tone }
 import ./typing { fill }
 
@@ -27,11 +26,6 @@ fn encoded(text: Str, encodings: [Encoding]) -> Text {
   all
 }
 
-fn card_of(text: Str) -> Card {
-  collection = collection_of([text])
-  Card(:line, [collection.passage(collection.asked[0][0])])
-}
-
 test "a line is the same line, with the same answer, however its letters are encoded" (
   tone: Tone,
   pasted: List<Encoding>,
@@ -40,7 +34,8 @@ test "a line is the same line, with the same answer, however its letters are enc
   // Each vowel has the tone, and so have a link and a word that isn't asked.
   marked = "tá tắ tấ té tế tí tó tố tớ tú tứ tý tía títá a.com/tí"
   text = unicode.nfc(unicode.nfd(marked).replace("\u{301}", tone.accent))
-  (plain, card) = (card_of(text), card_of(encoded(text, pasted)))
+  plain = first_card(collection_of([text]))
+  card = first_card(collection_of([encoded(text, pasted)]))
   expect card.answers() == plain.answers()
   (one, other) = (plain.passages[0].line, card.passages[0].line)
   expect (other.bare, other.spelling, other.visible_text()) == (one.bare, one.spelling, text)

@@ -1,6 +1,6 @@
 import time
 import unicode
-import ./cards { Card }
+import ./cards { Card, Topic }
 import ./collection { Collection }
 import ./letters { Tone }
 import ./marking { Answer }
@@ -25,6 +25,11 @@ pub fn collection_of(texts: [Str], left_out: [Text] = []) -> Collection {
     text: texts[at],
     left_out,
   }))
+}
+
+// The card for the first recipe's first line that can be asked.
+pub fn first_card(collection: Collection, topic: Topic = :line) -> Card {
+  Card(topic, [collection.passage(collection.asked[0][0])])
 }
 
 // The card with every blank right, except that each pair's first word is written as its second.

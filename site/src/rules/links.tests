@@ -1,7 +1,7 @@
 import unicode
 import ./cards { Card }
 import ./collection { Collection }
-import ./helpers { collection_of }
+import ./helpers { collection_of, first_card }
 import ./lines { split_lines }
 import ./typing { fill }
 
@@ -82,7 +82,7 @@ test "a paragraph is cut just as it would be without its links, and none of thos
 test "a line is right with its link, without it, or with it in another encoding" (insert: Insert) {
   plain = "Nướng 2 con ốc với dừa, ăn với cơm nóng"
   pasted = with_link(plain, Insert { ..insert, is_alone: false })
-  card = cards_of(collection_of([pasted]))[0]
+  card = first_card(collection_of([pasted]))
   for text in [pasted, plain, unicode.nfd(pasted)] {
     typed = fill(card, text)
     expect (typed.filled, typed.stray) == (9, none) and typed.card.is_right()

@@ -1,8 +1,8 @@
-import ./helpers { answered, collection_of, march }
+import ./helpers { answered, collection_of, first_card, march }
 
 test "only the latest answers are kept, and they're marked the same once they're saved" {
   collection = collection_of(["Hòa bột của mẹ với nước ấm rồi khuấy đều"])
-  dealt = Card(:line, [collection.passage(collection.asked[0][0])])
+  dealt = first_card(collection)
   var progress = Progress {}
   progress.record(answered(dealt, slips: [("bột", "bọt")]), collection, march(1))
   for _ in 0..49 { progress.record(answered(dealt), collection, march(1)) }

@@ -2,15 +2,11 @@ import json
 import ./cards { Topic }
 import ./progress { Progress }
 import ./rounds { Round }
-import ./helpers { answered, collection_of, march, word }
+import ./helpers { answered, collection_of, first_card, march, word }
 
 const salt = "Thêm một muỗng muối rồi khuấy cho đều tay"
 
 fn term(text: Str) -> Term { word(text).term() }
-
-fn card_of(topic: Topic, collection: Collection, slips: [(Str, Str)] = []) -> Card {
-  answered(Card(topic, [collection.passage(collection.asked[0][0])]), slips: slips)
-}
 
 // When the word is due, and how many answers it needs.
 fn standing(review: Review, text: Str) -> (Int?, Int)? {
@@ -22,8 +18,8 @@ fn spellings(terms: [Term]) -> List<Text> { terms.map(it => it.spelling) }
 
 test "a missed word comes back after 1, 3, 7 and 21 days, and a miss starts it again" {
   collection = collection_of([salt])
-  missed = card_of(:line, collection, slips: [("muỗng", "muổng")])
-  right = card_of(:review(term("muỗng")), collection)
+  missed = answered(first_card(collection), slips: [("muỗng", "muổng")])
+  right = answered(first_card(collection, topic: :review(term("muỗng"))))
   var review = Review()
   review.record(missed, march(1))
   expect review.studies.size == 1 and standing(review, "muỗng") == (march(2), 4)
@@ -49,10 +45,10 @@ test "a missed word comes back after 1, 3, 7 and 21 days, and a miss starts it a
 test "no other right answer moves a word" {
   collection = collection_of([salt])
   var review = Review()
-  review.record(card_of(:line, collection, slips: [("muỗng", "muổng")]), march(1))
-  review.record(card_of(:review(term("muỗng")), collection), march(1))
+  review.record(answered(first_card(collection), slips: [("muỗng", "muổng")]), march(1))
+  review.record(answered(first_card(collection, topic: :review(term("muỗng")))), march(1))
   for topic in [Topic.line, :lookalikes("muong"), :review(term("muối"))] {
-    review.record(card_of(topic, collection), march(2))
+    review.record(answered(first_card(collection, topic: topic)), march(2))
   }
 
   expect review.studies.size == 1 and standing(review, "muỗng") == (march(2), 4)
@@ -61,8 +57,8 @@ test "no other right answer moves a word" {
 test "one wrong blank is a miss, though the word is right elsewhere on the card" {
   collection = collection_of(["Cá kho với cá khô ăn rất là ngon"])
   var review = Review()
-  review.record(card_of(:line, collection, slips: [("cá", "cà")]), march(1))
-  var card = card_of(:review(term("cá")), collection)
+  review.record(answered(first_card(collection), slips: [("cá", "cà")]), march(1))
+  var card = answered(first_card(collection, topic: :review(term("cá"))))
   card.write(each(0, 1), word("cả"))
   review.record(card, march(2))
   expect standing(review, "cá") == (march(3), 4)
@@ -72,7 +68,7 @@ test "a skipped word goes behind all that are due, and stays ahead of later ones
   collection = collection_of([salt])
   var review = Review()
   for day, slip in [("rồi", "rôi"), ("cho", "chó"), ("thêm", "them"), ("tay", "tây")] {
-    review.record(card_of(:line, collection, slips: [slip]), march(day + 1))
+    review.record(answered(first_card(collection), slips: [slip]), march(day + 1))
   }
 
   expect spellings(review.due_words(collection, march(4))) == ["rồi", "cho", "thêm"]
@@ -85,8 +81,11 @@ test "a skipped word goes behind all that are due, and stays ahead of later ones
 test "a word that's skipped early keeps its date's place" {
   collection = collection_of([salt])
   var review = Review()
-  review.record(card_of(:line, collection, slips: [("thêm", "them"), ("rồi", "rôi")]), march(1))
-  review.record(card_of(:line, collection, slips: [("tay", "tây")]), march(2))
+  review.record(
+    answered(first_card(collection), slips: [("thêm", "them"), ("rồi", "rôi")]),
+    march(1),
+  )
+  review.record(answered(first_card(collection), slips: [("tay", "tây")]), march(2))
   review.skip(term("thêm"), march(1))
   expect review.waiting_words(collection, march(1)).map(it => it.term.spelling)
     == ["rồi", "thêm", "tay"]

@@ -1,5 +1,5 @@
 import ./collection { Collection }
-import ./helpers { all_syllables, collection_of, word }
+import ./helpers { all_syllables, collection_of, first_card, word }
 import ./pairs { pairs_in }
 import ./recipes { samples }
 
@@ -94,38 +94,31 @@ test "every syllable can be typed in Telex and in VNI" {
   expect refused == []
 }
 
-fn typed_into(topic: Topic, text: Str) -> (Size, Text?) {
-  collection = collection_of(["Bỏ 200g thịt bò, 2 tbsp dầu\nNấu năm phút"])
-  typed = fill(Card(topic, [collection.passage(collection.asked[0][0])]), text)
-  (typed.filled, typed.stray)
-}
-
-test "what isn't asked for may be typed or left out" {
-  expect typed_into(:line, "Bỏ 200g thịt bò, 2 Tbsp dầu.") == (4, none)
-  expect typed_into(:line, " bỏ  thịt bò dầu") == (4, none)
-  expect typed_into(:lookalikes("bo"), "bor bof") == (2, none)
-  expect typed_into(:lookalikes("bo"), "bỏ 200g thitj bò 2 tbsp dầu") == (2, none)
-}
-
-test "reading stops at a word that's mistyped, skipped or extra" {
-  expect typed_into(:line, "bỏ thịch bò dầu") == (1, some("thịch"))
-  expect typed_into(:line, "bỏ bò dầu") == (1, some("bò"))
-  expect typed_into(:line, "bỏ thịt bò dầu dầu") == (4, some("dầu"))
-}
-
-test "any text can be typed" (text: Text) { expect typed_into(:line, "bỏ {text}").0 >= 1 }
-
-fn card_for(topic: Topic, line: Str) -> Card {
-  collection = collection_of(["{line}\nNấu năm phút rồi tắt bếp cho nguội bớt"])
-  Card(topic, [collection.passage(collection.asked[0][0])])
-}
-
-// The blanks as they were filled, and then any stray.
+// The blanks of the line's card as they were filled, and then any stray.
 fn reading(line: Str, text: Str, topic: Topic = :line) -> Text {
-  typed = fill(card_for(topic, line), text)
+  typed = fill(first_card(collection_of(["{line}\n{next_line}"]), topic: topic), text)
   filled = typed.card.answers()[..typed.filled].map(answer => answer.given.written()).join(" ")
   if typed.stray is some(stray) { "{filled} ?{stray}" } else { filled }
 }
+
+// It has enough words for any line beside it to be asked.
+const next_line = "Nấu năm phút rồi tắt bếp cho nguội bớt"
+const beef = "Bỏ 200g thịt bò, 2 tbsp dầu"
+
+test "what isn't asked for may be typed or left out" {
+  expect reading(beef, "Bỏ 200g thịt bò, 2 Tbsp dầu.") == "Bỏ thịt bò dầu"
+  expect reading(beef, " bỏ  thịt bò dầu") == "Bỏ thịt bò dầu"
+  expect reading(beef, "bor bof", topic: :lookalikes("bo")) == "Bỏ bò"
+  expect reading(beef, "bỏ 200g thitj bò 2 tbsp dầu", topic: :lookalikes("bo")) == "Bỏ bò"
+}
+
+test "reading stops at a word that's mistyped, skipped or extra" {
+  expect reading(beef, "bỏ thịch bò dầu") == "Bỏ ?thịch"
+  expect reading(beef, "bỏ bò dầu") == "Bỏ ?bò"
+  expect reading(beef, "bỏ thịt bò dầu dầu") == "Bỏ thịt bò dầu ?dầu"
+}
+
+test "any text can be typed" (text: Text) { expect reading(beef, "bỏ {text}").starts_with("Bỏ") }
 
 test "a line with digits among its letters can be typed as it was pasted" {
   for (line, syllables) in [
@@ -180,7 +173,7 @@ test "no number after a word takes off a mark that she typed" {
   for text in ["Bước", "Lần", "cá", "thêm", "đo", "hoà"] {
     hers = word(text)
     for line in [Text(text), "{text}2", "{text} 2"] {
-      card = card_for(:line, line)
+      card = first_card(collection_of(["{line}\n{next_line}"]))
       for number in 0..100 {
         typed = fill(card, "{text}{number}")
         if typed.stray is not none { continue }
