@@ -5,11 +5,18 @@ import ./rules/recipes { Recipe }
 
 pub const soup = "Đổ nước dừa vào nồi.\nCho 200 g cá và cà chua.\nHòa đường với muối."
 
-// Opens the page with these recipes in place of the samples. Their ids are r1, r2 and so on.
-pub fn open_with(texts: [Str], address: Str) -> BrowserTab {
+// Each of these has enough words to be asked alone.
+pub const pour = "Đổ nước vào nồi rồi đun tới khi sôi"
+pub const beef = "Thả thịt bò vào nồi, nhớ vớt bọt cho kỹ"
+pub const coconut = "Cho dừa vào nồi rồi nấu thêm năm phút"
+pub const pineapple = "Cắt dứa thành miếng nhỏ rồi để cho ráo"
+
+// Opens the page with these recipes in place of the samples. Their ids are r1, r2 and so on, and
+// those that have no `names` are called Món 1, Món 2 and so on.
+pub fn open_with(texts: [Str], address: Str, names: [Text] = []) -> BrowserTab {
   recipes = List.filled_by(texts.size, at => Recipe {
     id: "r{at + 1}",
-    title: "Món {at + 1}",
+    title: names.get(at) else "Món {at + 1}",
     text: texts[at],
   })
 
@@ -41,9 +48,10 @@ pub fn restore_first_line(tab: BrowserTab) {
   tab.click("Check")
 }
 
+// Types an answer to the card that's on show, and presses Check.
 pub fn answer(tab: BrowserTab, text: Str) {
   tab.click("Type it")
-  tab.type(css("#typed"), text)
+  tab.type("The underlined words, with their marks", text)
   tab.click("Check")
 }
 
@@ -52,19 +60,20 @@ pub fn restore_line(tab: BrowserTab, text: Str) {
   answer(tab, text)
 }
 
-// The page is closed meanwhile, so that its timer needn't run.
+// Opens Review, some days later. The page is closed meanwhile, so that its timer needn't run.
 pub fn come_back(edit tab: BrowserTab, days: Int) {
   tab.close()
   wait(24h * days)
   tab = open_tab("/review")
 }
 
-// The words that are due, waiting and learned, and then the rows of the list.
-pub fn on_show(tab: BrowserTab) -> List<Text> {
+// What the open Review screen says: how many words are due, waiting and learned, and then the rows
+// of its table.
+pub fn read_review(tab: BrowserTab) -> List<Text> {
   [tab.texts(css(".counts dd")).join(" ")] + tab.texts(css("tbody tr"))
 }
 
-pub fn standing(tab: BrowserTab) -> List<Text> {
+pub fn open_and_read_review(tab: BrowserTab) -> List<Text> {
   tab.visit("/review")
-  on_show(tab)
+  read_review(tab)
 }

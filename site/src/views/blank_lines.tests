@@ -1,7 +1,7 @@
 // Text from the web, whose blank lines can hold characters that can't be seen.
 import json
 import test_tabs { BrowserTab, css }
-import ../helpers { open_with, paste_recipe }
+import ../helpers { coconut, open_with, paste_recipe }
 import ../rules/recipes { Recipe }
 
 with test_tabs
@@ -10,14 +10,13 @@ fn rows(tab: BrowserTab) -> List<Text> { tab.texts(css(".line")) }
 
 test "such a line has no row, and doesn't tell two cards apart" {
   blank = each("\u{200b}", "")
-  coconut = "Cho dừa vào nồi rồi nấu thêm năm phút"
-  pineapple = "Cho dứa vào nồi rồi nấu thêm năm phút"
+  twin = "Cho dứa vào nồi rồi nấu thêm năm phút"
   tab = open_with([], "/")
   _ = paste_recipe(tab, "Chè dừa", "{coconut}\n{blank}")
   first = tab.address()
-  _ = paste_recipe(tab, "Chè dứa", "{blank}\n{pineapple}")
+  _ = paste_recipe(tab, "Chè dứa", "{blank}\n{twin}")
   for (address, row) in [
-    (tab.address(), "{pineapple} Looks like a line in Chè dừa"),
+    (tab.address(), "{twin} Looks like a line in Chè dừa"),
     (first, "{coconut} Looks like a line in Chè dứa"),
   ] {
     tab.visit(address)
@@ -39,7 +38,7 @@ test "nor does it keep a line's neighbors out of reach" {
 
 test "a name of nothing but such characters is no name" {
   tab = open_with([], "/")
-  _ = paste_recipe(tab, "\u{200b} \u{3164}", "Cho dừa vào nồi rồi nấu thêm năm phút")
+  _ = paste_recipe(tab, "\u{200b} \u{3164}", coconut)
   expect tab.is_visible("Give it a name. That’s shown with each line.")
 }
 
@@ -48,7 +47,7 @@ test "choices that were saved while such characters made lines, or joined them, 
   recipe = Recipe {
     id: "r1",
     title: "Chè",
-    text: "Cho dừa vào nồi rồi nấu thêm năm phút\n\u{200b}\n{source}\u{200b} {note}",
+    text: "{coconut}\n\u{200b}\n{source}\u{200b} {note}",
     left_out: ["", "{source} {note}"],
   }
 

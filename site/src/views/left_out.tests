@@ -1,18 +1,16 @@
 // Leaving a line out, from her side of the screen.
 import test_tabs { BrowserTab, css, open_tab }
-import ../helpers { answer, asked, come_back, open_with, standing }
+import ../helpers { answer, asked, beef, come_back, open_and_read_review, open_with, pour }
 
 with test_tabs
 
-const pour = "Đổ nước vào nồi rồi đun tới khi sôi"
 const hurried = "Con nho bo it duong thoi nhé, dung bo nhieu"
-const beef = "Thả thịt bò vào nồi, nhớ vớt bọt cho kỹ"
 const canh = "{pour}\n{hurried}\n{beef}"
 
 const bare_pour = "Do nuoc vao noi roi dun toi khi soi"
 const bare_beef = "Tha thit bo vao noi, nho vot bot cho ky"
 
-fn press(tab: BrowserTab, label: Str) {
+fn open_recipe_and_click(tab: BrowserTab, label: Str) {
   tab.visit("/recipes/r1")
   tab.click(label)
 }
@@ -43,7 +41,7 @@ fn sheet(tab: BrowserTab) -> List<Text> { tab.texts(css(".sheet p")) }
 test "a left-out line keeps its place and its marks, but isn't counted and has no lookalikes" {
   tab = open_with([canh], "/")
   expect count(tab) == "0 of 3 lines" and lookalikes(tab) == ["nho", "nhớ", "bo", "bò"]
-  press(tab, "Leave out line 2")
+  open_recipe_and_click(tab, "Leave out line 2")
   expect tab.is_focused("Bring back line 2")
   for _ in 0..2 {
     expect lookalikes(tab) == [] and count(tab) == "0 of 2 lines"
@@ -87,11 +85,11 @@ test "its review word and its mix-up are put aside, and come back as they stood"
   come_back(edit tab, 1)
   expect badges(tab) == ["1 due", "1 mixed up"]
   saved = tab.stored(:local, "progress")
-  press(tab, "Leave out line 2")
-  expect badges(tab) == [] and standing(tab) == ["0 0 0"]
+  open_recipe_and_click(tab, "Leave out line 2")
+  expect badges(tab) == [] and open_and_read_review(tab) == ["0 0 0"]
 
   come_back(edit tab, 3)
-  press(tab, "Bring back line 2")
+  open_recipe_and_click(tab, "Bring back line 2")
   expect rows(tab)[1] == "Con nho bo it duong thoi nhe, dung bo nhieu Try again Leave out"
   expect badges(tab) == ["1 due", "1 mixed up"]
   expect saved is not none and tab.stored(:local, "progress") == saved
@@ -99,7 +97,7 @@ test "its review word and its mix-up are put aside, and come back as they stood"
   // It had four to go, so a right answer leaves three.
   tab.visit("/review/practice")
   answer(tab, "nho")
-  expect standing(tab) == ["0 1 0", "nho Mar 8, 2027 3"]
+  expect open_and_read_review(tab) == ["0 1 0", "nho Mar 8, 2027 3"]
 }
 
 test "a review card does without it" {
@@ -124,7 +122,7 @@ test "lines with the same text go together, but only in their own recipe" {
   tab.click("Leave out line 2")
   expect rows(tab).map(row => row.contains("Left out")) == [false, true, false, true]
   expect count(tab) == "0 of 2 lines" and count(tab, id: "r2") == "0 of 1 line"
-  press(tab, "Bring back line 4")
+  open_recipe_and_click(tab, "Bring back line 4")
   expect count(tab) == "0 of 4 lines" and not tab.is_visible("Left out")
 }
 
@@ -169,7 +167,7 @@ test "a sample's line can be left out too" {
 }
 
 fn edit_to(tab: BrowserTab, text: Str) {
-  press(tab, "Edit")
+  open_recipe_and_click(tab, "Edit")
   tab.type("Recipe", text)
   tab.click("Save")
 }
@@ -263,7 +261,7 @@ test "her past scores stay as they were, even the one for lookalikes" {
   tab.visit("/progress")
   expect tab.texts(css(".totals li"))[3] == "Lookalikes 66% 2 of 3"
   scores = tab.texts(css("main"))
-  press(tab, "Leave out line 2")
+  open_recipe_and_click(tab, "Leave out line 2")
   tab.visit("/progress")
   expect tab.texts(css("main")) == scores
 }

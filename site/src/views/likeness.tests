@@ -1,6 +1,6 @@
 // A line that could be taken for another, from her side of the screen.
 import test_tabs { BrowserTab, css }
-import ../helpers { answer, come_back, open_with, paste_recipe, standing }
+import ../helpers { answer, coconut, come_back, open_and_read_review, open_with, paste_recipe }
 
 with test_tabs
 
@@ -52,9 +52,9 @@ test "a recipe goes on working when a hurried copy is saved after it" {
   tab.type("Name of the dish", "Canh bò")
   tab.click("Save")
   expect tab.texts(css("h1")) == ["Canh bò"] and tab.is_visible("0 of 2 lines restored")
-  expect standing(tab) == ["0 1 0", "nước Mar 2, 2027 4"]
+  expect open_and_read_review(tab) == ["0 1 0", "nước Mar 2, 2027 4"]
   come_back(edit tab, 1)
-  expect standing(tab) == ["1 0 0"]
+  expect open_and_read_review(tab) == ["1 0 0"]
 }
 
 test "a recipe is saved though every line of it looks like another's" {
@@ -85,8 +85,7 @@ test "a line that has too few words says so, though it has a twin as well" {
 }
 
 test "a twin that only leaving a line out has made is named too" {
-  rest = "Cho dừa vào nồi rồi nấu thêm năm phút"
-  tab = open_with(["Món kho\n{rest}", "Món xào\n{rest.replace("dừa", "dứa")}"], "/recipes/r1")
+  tab = open_with(["Món kho\n{coconut}", "Món xào\n{coconut.replace("dừa", "dứa")}"], "/recipes/r1")
   tab.click("Leave out line 1")
   expect reasons(tab) == ["Left out", "Looks like a line in Món 2"]
 }

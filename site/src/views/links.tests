@@ -1,15 +1,9 @@
 import test_tabs { BrowserTab, css }
-import ../helpers { asked, open_with, paste_recipe }
+import ../helpers { answer, asked, open_with, paste_recipe }
 
 with test_tabs
 
 const snails = "Nướng ốc trên than hồng rồi ăn với cơm nóng\nNguồn: https://example.com/oc-nuong"
-
-fn type_line(tab: BrowserTab, text: Str) {
-  tab.click("Type it")
-  tab.type("The underlined words, with their marks", text)
-  tab.click("Check")
-}
 
 test "a link is shown as it was pasted, and is neither asked nor a lookalike" {
   tab = open_with([snails], "/recipes/r1/practice")
@@ -26,7 +20,7 @@ test "a link may be typed or left out, and isn't scored" {
   line = "Xem thêm ở example.com/oc-nuong rồi nướng ốc ăn với cơm nhé"
   tab = open_with([line], "/recipes/r1/practice")
   expect tab.count(css(".tile")) == 10
-  type_line(tab, each(line, "Xem thêm ở rồi nướng ốc ăn với cơm nhé"))
+  answer(tab, each(line, "Xem thêm ở rồi nướng ốc ăn với cơm nhé"))
   expect tab.is_visible("Đúng rồi! Just as it was written.")
   tab.visit("/progress")
   expect tab.is_visible("From your last 10 syllables.")
@@ -40,7 +34,7 @@ test "a long link stays in its line, and wraps on a phone" {
   tab.resize(360, 700)
   expect asked(tab) == ["Xem {link} roi nuong oc tren than hong nhe"]
   expect tab.count(css(".tile")) == 8 and not tab.overflows_horizontally(css("html"))
-  type_line(tab, line)
+  answer(tab, line)
   expect tab.has_text(css(".asked"), link) and not tab.overflows_horizontally(css("html"))
   tab.click("Next")
   expect tab.texts(css(".done li")) == [line] and not tab.overflows_horizontally(css("html"))

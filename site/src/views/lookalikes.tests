@@ -1,15 +1,10 @@
 import test_tabs { BrowserTab, css, open_tab }
-import ../helpers { asked, open_with, tap_all }
+import ../helpers { answer, asked, open_with, tap_all }
 
 with test_tabs
 
 const stew = "Đổ nước dừa vào nồi.\nThêm dừa nạo cho béo.\nĂn với cơm."
 const sour = "Cắt dứa thành miếng.\nNấu với cá lóc cho chua."
-
-fn answer(tab: BrowserTab, text: Str) {
-  tab.type("The underlined words, with their marks", text)
-  tab.click("Check")
-}
 
 // The sentences come in either order.
 fn tell_apart(tab: BrowserTab) {
@@ -20,7 +15,6 @@ fn tell_apart(tab: BrowserTab) {
 
 fn confuse_coconut() -> BrowserTab {
   tab = open_with([stew, sour], "/recipes/r1/practice")
-  tab.click("Type it")
   answer(tab, "đổ nước dứa vào nồi")
   tab
 }
@@ -86,7 +80,6 @@ test "a mix-up goes when one of its words does" {
 
 test "the families that are mixed up come first, and then the largest" {
   tab = open_tab("/recipes/canh-chua/practice")
-  tab.click("Type it")
   answer(tab, "một con cà lóc cắt khúc")
   tab.visit("/lookalikes")
   expect tab.texts(css(".family a"))[..4] == ["ca", "dua", "nam", "me"]

@@ -1,21 +1,18 @@
 import test_tabs { BrowserTab, css, open_tab, role }
-import ../helpers { open_with, restore_first_line, soup }
+import ../helpers { answer, open_with, restore_first_line, soup }
 
 with test_tabs
 
 // The originals are "Đổ nước dừa vào nồi" and "Cho cá và cà chua", and the first is answered twice.
 fn practice() -> BrowserTab {
   tab = open_with([soup], "/recipes/r1/practice")
-  tab.click("Type it")
   for text in ["Dổ nuóc dừa vào nổi", "cho cá vả cá chua"] {
-    tab.type(css("#typed"), text)
-    tab.click("Check")
+    answer(tab, text)
     tab.click("Next")
   }
 
   tab.reload()
-  tab.type(css("#typed"), "Đổ nước dừa vào nối")
-  tab.click("Check")
+  answer(tab, "Đổ nước dừa vào nối")
   tab.visit("/progress")
   tab
 }

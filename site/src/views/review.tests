@@ -1,6 +1,8 @@
 import json
 import test_tabs { BrowserTab, css, open_blank_tab, open_tab, wait }
-import ../helpers { answer, asked, come_back, on_show, open_with, restore_line, standing, tap_all }
+import ../helpers {
+  answer, asked, come_back, open_and_read_review, open_with, read_review, restore_line, tap_all,
+}
 import ../rules/recipes { Recipe }
 
 with test_tabs
@@ -28,14 +30,15 @@ test "a word that's missed at 23:50 in Los Angeles is due by 00:01, with the pag
   tab.visit("/")
   tab.store(:unsent, "recipes", json.encode([Recipe { id: "r1", title: "Món 1", text: salt }]))
   restore_line(tab, salt.replace("muỗng", "muổng"))
-  expect standing(tab) == ["0 1 0", "muỗng Mar 2, 2027 4"] and tab.count(css(".empty")) == 0
+  expect open_and_read_review(tab) == ["0 1 0", "muỗng Mar 2, 2027 4"]
+    and tab.count(css(".empty")) == 0
   restore_line(tab, salt)
-  expect standing(tab) == ["0 1 0", "muỗng Mar 2, 2027 4"]
+  expect open_and_read_review(tab) == ["0 1 0", "muỗng Mar 2, 2027 4"]
 
   wait(9m)
   expect tab.count(css(".badge")) == 0
   wait(2m)
-  expect on_show(tab) == ["1 0 0"] and tab.texts(css("nav .badge")) == ["1 due"]
+  expect read_review(tab) == ["1 0 0"] and tab.texts(css("nav .badge")) == ["1 due"]
   expect not tab.screen().contains("muỗng")
 }
 
@@ -43,7 +46,7 @@ test "a waiting word is listed, and a due one isn't" {
   var tab = miss_spoon()
   come_back(edit tab, 1)
   restore_line(tab, salt.replace("Thêm", "Them"))
-  expect standing(tab) == ["1 1 0", "thêm Mar 3, 2027 4"]
+  expect open_and_read_review(tab) == ["1 1 0", "thêm Mar 3, 2027 4"]
 }
 
 test "progress from before the review opens with its scores, and nothing to review" {
@@ -58,7 +61,7 @@ test "progress from before the review opens with its scores, and nothing to revi
   expect tab.is_visible("From your last 2 syllables.") and tab.count(css(".alert")) == 0
   expect tab.texts(css("tbody tr")) == ["muỗng muổng Tone 1 1"]
   come_back(edit tab, 1)
-  expect on_show(tab) == ["0 0 0"]
+  expect read_review(tab) == ["0 0 0"]
 }
 
 const praise = "Đúng rồi! Just as it was written."
@@ -80,7 +83,7 @@ test "a word's card has one blank in its line, and scores one syllable" {
   tab.click("Next")
   expect tab.is_visible("Practice early") and not tab.is_visible("Another round")
   tab.click("Finish")
-  expect on_show(tab) == ["0 1 0", "muỗng Mar 5, 2027 3"]
+  expect read_review(tab) == ["0 1 0", "muỗng Mar 5, 2027 3"]
   tab.click("Progress")
   expect tab.is_visible("From your last 10 syllables.")
 }
@@ -90,25 +93,25 @@ test "four right reviews make a word learned, and a miss starts it again" {
   for (days, row) in [(1, "Mar 5, 2027 3"), (3, "Mar 12, 2027 2"), (7, "Apr 2, 2027 1")] {
     come_back(edit tab, days)
     review(tab, "muỗng")
-    expect standing(tab) == ["0 1 0", "muỗng {row}"]
+    expect open_and_read_review(tab) == ["0 1 0", "muỗng {row}"]
   }
 
   come_back(edit tab, 21)
   review(tab, "muỗng")
   tab.click("Next")
   expect tab.texts(css(".actions > *")) == ["Finish"] and tab.is_focused("Finish")
-  expect standing(tab) == ["0 0 1"] and tab.count(css(".empty")) == 0
+  expect open_and_read_review(tab) == ["0 0 1"] and tab.count(css(".empty")) == 0
 
   come_back(edit tab, 1)
   restore_line(tab, salt.replace("muỗng", "muổng"))
-  expect standing(tab) == ["0 1 0", "muỗng Apr 4, 2027 4"]
+  expect open_and_read_review(tab) == ["0 1 0", "muỗng Apr 4, 2027 4"]
 }
 
 test "a late review counts from its own day" {
   var tab = miss_spoon()
   come_back(edit tab, 9)
   review(tab, "muỗng")
-  expect standing(tab) == ["0 1 0", "muỗng Mar 13, 2027 3"]
+  expect open_and_read_review(tab) == ["0 1 0", "muỗng Mar 13, 2027 3"]
 }
 
 test "one card in two tabs moves its word once, and early practice only counts a miss" {
@@ -117,21 +120,21 @@ test "one card in two tabs moves its word once, and early practice only counts a
   tab.click("Start the review")
   other = open_tab("/review/practice")
   for each_tab in [tab, other] { answer(each_tab, "muỗng") }
-  expect other.is_visible(praise) and standing(tab) == ["0 1 0", "muỗng Mar 5, 2027 3"]
+  expect other.is_visible(praise) and open_and_read_review(tab) == ["0 1 0", "muỗng Mar 5, 2027 3"]
 
   other.close()
   come_back(edit tab, 1)
   review(tab, "muỗng", button: "Practice early")
-  expect standing(tab) == ["0 1 0", "muỗng Mar 5, 2027 3"]
+  expect open_and_read_review(tab) == ["0 1 0", "muỗng Mar 5, 2027 3"]
   review(tab, "muổng", button: "Practice early")
-  expect standing(tab) == ["0 1 0", "muỗng Mar 4, 2027 4"]
+  expect open_and_read_review(tab) == ["0 1 0", "muỗng Mar 4, 2027 4"]
 }
 
 test "an answer belongs to the day that it's checked on" {
   tab = open_with([salt], "/recipes/r1/practice")
   wait(15h + 1s)
   answer(tab, salt.replace("muỗng", "muổng"))
-  expect standing(tab) == ["0 1 0", "muỗng Mar 3, 2027 4"]
+  expect open_and_read_review(tab) == ["0 1 0", "muỗng Mar 3, 2027 4"]
 }
 
 fn three_due() -> BrowserTab {
@@ -145,13 +148,13 @@ fn three_due() -> BrowserTab {
 
 test "the other due words are bare, a skipped one goes last, and cho needs no mark" {
   tab = three_due()
-  expect on_show(tab) == ["3 0 0"]
+  expect read_review(tab) == ["3 0 0"]
   tab.click("Start the review")
   expect asked(tab) == ["Thêm một muong muối rồi khuay cho đều tay"]
   expect tab.texts(css(".tile")) == ["muong"]
   tab.click("Skip")
   tab.click("Leave this round")
-  expect on_show(tab) == ["3 0 0"]
+  expect read_review(tab) == ["3 0 0"]
 
   tab.click("Start the review")
   expect tab.texts(css(".tile")) == ["khuay"]
@@ -194,12 +197,12 @@ test "a card asks for its word's lookalikes too, and restores no line and sorts 
   var tab = open_with(["Đun nước dừa với lá dứa cho dậy mùi thơm"], "/")
   restore_line(tab, "Đun nước dứa với lá dứa cho dậy mùi thơm")
   come_back(edit tab, 1)
-  expect on_show(tab) == ["1 0 0"]
+  expect read_review(tab) == ["1 0 0"]
   tab.click("Start the review")
   expect tab.texts(css(".tile")) == ["dua", "dua"]
   if each(true, false) {
     answer(tab, "dừa dứa")
-    expect standing(tab) == ["0 1 0", "dừa Mar 5, 2027 3"]
+    expect open_and_read_review(tab) == ["0 1 0", "dừa Mar 5, 2027 3"]
     tab.click("Recipes")
     expect tab.texts(css(".dish small")) == ["0 of 1 line restored"]
     tab.visit("/lookalikes/dua")
@@ -208,19 +211,19 @@ test "a card asks for its word's lookalikes too, and restores no line and sorts 
     answer(tab, "dừa dừa")
     tab.click("Next")
     expect tab.is_visible("Same letters, different words")
-    expect standing(tab) == ["0 2 0", "dứa Mar 3, 2027 4", "dừa Mar 5, 2027 3"]
+    expect open_and_read_review(tab) == ["0 2 0", "dứa Mar 3, 2027 4", "dừa Mar 5, 2027 3"]
   }
 }
 
 test "a word comes back in its other line, whatever its capitals and tone position" {
-  var tab = open_tab("/")
-  tab.store(:unsent, "recipes", json.encode([
-    Recipe { id: "r1", title: "Nước đường", text: "Hòa đường với nước ấm rồi khuấy cho tan" },
-    Recipe { id: "r2", title: "Hoà bột", text: "Hoà bột với chút nước lạnh rồi để yên" },
-  ]))
+  var tab = open_with(
+    ["Hòa đường với nước ấm rồi khuấy cho tan", "Hoà bột với chút nước lạnh rồi để yên"],
+    "/",
+    names: ["Nước đường", "Hoà bột"],
+  )
   restore_line(tab, "Hoa đường với nước ấm rồi khuấy cho tan")
   come_back(edit tab, 1)
-  expect on_show(tab) == ["1 0 0"]
+  expect read_review(tab) == ["1 0 0"]
   tab.click("Start the review")
   expect asked(tab) == ["Hoa bột với chút nước lạnh rồi để yên"]
   expect tab.texts(css(".sheet h2")) == ["Hoa bột"]
@@ -254,18 +257,18 @@ test "a word is put aside with its recipe and comes back as it stood, until she 
   tab.visit("/recipes/r1")
   tab.click("Delete")
   tab.click("Review")
-  expect on_show(tab) == ["0 0 0"]
+  expect read_review(tab) == ["0 0 0"]
   tab.click("Undo")
-  expect on_show(tab) == ["1 0 0"]
+  expect read_review(tab) == ["1 0 0"]
   tab.reload()
-  expect on_show(tab) == ["1 0 0"]
+  expect read_review(tab) == ["1 0 0"]
   review(tab, "muỗng")
-  expect standing(tab) == ["0 1 0", "muỗng Mar 12, 2027 2"]
+  expect open_and_read_review(tab) == ["0 1 0", "muỗng Mar 12, 2027 2"]
 
   tab.click("Progress")
   tab.click("Start over")
   tab.click("Erase")
-  expect standing(tab) == ["0 0 0"]
+  expect open_and_read_review(tab) == ["0 0 0"]
 }
 
 test "a round has the eight that are due earliest, and its end gives away none of the rest" {
@@ -275,7 +278,7 @@ test "a round has the eight that are due earliest, and its end gives away none o
   come_back(edit tab, 1)
   restore_line(tab, "Do nuoc vao noi roi dun toi khi soi thi tha cá")
   come_back(edit tab, 1)
-  expect on_show(tab) == ["11 0 0"]
+  expect read_review(tab) == ["11 0 0"]
   tab.click("Start the review")
   for text in ["cá", "đổ", "nước", "vào", "nồi", "rồi", "đun", "tới"] {
     answer(tab, text)
@@ -287,7 +290,7 @@ test "a round has the eight that are due earliest, and its end gives away none o
     == List.filled(8, Text("Đổ nước vào nồi rồi đun tới khi soi thi tha cá"))
   expect tab.is_visible("Another round")
   tab.click("Finish")
-  expect on_show(tab)[0] == "3 8 0"
+  expect read_review(tab)[0] == "3 8 0"
 }
 
 test "Recipes offers the review first, for as long as a word is due" {

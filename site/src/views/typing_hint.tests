@@ -1,27 +1,16 @@
-import json
-import test_tabs { BrowserTab, css, open_tab, wait }
+import test_tabs { BrowserTab, css, wait }
 import unicode
-import ../helpers { answer, asked, come_back, open_with, restore_line, standing }
+import ../helpers { answer, asked, come_back, open_and_read_review, open_with, pour, restore_line }
 import ../rules/helpers as rule_helpers { all_syllables, word }
 import ../rules/letters { Tone }
 import ../rules/reading { read_syllable }
-import ../rules/recipes { Recipe }
 import ../rules/syllable { Syllable }
 import ../rules/typing { read_typed }
 
 with test_tabs
 
-const water = "Đổ nước vào nồi rồi đun tới khi sôi"
-
-fn open_soup(text: Str, others: [Recipe] = []) -> BrowserTab {
-  tab = open_tab("/")
-  tab.store(
-    :unsent,
-    "recipes",
-    json.encode([Recipe { id: "r1", title: "Canh", text }][..] + others),
-  )
-  tab
-}
+// The usual name, Món 1, would be one more marked word on every card.
+const names: List<Text> = ["Canh", "Cơm"]
 
 fn hint(tab: BrowserTab) -> Text { tab.texts(css("#typing-hint")).join("") }
 
@@ -38,27 +27,27 @@ fn showing(tab: BrowserTab, spellings: [Str]) -> List<Text> {
 const ways_to_write_water = ["nước", "nuowcs", "nuoc71"]
 
 test "nước is hidden on its review card, until she checks" {
-  var tab = open_soup(water)
-  restore_line(tab, water.replace("nước", "nuốc"))
+  var tab = open_with([pour], "/", names: names)
+  restore_line(tab, pour.replace("nước", "nuốc"))
   come_back(edit tab, 1)
   tab.click("Start the review")
   expect asked(tab) == ["Đổ nuoc vào nồi rồi đun tới khi sôi"]
   expect showing(tab, ways_to_write_water) == [] and has_hint(tab)
   answer(tab, "nuowcs")
   expect showing(tab, ways_to_write_water) == ["nước"]
-  expect standing(tab) == ["0 1 0", "nước Mar 5, 2027 3"]
+  expect open_and_read_review(tab) == ["0 1 0", "nước Mar 5, 2027 3"]
 }
 
 test "nước is hidden on its line's card, however the line was pasted" {
-  tab = open_soup(each(Text(water), unicode.upper(water), unicode.nfd(water)))
+  tab = open_with([each(Text(pour), unicode.upper(pour), unicode.nfd(pour))], "/", names: names)
   tab.visit("/recipes/r1/practice")
   tab.click("Type it")
   expect showing(tab, ways_to_write_water) == [] and has_hint(tab)
 }
 
 test "nước is hidden on another word's review card, while it's due" {
-  var tab = open_soup(water)
-  restore_line(tab, water.replace("Đổ nước", "Đỗ nuốc"))
+  var tab = open_with([pour], "/", names: names)
+  restore_line(tab, pour.replace("Đổ nước", "Đỗ nuốc"))
   come_back(edit tab, 1)
   tab.click("Start the review")
   expect asked(tab) == ["Do nuoc vào nồi rồi đun tới khi sôi"] and tab.texts(css(".tile")) == ["Do"]
@@ -67,9 +56,8 @@ test "nước is hidden on another word's review card, while it's due" {
 }
 
 test "nước is hidden on its pair's card" {
-  rice = Recipe { id: "r2", title: "Cơm", text: "Mẹ dặn con nhớ cho nuoc vào nồi trước" }
-  tab = open_soup(water, others: [rice])
-  tab.visit("/side-by-side/nuoc")
+  rice = "Mẹ dặn con nhớ cho nuoc vào nồi trước"
+  tab = open_with([pour, rice], "/side-by-side/nuoc", names: names)
   tab.click("Type it")
   expect tab.texts(css(".tile")) == ["nuoc", "nuoc"]
   expect showing(tab, ways_to_write_water) == [] and has_hint(tab)
@@ -105,15 +93,15 @@ fn open_hiding(words: [Syllable], secret: Secret) -> BrowserTab {
   written = words.map(it => it.written()).join(" ")
   retoned =
     words.map(it => it.with_tone(if it.tone == :heavy { :rising } else { :heavy }).written())
-  var tab = open_soup("{water} {written}")
+  var tab = open_with(["{pour} {written}"], "/", names: names)
   match secret {
     :in_line => tab.visit("/recipes/r1/practice")
     :in_pair => {
-      tab = open_soup("{water} {written}\nMẹ dặn con nhớ {retoned[0]}")
+      tab = open_with(["{pour} {written}\nMẹ dặn con nhớ {retoned[0]}"], "/", names: names)
       tab.visit("/side-by-side/{words[0].bare()}")
     }
     :in_review | :due => {
-      start = if secret == :due { water.replace("Đổ", "Đỗ") } else { Text(water) }
+      start = if secret == :due { pour.replace("Đổ", "Đỗ") } else { Text(pour) }
       restore_line(tab, "{start} {retoned.join(" ")}")
       come_back(edit tab, 1)
       tab.click("Start the review")
@@ -164,8 +152,8 @@ test "the example's keys type its word" {
 
   other = open_hiding([word(example[0])], :in_line)
   for keys in ways {
-    other.type(css("#typed"), "{water} {keys}")
-    expect asked(other) == ["{water} {example[0]}"]
+    other.type(css("#typed"), "{pour} {keys}")
+    expect asked(other) == ["{pour} {example[0]}"]
   }
 }
 
@@ -180,16 +168,16 @@ test "without an example, the hint has a key for each tone, which types that ton
   blanks = all_blanks()
   for keys in tab.texts(css("#typing-hint kbd")) {
     for at, key in keys.words().list() {
-      tab.type(css("#typed"), "{water} truong{key}")
-      expect asked(tab) == ["{water} {word("truong").with_tone(tones[at]).written()}"]
+      tab.type(css("#typed"), "{pour} truong{key}")
+      expect asked(tab) == ["{pour} {word("truong").with_tone(tones[at]).written()}"]
       expect blanks.filter(it => read_typed(it.bare() + key, it) != it.with_tone(tones[at])) == []
     }
   }
 }
 
 test "a due word takes the example off review cards alone, and only while it's due" {
-  var tab = open_soup("{water}\nTrường hợp nước cạn thì thêm chút nữa")
-  restore_line(tab, water.replace("Đổ", "Đỗ"))
+  var tab = open_with(["{pour}\nTrường hợp nước cạn thì thêm chút nữa"], "/", names: names)
+  restore_line(tab, pour.replace("Đổ", "Đỗ"))
   come_back(edit tab, 1)
   tab.visit("/recipes/r1/practice")
   tab.click("Skip")
