@@ -23,7 +23,7 @@ test "every screen fits a phone, even with a word that can't be broken" {
   }
 }
 
-test "so does a likeness, with such a word in the line and in the other recipe's name" {
+test "a likeness fits a phone, with a word that can't be broken in the line and the recipe's name" {
   long = "https://example.com/" + "x".repeat(80)
   tab = open_with(["{long} {soup}"], "/")
   tab.resize(340, 700)

@@ -12,7 +12,7 @@ test "there's a correction for each skill that's wrong, and no other" {
   expect corrections("hòa", "hoà") == []
 }
 
-test "only a right answer has the other position" {
+test "only a right answer is said to have the other tone position" {
   expect has_other_position(answer("hòa", "hoà"))
   expect not has_other_position(answer("hòa", "hòa"))
     and not has_other_position(answer("hòa", "hoá"))

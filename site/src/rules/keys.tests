@@ -30,7 +30,7 @@ test "Telex and VNI give the same words" {
   }
 }
 
-test "a second press takes the mark off, and leaves the others" {
+test "a second press of a key takes its mark off, and leaves the others" {
   expect pressed("duong", "dwff") == "đương"
   expect pressed("duong", "dwfw") == "đuòng"
   expect pressed("duong", "dwfd") == "dường"

@@ -16,14 +16,16 @@ test "each kind of mark can be wrong by itself" {
   expect marks("đường", "duong") == [:wrong, :wrong, :wrong]
 }
 
-test "a mark too many is wrong too" { expect marks("dao", "đấo") == [:wrong, :wrong, :wrong] }
+test "a mark that the original doesn't have is wrong" {
+  expect marks("dao", "đấo") == [:wrong, :wrong, :wrong]
+}
 
 test "a syllable isn't marked for what it can't have" {
   expect marks("thịt", "thịt") == [:unasked, :right, :unasked]
   expect marks("đi", "di") == [:unasked, :right, :wrong]
 }
 
-test "both customary positions count, whichever the original has" {
+test "both customary tone positions count, whichever the original has" {
   for (older, newer) in [("hòa", "hoà"), ("khỏe", "khoẻ"), ("tùy", "tuỳ"), ("ủy", "uỷ")] {
     expect is_right(older, newer) and is_right(newer, older)
   }
@@ -31,12 +33,12 @@ test "both customary positions count, whichever the original has" {
   expect not is_right("hòa", "hoá")
 }
 
-test "a position that nobody is taught is wrong" {
+test "a tone position that nobody is taught is wrong" {
   pairs = [("của", "cuả"), ("hoàn", "hòan"), ("nước", "nứơc"), ("quý", "qúy"), ("giá", "gía")]
   for (original, given) in pairs { expect marks(original, given)[1] == :wrong }
 }
 
-test "the original's own position counts, even if nobody is taught it" {
+test "the original's own tone position counts, even if nobody is taught it" {
   expect is_right("cuả", "cuả") and is_right("cuả", "của")
 }
 
@@ -45,7 +47,7 @@ test "a missed shape doesn't cost the tone, though it moves the mark" {
   expect marks("chuyện", "chuyẹn") == [:wrong, :right, :unasked]
 }
 
-test "capitals don't matter" { expect is_right("Đổ", "đổ") and is_right("đổ", "ĐỔ") }
+test "capitals don't make an answer wrong" { expect is_right("Đổ", "đổ") and is_right("đổ", "ĐỔ") }
 
 test "in every syllable, the tone only counts where it's customary" {
   for text in all_syllables() {

@@ -29,14 +29,14 @@ fn sentences(text: Str, seed: Int) -> List<Text> {
   card.passages.map(passage => passage.line.text)
 }
 
-test "the words get a sentence each if they can, in either order" {
+test "a pair's words get a sentence each if they can, in either order" {
   text = "Bỏ thịt bò vào nồi\nThái thịt bò thật mỏng"
   dealt = Set.of(List.filled_by(20, seed => sentences(text, seed)))
   expect dealt.size == 2 and dealt.keys().all(lines => lines.size == 2)
   expect sentences("Bỏ thịt bò vào nồi\nNấu năm phút", 0) == ["Bỏ thịt bò vào nồi"]
 }
 
-test "a line that has both words is only dealt alone if there's no other" {
+test "a line that has both words of a pair is only dealt alone if there's no other" {
   both = "Bỏ thịt bò vào nồi"
   for other in ["Thái thịt bò thật mỏng", "Bỏ hành vào sau cùng"] {
     for seed in 0..10 {

@@ -17,7 +17,7 @@ test "a short line gets more neighbors, until there are eight words" {
   expect shown([list], 8)?.size == some(7)
 }
 
-test "seven words are too few, and numbers don't count" {
+test "seven words are too few to ask a line by, and numbers don't count" {
   expect shown(["1 2 3 Hòa nước mắm với đường\ncho tan"], 0) is none
   expect shown(["Hòa nước mắm với đường\ncho tan hết"], 0) is not none
 }
@@ -73,7 +73,7 @@ test "a line of links doesn't hide a twin, in whichever recipe it is" {
   }
 }
 
-test "nor does a link on a line of stars, or on one of its own beside them" {
+test "a link doesn't hide a twin if it's on a line of stars, or on one of its own beside them" {
   coconut = "a.com ***\n{opening} và 1 trái dừa"
   pineapple = "b.com\n***\n{opening} và 1 trái dứa"
   expect shown([coconut, pineapple], 1) is none and shown([pineapple, coconut], 2) is none
@@ -97,7 +97,7 @@ test "a left-out line isn't asked, and its neighbors do without it" {
   expect shown([text], 2, left_out: [hurried]) is none
 }
 
-test "its words aren't among the eight, so a short neighbor gets more lines or isn't asked" {
+test "a left-out line's words don't count, so a short neighbor gets more lines or isn't asked" {
   text = "Thêm muối\n{hurried}\n{opening}"
   expect shown([text], 0) == some(["Thêm muối", hurried])
   expect shown([text], 0, left_out: [hurried]) is none
@@ -115,7 +115,7 @@ test "a twin isn't asked just because the line that told it apart is left out" {
   expect shown([pineapple, coconut], 2, left_out: [hurried]) == shown([pineapple, coconut], 2)
 }
 
-test "nor because a line that the twins share is left out" {
+test "a twin isn't asked just because a line that the twins share is left out" {
   coconut = "{opening}\n{hurried}\n1 trái dừa\n{closing}"
   expect shown([coconut, coconut.replace("dừa", "dứa")], 2, left_out: [hurried]) is none
 }

@@ -40,7 +40,7 @@ fn edited(recipe: Recipe, text: Str) -> Recipe {
   all[0]
 }
 
-test "whatever she does to the other sentences, just the lines of hers are left out" (
+test "whatever she does to the sentences around a left-out one, just its own lines stay out" (
   own: Shape,
   first: Others,
   second: Others,
@@ -60,7 +60,7 @@ test "whatever she does to the other sentences, just the lines of hers are left 
 // The lines that are left out once the text `was` has become `now`.
 fn out_after(was: Str, now: Str) -> List<Text> { edited(without_fish(was), now).left_out }
 
-test "a sentence with no stop is kept if another follows it, but not if it's lengthened" {
+test "a left-out sentence with no stop stays out if another follows it, but not if it's lengthened" {
   for added in [" Ăn nóng.", ". ăn nóng"] {
     expect out_after("Cho cá vao", "Cho cá vao{added}") == ["Cho cá vao{added}"]
   }
@@ -70,7 +70,7 @@ test "a sentence with no stop is kept if another follows it, but not if it's len
   }
 }
 
-test "it's kept whatever happens to the stop, the bullet or the line break before it" {
+test "a left-out sentence stays out whatever happens to the stop, bullet or line break before it" {
   for (was, now) in [
     ("Đun cho sôi. Cho cá vao.", "Đun cho sôi Cho cá vao."),
     ("Đun cho sôi.\nCho cá vao.", "Đun cho sôi.Cho cá vao."),
@@ -82,7 +82,7 @@ test "it's kept whatever happens to the stop, the bullet or the line break befor
   }
 }
 
-test "its letters, capitals, digits and punctuation count, but not its encoding" {
+test "a left-out sentence is known by its letters, capitals, digits and punctuation, in any encoding" {
   was = "2 con cá, 1.5 lít nuoc."
   for (part, other) in [("nuoc", "nước"), ("con", "Con"), ("2", "12"), (",", ""), ("c.", "c!")] {
     expect out_after(was, "{was.replace(part, other)} Xong.") == []
@@ -91,7 +91,7 @@ test "its letters, capitals, digits and punctuation count, but not its encoding"
   expect out_after(was, unicode.nfd("{was.replace("con", "c\u{ad}on")} Xong.")) == ["{was} Xong."]
 }
 
-test "three words are enough, and neither numbers nor links are among them" {
+test "a sentence of three words keeps its line out, and neither numbers nor links are among them" {
   expect out_after("Kho cá tộ. Xong.", "Kho cá tộ. Hết.") == ["Kho cá tộ. Hết."]
   expect out_after("Kho 2 cá a.com. Xong.", "Kho 2 cá a.com. Hết.") == []
 }

@@ -29,7 +29,7 @@ test "a letter is counted whatever its case or tone" {
   expect letters_of(:shape).map(letter => letter.written()).join("") == "aăâeêoôơuư"
 }
 
-test "only words that have a lookalike count toward that score" {
+test "only words that have a lookalike count toward the score for lookalikes" {
   collection = collection_of(["Đổ ớt đỏ vào nửa chén nước mắm"])
   expect lookalike_score(answers(), collection) == Score { right: 1, asked: 4 }
 }

@@ -42,7 +42,7 @@ test "a missed word comes back after 1, 3, 7 and 21 days, and a miss starts it a
   expect standing(review, "muỗng") == (march(35), 4)
 }
 
-test "no other right answer moves a word" {
+test "only its own card, once it's due, moves a missed word on" {
   collection = collection_of([salt])
   var review = Review()
   review.record(answered(first_card(collection), slips: [("muỗng", "muổng")]), march(1))

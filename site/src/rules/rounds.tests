@@ -6,7 +6,7 @@ fn openings(round: Round) -> List<Text> {
   round.waiting.flat_map(card => card.passages.map(passage => passage.line.words[0].text))
 }
 
-test "unseen lines come first, then missed ones, and then the oldest" {
+test "a round deals untried lines first, then missed ones, and then the oldest" {
   collection = Collection.of(samples())
   var progress = Progress {}
   first = Round(:dish("canh-chua"), collection, progress, march(1))
@@ -25,7 +25,7 @@ test "unseen lines come first, then missed ones, and then the oldest" {
     == ["Một", "Nửa", "Một", "Dầm", "Nêm"]
 }
 
-test "the suggestion stays with a dish until it's finished" {
+test "the suggested dish stays the same until it's finished" {
   collection =
     collection_of(["Ớt", "Phi tỏi cho thơm\nĐổ nước vào nồi", "Vo gạo cho sạch\nĐể cho ráo nước"])
   var progress = Progress {}
@@ -86,7 +86,7 @@ test "a confused pair comes back in the same round, and again in the next" {
   expect progress.due_pairs(collection).is_empty()
 }
 
-test "the two passes have to be in a row" {
+test "a pair is only sorted out by two passes in a row" {
   collection = Collection.of(samples())
   var progress = Progress {}
   for (given, is_due) in [("cà", true), ("cá", true), ("cạ", true), ("cá", true), ("cá", false)] {

@@ -26,7 +26,7 @@ test "a tone stays on the letter that it was typed on" {
   expect read("hoà", "hoa") == some("hoà") and read("cuả", "cua") == some("cuả")
 }
 
-test "other letters aren't taken for marks" {
+test "typed letters that the blank doesn't have aren't taken for marks" {
   for (typed, bare) in [
     ("cao", "ca"), ("c", "ca"), ("xong", "ong"), ("da", "a"), ("cañ", "can"), ("hóà", "hoa"),
   ] {
@@ -187,7 +187,7 @@ test "no number after a word takes off a mark that she typed" {
   }
 }
 
-test "a word on show isn't taken for the keys of a blank, nor those for it" {
+test "a word on show isn't taken for the keys of a blank, nor a blank's keys for that word" {
   expect reading("Rồi mix mì", "Rồi mix mì") == "Rồi mì"
   expect reading("1 box thịt bò", "1 box thitj bof", topic: :lookalikes("bo")) == "bò"
   expect reading("Rửa xoong rồi xông", "Rửa xoong rồi xông", topic: :lookalikes("xong")) == "xông"

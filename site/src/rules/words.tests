@@ -17,7 +17,7 @@ test "a combining accent doesn't end a word" {
   expect syllables(unicode.nfd("Nước mắm")) == ["Nước", "mắm"]
 }
 
-test "nor does a character that can't be seen" {
+test "a character that can't be seen doesn't end a word" {
   for unseen in "\u{ad}\u{200b}\u{200c}\u{200d}\u{200e}\u{2060}\u{feff}".chars {
     expect syllables("nư{unseen}ớc mắm") == ["nước", "mắm"]
   }

@@ -8,7 +8,7 @@ with test_tabs
 
 fn rows(tab: BrowserTab) -> List<Text> { tab.texts(css(".line")) }
 
-test "such a line has no row, and doesn't tell two cards apart" {
+test "a line of invisible characters has no row, and doesn't tell two cards apart" {
   blank = each("\u{200b}", "")
   twin = "Cho dứa vào nồi rồi nấu thêm năm phút"
   tab = open_with([], "/")
@@ -26,7 +26,7 @@ test "such a line has no row, and doesn't tell two cards apart" {
   }
 }
 
-test "nor does it keep a line's neighbors out of reach" {
+test "a line of invisible characters doesn't keep a line's neighbors out of reach" {
   spices = ["Tỏi", "Ớt", "Gừng", "Sả", "Hành", "Nghệ", "Riềng", "Tiêu"]
   tab = open_with([], "/")
   expect paste_recipe(tab, "Gia vị", spices.join("\n\u{200b}\n")) == "8 lines to restore."
@@ -36,13 +36,13 @@ test "nor does it keep a line's neighbors out of reach" {
   expect tab.address() == "/new"
 }
 
-test "a name of nothing but such characters is no name" {
+test "a name of nothing but invisible characters is no name" {
   tab = open_with([], "/")
   _ = paste_recipe(tab, "\u{200b} \u{3164}", coconut)
   expect tab.is_visible("Give it a name. That’s shown with each line.")
 }
 
-test "choices that were saved while such characters made lines, or joined them, still stand" {
+test "choices that were saved while invisible characters made lines, or joined them, still stand" {
   (source, note) = ("Xem thêm ở a.com.", "Con nho bo it duong nhé.")
   recipe = Recipe {
     id: "r1",

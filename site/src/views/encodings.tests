@@ -20,13 +20,13 @@ test "a dotless i with a tone is asked like any other i, and gives no lookalike"
   expect tab.count(css(".family")) == 0
 }
 
-test "it's right either way, in the recipe or in the answer" {
+test "a toned i is right with or without its dot, in the recipe or in the answer" {
   tab = open_with([each(usual, pasted)], "/")
   restore_line(tab, each(usual, pasted))
   expect tab.is_visible("Đúng rồi! Just as it was written.")
 }
 
-test "another tone on it is a tone mistake, and nothing else" {
+test "another tone on a dotless i is a tone mistake, and nothing else" {
   tab = open_with([pasted], "/recipes/r1/practice")
   answer(tab, usual.replace_first("mì", "mí"))
   expect tab.texts(css(".is-wrong .original")) == ["mì"]
@@ -51,7 +51,7 @@ fn open_as_saved(left_out: Str) -> BrowserTab {
   tab
 }
 
-test "such a line is still restored, even after a skip, until she misses it" {
+test "a line that was saved with a dotless i is still restored, even after a skip, until she misses it" {
   tab = open_as_saved("")
   expect tab.is_visible("1 of 1 line restored")
   tab.click("Practice")
@@ -63,7 +63,7 @@ test "such a line is still restored, even after a skip, until she misses it" {
   expect tab.is_visible("Try again")
 }
 
-test "such a line is still left out, even after an edit, until she brings it back" {
+test "a line that was saved with a dotless i stays out, even after an edit, until she brings it back" {
   tab = open_as_saved("\"{pasted}\"")
   if each(false, true) {
     tab.click("Edit")

@@ -56,7 +56,7 @@ test "a left-out line keeps its place and its marks, but isn't counted and has n
   expect tab.value("Recipe") == canh
 }
 
-test "a round neither asks nor shows it, and it counts again once it's back" {
+test "a round neither asks nor shows a left-out line, which counts again once it's back" {
   tab = open_without_hurried()
   tab.click("Practice")
   for (bare, line) in [(bare_pour, pour), (bare_beef, beef)] {
@@ -80,7 +80,7 @@ fn correct_her_mother() -> BrowserTab {
   tab
 }
 
-test "its review word and its mix-up are put aside, and come back as they stood" {
+test "a left-out line's review word and mix-up are put aside, and come back as they stood" {
   var tab = correct_her_mother()
   come_back(edit tab, 1)
   expect badges(tab) == ["1 due", "1 mixed up"]
@@ -100,7 +100,7 @@ test "its review word and its mix-up are put aside, and come back as they stood"
   expect open_and_read_review(tab) == ["0 1 0", "nho Mar 8, 2027 3"]
 }
 
-test "a review card does without it" {
+test "a review card does without a left-out line" {
   var tab = open_without_hurried()
   tab.click("Practice")
   tab.click("Skip")
@@ -110,14 +110,14 @@ test "a review card does without it" {
   expect sheet(tab) == [beef.replace("bò", "bo")] and tab.texts(css(".tile")) == ["bo"]
 }
 
-test "so does a pair's card" {
+test "a pair's card does without a left-out line" {
   tab = open_with([canh, "Bó hành lại cho chặt rồi thả vào nồi"], "/recipes/r1")
   tab.click("Leave out line 2")
   tab.visit("/side-by-side/bo")
   expect sheet(tab).sorted() == ["Bo hành lại cho chặt rồi thả vào nồi", beef.replace("bò", "bo")]
 }
 
-test "lines with the same text go together, but only in their own recipe" {
+test "lines with the same text are left out together, but only in their own recipe" {
   tab = open_with(["{canh}\n{hurried}", hurried], "/recipes/r1")
   tab.click("Leave out line 2")
   expect rows(tab).map(row => row.contains("Left out")) == [false, true, false, true]
@@ -137,7 +137,7 @@ test "with every line left out, there's nothing to practice" {
   expect sheet(tab) == [] and tab.is_visible("Nothing was marked")
 }
 
-test "a line that's too short without it isn't asked, and says why" {
+test "a line that's too short without its left-out neighbor isn't asked, and says why" {
   tab = open_with(["Thêm muối\n{hurried}"], "/recipes/r1")
   tab.click("Leave out line 2")
   expect rows(tab)[0] == "Thêm muối Too little around it to ask Leave out"
@@ -145,7 +145,7 @@ test "a line that's too short without it isn't asked, and says why" {
   expect count(tab) == "0 of 2 lines"
 }
 
-test "a round that's open in another tab drops the line at once" {
+test "a round that's open in another tab drops a left-out line at once" {
   drill = open_with([canh], "/recipes/r1/practice")
   drill.click("Skip")
   expect asked(drill) == [hurried.replace("é", "e")]
@@ -153,13 +153,13 @@ test "a round that's open in another tab drops the line at once" {
   expect sheet(drill) == [bare_pour]
 }
 
-test "a recipe that was saved before has no line left out" {
+test "a recipe that was saved before lines could be left out has none left out" {
   tab = open_tab("/")
   tab.store(:unsent, "recipes", `[{"id":"r1","title":"Canh","text":"` + hurried + `"}]`)
   expect count(tab) == "0 of 1 line" and tab.texts(css(".lines button")) == ["Leave out"]
 }
 
-test "a sample's line can be left out too" {
+test "a sample's line can be left out" {
   tab = open_tab("/recipes/pho-bo")
   tab.click("Leave out line 1")
   tab.reload()
@@ -180,7 +180,7 @@ fn left_out(tab: BrowserTab) -> List<Int> {
 
 const rinse = "Rửa rau cho sạch rồi để cho ráo nước"
 
-test "it stays out when it moves, until she changes it" {
+test "a left-out line stays out when it moves, until she changes it" {
   tab = open_without_hurried()
   moved = "{rinse}\n{canh}"
   edit_to(tab, moved)
@@ -191,7 +191,7 @@ test "it stays out when it moves, until she changes it" {
   expect left_out(tab) == []
 }
 
-test "it stays out through Delete and Undo, and through Start over" {
+test "a left-out line stays out through Delete and Undo, and through Start over" {
   tab = open_without_hurried()
   tab.click("Delete")
   tab.click("Undo")
@@ -205,7 +205,7 @@ test "it stays out through Delete and Undo, and through Start over" {
   expect count(tab) == "0 of 2 lines" and left_out(tab) == [2]
 }
 
-test "a sample that's brought back is whole, and Undo then gives it her choice" {
+test "a sample that's brought back is whole, and Undo then leaves her line out again" {
   tab = open_tab("/recipes/pho-bo")
   tab.click("Leave out line 2")
   tab.click("Delete")
@@ -215,7 +215,7 @@ test "a sample that's brought back is whole, and Undo then gives it her choice" 
   expect tab.texts(css(".dish small"))[5..] == ["0 of 8 lines restored"]
 }
 
-test "choices that are made while she edits in another tab are kept, in one version" {
+test "lines that are left out while she edits in another tab stay out, in one version" {
   editor = open_without_hurried()
   editor.click("Edit")
   other = open_tab("/recipes/r1")
@@ -228,7 +228,7 @@ test "choices that are made while she edits in another tab are kept, in one vers
   expect editor.count(css(".dish")) == 1
 }
 
-test "when both versions are kept, each keeps out the lines that it left alone" {
+test "when a save keeps both versions, each keeps out the lines that it left alone" {
   stale = open_without_hurried()
   stale.click("Edit")
   other = open_tab("/")
@@ -239,7 +239,7 @@ test "when both versions are kept, each keeps out the lines that it left alone" 
   expect stale.address() != "/recipes/r1" and left_out(stale) == [3] and left_out(other) == []
 }
 
-test "the editor counts it as a line that won't be asked, and saves though none is" {
+test "the editor counts a left-out line as one that won't be asked, and saves though none is" {
   tab = open_without_hurried()
   tab.click("Edit")
   expect tab.texts(css("#intake")) == ["2 lines to restore, and 1 that won’t be asked."]
@@ -249,14 +249,14 @@ test "the editor counts it as a line that won't be asked, and saves though none 
   expect tab.address() == "/recipes/r1" and left_out(tab) == [1]
 }
 
-test "the recipe's card on Recipes does without it" {
+test "the recipe's card on Recipes does without a left-out line" {
   tab = open_without_hurried()
   tab.visit("/")
   expect tab.texts(css(".opening p")) == [bare_pour, bare_beef]
   expect tab.texts(css(".dish small")) == ["0 of 2 lines restored"]
 }
 
-test "her past scores stay as they were, even the one for lookalikes" {
+test "leaving a line out changes no past score, even the one for lookalikes" {
   tab = correct_her_mother()
   tab.visit("/progress")
   expect tab.texts(css(".totals li"))[3] == "Lookalikes 66% 2 of 3"
@@ -287,7 +287,7 @@ test "a sentence stays out while she edits the others of its paragraph, until sh
   expect left_out(tab) == [] and count(tab) == "0 of 2 lines"
 }
 
-test "it stays out when the sentence before it becomes too short to stand alone" {
+test "a left-out sentence stays out when the one before it becomes too short to stand alone" {
   tab = open_with(["Thêm chút muối. {hurried}."], "/recipes/r1")
   tab.click("Leave out line 2")
   edit_to(tab, "Thêm muối. {hurried}.")
@@ -296,7 +296,7 @@ test "it stays out when the sentence before it becomes too short to stand alone"
   expect count(tab) == "0 of 1 line"
 }
 
-test "a shorter sentence doesn't keep a corrected line out" {
+test "a sentence of two words or fewer doesn't keep a corrected line out" {
   tab = open_with(["Bước 1. Cho it duong vao noi roi nau thêm nam phut."], "/recipes/r1")
   tab.click("Leave out line 1")
   edit_to(tab, "Bước 1. Cho ít đường vào nồi rồi nấu thêm năm phút.")

@@ -71,7 +71,7 @@ test "the recipe that's named has the twin, and not just a line with the same le
   expect reasons(tab) == ["Looks like a line in Món 2"]
 }
 
-test "it can be the line's own recipe" {
+test "a line can look like another line of its own recipe" {
   stir = "Khuấy đều\n".repeat(7)
   tab = open_with([], "/")
   expect paste_recipe(tab, "Chè", "Cho dừa\n{stir}Cho dứa\n{stir}")

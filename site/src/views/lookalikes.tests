@@ -45,7 +45,7 @@ test "a confused pair comes back in its own sentences, with the answer nowhere o
   expect tab.has_text(css(".sheet"), "Thêm dua nạo cho béo.")
 }
 
-test "a title doesn't give the answer away either" {
+test "the dish's name doesn't give away the answer to a pair's card" {
   tab = open_tab("/side-by-side/ca")
   expect tab.texts(css(".sheet h2")) == ["Canh chua ca", "Canh chua ca"]
   tap_all(tab, ["sắc"])

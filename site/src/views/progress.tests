@@ -135,7 +135,7 @@ test "progress that's cut short anywhere, or has the wrong shape, is never lost 
   }
 }
 
-test "she's still told if she saves over it before she comes to either screen" {
+test "she's told of unreadable progress even if she saves over it before Recipes or Progress opens" {
   tab = open_with([soup], "/recipes/r1/practice")
   tab.store(:local, "progress", "\{")
   tab.reload()

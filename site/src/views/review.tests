@@ -146,7 +146,7 @@ fn three_due() -> BrowserTab {
   tab
 }
 
-test "the other due words are bare, a skipped one goes last, and cho needs no mark" {
+test "on a review card the other due words are bare, a skipped one goes last, and cho needs no mark" {
   tab = three_due()
   expect read_review(tab) == ["3 0 0"]
   tab.click("Start the review")
@@ -193,7 +193,7 @@ test "a held Enter or a double click on Next doesn't check the next card" {
   expect tab.is_visible(css(".steps[aria-label='1 of 3 checked']"))
 }
 
-test "a card asks for its word's lookalikes too, and restores no line and sorts out no pair" {
+test "a review card asks for its word's lookalikes too, and restores no line and sorts out no pair" {
   var tab = open_with(["Đun nước dừa với lá dứa cho dậy mùi thơm"], "/")
   restore_line(tab, "Đun nước dứa với lá dứa cho dậy mùi thơm")
   come_back(edit tab, 1)
@@ -235,7 +235,7 @@ test "a word comes back in its other line, whatever its capitals and tone positi
   expect asked(tab) == ["Hoa đường với nước ấm rồi khuấy cho tan"]
 }
 
-test "the lines around a card hide its word until it's checked, and a due word even then" {
+test "the lines around a review card hide its word until it's checked, and a due word even then" {
   var tab = open_with(["Thêm một muỗng muối\nMón này cần hai muỗng, thêm chút nước"], "/")
   restore_line(tab, "Them một muổng muối")
   tab.click("Next")
@@ -271,7 +271,7 @@ test "a word is put aside with its recipe and comes back as it stood, until she 
   expect open_and_read_review(tab) == ["0 0 0"]
 }
 
-test "a round has the eight that are due earliest, and its end gives away none of the rest" {
+test "a review has the eight words that are due earliest, and its end gives away none of the rest" {
   line = "Đổ nước vào nồi rồi đun tới khi sôi thì thả cá"
   var tab = open_with([line], "/")
   restore_line(tab, line.replace("cá", "ca"))
@@ -307,7 +307,7 @@ test "Recipes offers the review first, for as long as a word is due" {
   expect tab.texts(css(".welcome a")) == ["Go on with Món 1"]
 }
 
-test "the badges and the list are in sight, on a desk and a phone" {
+test "the badges and the waiting words are in sight, on a desk and a phone" {
   set_time_limit(120s)
   line = "Đun nước dừa với lá dứa cho nghiêng mùi thơm"
   var tab = open_with([line], "/")

@@ -26,7 +26,7 @@ test "the dish's name is bare where the line has its letters, until the card is 
   expect heading(tab) == ["Phở bò"]
 }
 
-test "so is a word of the name that the line has with other marks" {
+test "a word of the dish's name is bare if the line has its letters with other marks" {
   tab = open_tab("/recipes/canh-chua/practice")
   expect heading(tab) == ["Canh chua ca"]
   for _ in 0..5 { tab.click("Skip") }

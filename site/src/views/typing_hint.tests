@@ -143,7 +143,7 @@ test "whatever a card can spell out, it doesn't when those letters are asked or 
   expect spelled_out(tab, blanks).filter(it => hidden.has(it.bare())).map(it => it.written()) == []
 }
 
-test "the example's keys type its word" {
+test "the keys of the hint's example type its word" {
   tab = open_hiding([], :in_line)
   expect hint(tab)
     == "Any Vietnamese keyboard works. Without one, "

@@ -29,7 +29,7 @@ test "each syllable is marked for its shape, its tone and its d" {
   ]
 }
 
-test "the other customary position counts, and the original is still what's shown" {
+test "the other customary tone position counts, and the original is still what's shown" {
   tab = open_with(["Hoà đường.\nKhuấy cho tan rồi để cho nguội."], "/recipes/r1/practice")
   tap_all(tab, ["huyền", "đ", "ư", "ơ", "huyền"])
   expect asked(tab) == ["Hòa đường."]
