@@ -1,6 +1,8 @@
 // Leaving a line out, from her side of the screen.
 import test_tabs { BrowserTab, css, open_tab }
-import ../helpers { answer, asked, beef, come_back, open_and_read_review, open_with, pour }
+import ../helpers {
+  answer, asked, beef, coconut, come_back, open_and_read_review, open_with, pineapple, pour,
+}
 
 with test_tabs
 
@@ -137,6 +139,21 @@ test "with every line left out, there's nothing to practice" {
   expect sheet(tab) == [] and tab.is_visible("Nothing was marked")
 }
 
+test "a recipe with every line left out still deals a mix-up that's due from other recipes" {
+  names: List<Text> = ["Chè dừa", "Canh dứa", "Canh"]
+  tab = open_with([coconut, pineapple, pour], "/recipes/r1/practice", names: names)
+  answer(tab, coconut.replace("dừa", "dứa"))
+  tab.click("Leave this round")
+  tab.visit("/recipes/r3")
+  tab.click("Leave out line 1")
+  tab.visit("/recipes/r3/practice")
+  expect tab.is_visible(css(".steps[aria-label='0 of 1 checked']"))
+  expect tab.texts(css(".sheet article")).sorted() == [
+    "Canh dua Cắt dua thành miếng nhỏ rồi để cho ráo",
+    "Chè dua Cho dua vào nồi rồi nấu thêm năm phút",
+  ]
+}
+
 test "a line that's too short without its left-out neighbor isn't asked, and says why" {
   tab = open_with(["Thêm muối\n{hurried}"], "/recipes/r1")
   tab.click("Leave out line 2")
@@ -176,6 +193,18 @@ fn edit_to(tab: BrowserTab, text: Str) {
 fn left_out(tab: BrowserTab) -> List<Int> {
   all = rows(tab)
   List.filled_by(all.size, at => at + 1).filter(number => all[number - 1].contains("Left out"))
+}
+
+test "a zero-width character leaves a line's text the same, but a no-break space or a filler doesn't" {
+  lines = [
+    Text(pour),
+    pour.replace("nước", "nư\u{200b}ớc"),
+    pour.replace_first(" ", "\u{a0}"),
+    pour.replace_first(" ", "\u{3164}"),
+  ]
+  tab = open_with([lines.join("\n")], "/recipes/r1")
+  tab.click("Leave out line 1")
+  expect left_out(tab) == [1, 2] and count(tab) == "0 of 2 lines"
 }
 
 const rinse = "Rửa rau cho sạch rồi để cho ráo nước"

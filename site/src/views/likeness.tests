@@ -1,6 +1,8 @@
 // A line that could be taken for another, from her side of the screen.
 import test_tabs { BrowserTab, css }
-import ../helpers { answer, coconut, come_back, open_and_read_review, open_with, paste_recipe }
+import ../helpers {
+  answer, beef, coconut, come_back, open_and_read_review, open_with, paste_recipe, pour,
+}
 
 with test_tabs
 
@@ -63,6 +65,25 @@ test "a recipe is saved though every line of it looks like another's" {
     == "0 lines to restore, and 3 that won’t be asked. "
       + "“Đổ nước vào nôi rồi đun tới khi sôi” looks like a line in Món 1. So do 2 more."
   expect reasons(tab) == List.filled(3, Text("Looks like a line in Món 1"))
+}
+
+const pasted =
+  "Cho dứa vào nồi rồi nấu thêm năm phút\n{pour}\nThả thịt bỏ vào nồi, nhớ vớt bọt cho kỹ"
+
+test "the editor quotes the first line that looks like another recipe's, and counts the rest" {
+  tab = open_with(["{coconut}\n{pour}\n{beef}"], "/", names: ["Một"])
+  expect paste_recipe(tab, "Ba", pasted)
+    == "1 line to restore, and 2 that won’t be asked. "
+      + "“Cho dứa vào nồi rồi nấu thêm năm phút” looks like a line in Một. So does 1 more."
+}
+
+test "the editor gives a likeness for each recipe that has one" {
+  texts = [pasted.replace("dứa", "dừa"), pasted.replace("bỏ", "bò")]
+  tab = open_with([texts[0], texts[1]], "/", names: ["Một", "Hai"])
+  expect paste_recipe(tab, "Ba", pasted)
+    == "1 line to restore, and 2 that won’t be asked. "
+      + "“Cho dứa vào nồi rồi nấu thêm năm phút” looks like a line in Một. "
+      + "“Thả thịt bỏ vào nồi, nhớ vớt bọt cho kỹ” looks like a line in Hai."
 }
 
 test "the recipe that's named has the twin, and not just a line with the same letters" {

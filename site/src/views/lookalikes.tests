@@ -1,14 +1,18 @@
 import test_tabs { BrowserTab, css, open_tab }
-import ../helpers { answer, asked, open_with, tap_all }
+import ../helpers { answer, asked, coconut, open_with, pineapple, tap_all }
 
 with test_tabs
 
 const stew = "Đổ nước dừa vào nồi.\nThêm dừa nạo cho béo.\nĂn với cơm."
 const sour = "Cắt dứa thành miếng.\nNấu với cá lóc cho chua."
 
-// The sentences come in either order.
+// Answers the pair's card, with this word where dừa belongs. The sentences come in either order.
+fn answer_pair(tab: BrowserTab, word: Str) {
+  answer(tab, if asked(tab)[0].starts_with("Cắt") { "dứa {word}" } else { "{word} dứa" })
+}
+
 fn tell_apart(tab: BrowserTab) {
-  answer(tab, if asked(tab)[0].starts_with("Cắt") { "dứa dừa" } else { "dừa dứa" })
+  answer_pair(tab, "dừa")
   expect tab.is_visible("Đúng rồi! Just as it was written.")
   tab.click("Next")
 }
@@ -66,6 +70,31 @@ test "a mix-up is listed until she has told the pair apart twice" {
   tell_apart(tab)
   tab.click("Finish")
   expect tab.texts(css(".badge")) == ["Sorted out"] and tab.is_visible("Try a few pairs")
+}
+
+test "any slip on a pair's card brings the pair back, but only once she has mixed it up" {
+  tab = open_with([coconut, pineapple], "/side-by-side/dua", names: ["Chè dừa", "Canh dứa"])
+  answer_pair(tab, "dửa")
+  expect tab.is_visible("1 word to look at again")
+  tab.visit("/lookalikes")
+  expect tab.texts(css(".badge")) == []
+
+  tab.visit("/recipes/r1/practice")
+  answer(tab, coconut.replace("dừa", "dứa"))
+  for _ in 0..2 {
+    tab.visit("/side-by-side/dua")
+    tell_apart(tab)
+  }
+
+  tab.visit("/lookalikes")
+  expect tab.texts(css(".badge")) == ["Sorted out"]
+
+  tab.visit("/side-by-side/dua")
+  answer_pair(tab, "dửa")
+  tab.visit("/lookalikes/dua")
+  expect tab.texts(css("nav .badge")) == ["1 mixed up"]
+  expect tab.texts(css(".alert"))
+    == ["You’ve mixed up dứa and dừa on 1 card. Tell them apart 2 more times."]
 }
 
 test "a mix-up goes when one of its words does" {

@@ -1,5 +1,5 @@
 import test_tabs { css, open_tab }
-import ../helpers { open_with, soup, tap_all }
+import ../helpers { answer, beef, open_with, pour, soup, tap_all }
 
 with test_tabs
 
@@ -12,6 +12,17 @@ test "a missed line stays bare, until she asks for the original" {
     == ["Do nuoc dua vao noi. Try again", "Cho 200 g ca va ca chua.", "Hoa duong voi muoi."]
   tab.click("Show the original")
   expect tab.texts(css(".original")) == [soup.replace("\n", " ")]
+}
+
+test "a line that a recipe repeats is dealt twice, and one right answer restores both" {
+  tab = open_with(["{pour}\n{beef}\n{pour}"], "/recipes/r1/practice")
+  expect tab.is_visible(css(".steps[aria-label='0 of 3 checked']"))
+  answer(tab, pour)
+  tab.click("Leave this round")
+  tab.visit("/recipes/r1")
+  expect tab.texts(css(".count")) == ["2 of 3 lines restored"]
+  expect tab.texts(css(".line"))
+    == ["{pour} Restored", "Tha thit bo vao noi, nho vot bot cho ky", "{pour} Restored"]
 }
 
 test "a line that can't be told from another recipe's says why it isn't asked" {

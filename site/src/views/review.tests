@@ -1,7 +1,9 @@
 import json
 import test_tabs { BrowserTab, css, open_blank_tab, open_tab, wait }
+import unicode
 import ../helpers {
-  answer, asked, come_back, open_and_read_review, open_with, read_review, restore_line, tap_all,
+  answer, asked, come_back, open_and_read_review, open_with, pour, read_review, restore_line,
+  tap_all,
 }
 import ../rules/recipes { Recipe }
 
@@ -291,6 +293,24 @@ test "a review has the eight words that are due earliest, and its end gives away
   expect tab.is_visible("Another round")
   tab.click("Finish")
   expect read_review(tab)[0] == "3 8 0"
+}
+
+test "practicing early deals the same eight words each time, and moves none of them" {
+  tab = open_with([pour], "/")
+  restore_line(tab, "Đỗ nuóc váo nòi ròi dùn tói khí sòi")
+  expect open_and_read_review(tab)[0] == "0 9 0"
+  words = pour.words().list()
+  for _ in 0..2 {
+    tab.click("Practice early")
+    for word in words[..8] {
+      answer(tab, word)
+      tab.click("Next")
+    }
+
+    expect tab.texts(css(".summary h2")) == ["Giỏi quá! 8 of 8 just as written"]
+  }
+
+  expect open_and_read_review(tab)[1..] == words.map(word => "{unicode.lower(word)} Mar 2, 2027 4")
 }
 
 test "Recipes offers the review first, for as long as a word is due" {

@@ -1,6 +1,6 @@
 import test_tabs { BrowserTab, css, role }
 import unicode
-import ../helpers { asked, open_with, soup, tap_all }
+import ../helpers { answer, asked, open_with, soup, tap_all }
 
 with test_tabs
 
@@ -66,6 +66,18 @@ test "a typo or an unfinished line is pointed out, and isn't marked" {
   }
 
   expect tab.stored(:local, "progress") is none
+}
+
+test "a word that isn't asked may be copied or omitted, but not typed in Telex" {
+  line = "Phết pâté lên bánh mì rồi ăn cho nóng"
+  tab = open_with([line], "/recipes/r1/practice")
+  expect asked(tab) == ["Phet pâté len banh mi roi an cho nong"] and tab.count(css(".tile")) == 8
+  answer(tab, line.replace("pâté", "paates"))
+  expect tab.texts(role(:alert))
+    == ["“paates” doesn’t have the letters of “len”, which comes next."]
+  expect tab.stored(:local, "progress") is none
+  answer(tab, line.replace("pâté ", each("pâté ", "")))
+  expect tab.is_visible("Đúng rồi! Just as it was written.")
 }
 
 test "changing the method keeps the marks so far" {
