@@ -1,10 +1,9 @@
 // All that's worked out from the recipes: which lines can be asked, and which words look alike.
-import unicode
-import ./encodings { are_equivalent, equivalent_texts_compose_alike }
+import ./dishes { Dish, Place, has_place }
 import ./families { Family, drop_lone_words, find_families, is_at, is_listed }
-import ./lines { Line, split_lines }
-import ./passages { Dish, Passage, Place, Reason, has_place, passage_at, reach_for, reason_for }
-import ./recipes { Recipe }
+import ./lines { Line }
+import ./passages { Passage, Reason, passage_at, reach_for, reason_for }
+import ./recipes { Recipe, dish_of }
 import ./syllable { Syllable, Term }
 
 pub type Collection {
@@ -71,28 +70,6 @@ pub fn Collection.of(recipes: [Recipe]) -> Collection {
   var families = copy vocabulary
   drop_lone_words(edit families)
   Collection { dishes, asked, vocabulary, families }
-}
-
-// Many fonts draw combining accents badly, so the text is composed, which changes no letter.
-pub fn dish_of(recipe: Recipe) -> Dish {
-  Dish {
-    id: recipe.id,
-    title: Line.of(unicode.nfc(recipe.title)),
-    lines: split_lines(unicode.nfc(recipe.text)),
-    left_out: recipe.left_out,
-  }
-}
-
-// However a recipe is encoded, it has the same lines, and so the same cards and lookalikes.
-pub proof fn equivalent_recipes_make_one_dish(a: Recipe, b: Recipe) {
-  require a.id == b.id and are_equivalent(a.title, b.title) and are_equivalent(a.text, b.text)
-  require a.left_out == b.left_out
-
-  claim dish_of(a) == dish_of(b)
-
-  // Both the title and the text are composed before anything is read from them.
-  equivalent_texts_compose_alike(a.title, b.title)
-  equivalent_texts_compose_alike(a.text, b.text)
 }
 
 // The counts, the lookalikes and the review's words all come from the lines that can be asked.

@@ -1,3 +1,4 @@
+import unicode
 import ./helpers { collection_of, word }
 import ./meanings { meaning_of }
 import ./recipes { samples }

@@ -1,6 +1,6 @@
 // Finds where each word is, and which ones look alike when they're bare.
+import ./dishes { Dish, Place, has_place }
 import ./lines { Line }
-import ./passages { Dish, Place, has_place }
 
 // A word, and the lines that it can be asked in.
 pub data Entry { key spelling: Text, places: List<Place> }

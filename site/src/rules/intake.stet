@@ -1,8 +1,9 @@
 // Says whether a pasted text can be practiced.
-import ./collection { dish_of, places_to_ask }
+import ./collection { places_to_ask }
+import ./dishes { Dish, Place }
 import ./letters { looks_blank }
-import ./passages { Dish, Place, min_words_shown, reason_for }
-import ./recipes { Recipe }
+import ./passages { has_words_for, min_words_shown, reason_for, words_in_reach }
+import ./recipes { Recipe, dish_of }
 
 pub type Intake =
   | blank
@@ -41,14 +42,14 @@ pub fn intake_of(text: Str, others: [Dish] = [], left_out: [Text] = []) -> Intak
 }
 
 spec fn has_too_few_words(dish: Dish) -> Bool {
-  every at, line in dish.lines { not line.has_marks() or dish.words_in_reach(at) < 8 }
+  every at, line in dish.lines { not line.has_marks() or words_in_reach(dish, at) < 8 }
 }
 
 fn is_too_short(dish: Dish) -> Bool {
   claim result == has_too_few_words(dish)
 
   for at, line in dish.lines {
-    if line.has_marks() and dish.has_words_for(at) { return false }
+    if line.has_marks() and has_words_for(dish, at) { return false }
   }
 
   true

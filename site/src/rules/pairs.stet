@@ -2,9 +2,10 @@
 import random
 import ./cards { Card, word_is_asked }
 import ./collection { Collection, is_asked_in }
+import ./dishes { Dish, Place }
 import ./families { Family }
 import ./marking { Answer, a_right_answer_is_spelled_the_same }
-import ./passages { Dish, Passage, Place }
+import ./passages { Passage }
 
 // Two spellings of the same bare letters. They're in order, so a pair is the same whichever of them
 // she wrote for the other.

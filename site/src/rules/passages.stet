@@ -1,5 +1,6 @@
 // Chooses the lines to show around one that's asked. Bare letters can stand for many words, so a
 // line can only be restored by someone who knows which line it is.
+import ./dishes { Dish, Place, has_place }
 import ./lines { Line }
 import ./words { starts_with_letter }
 
@@ -9,24 +10,6 @@ pub const min_words_shown = 8
 
 // The furthest that a line which is shown can be from the one that's asked.
 pub const max_reach = 7
-
-// A recipe that has been cut into lines. Those that are left out keep their places.
-pub data Dish { id: Text, title: Line, lines: List<Line>, left_out: List<Text> }
-
-pub fn Dish.leaves_out(self, line: Line) -> Bool {
-  claim result == @left_out.has(line.visible_text())
-
-  not @left_out.is_empty() and @left_out.has(line.visible_text())
-}
-
-pub fn Dish.less_left_out(self, lines: [Line]) -> List<Line> {
-  claim result == lines.filter(line => not @left_out.has(line.visible_text()))
-
-  lines.filter(line => not @leaves_out(line))
-}
-
-// A line of the collection, by the position of its dish and its position in that.
-pub data Place { dish: Size, line: Size }
 
 // A line with its surroundings. Only a Passage can be asked, and only this file can make one.
 pub type Passage {
@@ -46,10 +29,6 @@ pub proof fn eight_words_are_shown(passage: Passage) {
 }
 
 spec fn words_in(line: Line) -> Int { line.words.count(word => starts_with_letter(word.text)) }
-
-pub fn has_place(dishes: [Dish], place: Place) -> Bool {
-  place.dish < dishes.size and place.line < dishes[place.dish].lines.size
-}
 
 // Returns none if the line is left out, or its surroundings are too few to recognize it by.
 pub fn passage_at(dishes: [Dish], place: Place) -> Passage? {
@@ -105,7 +84,7 @@ pub fn passage_at(dishes: [Dish], place: Place) -> Passage? {
 
   reach = try reach_for(dishes, place)
   dish = dishes[place.dish]
-  (before, after) = dish.around(place.line, reach)
+  (before, after) = around(dish, place.line, reach)
   Passage { title: dish.title, before, line: dish.lines[place.line], after }
 }
 
@@ -198,8 +177,9 @@ spec fn has_rival_in(lines: [Line], line: Line) -> Bool {
 }
 
 // The words of the line `at`, and of all that could be shown with it.
-pub spec fn Dish.words_in_reach(self, at: Int) -> Int {
-  @less_left_out(@lines[max(0, at - 7)..min(@lines.size, at + 8)]).sum(line => line.word_count)
+pub spec fn words_in_reach(dish: Dish, at: Int) -> Int {
+  dish.less_left_out(dish.lines[max(0, at - 7)..min(dish.lines.size, at + 8)])
+    .sum(line => line.word_count)
 }
 
 fn is_enough(dishes: [Dish], place: Place, reach: Int) -> Bool {
@@ -208,19 +188,19 @@ fn is_enough(dishes: [Dish], place: Place, reach: Int) -> Bool {
   own = dishes[place.dish]
   asked = own.lines[place.line]
   if own.leaves_out(asked) { return false }
-  (before, after) = own.around(place.line, reach)
+  (before, after) = around(own, place.line, reach)
   if count_words(before) + asked.word_count + count_words(after) < min_words_shown { return false }
   skips = not are_unbroken(before, after, own.lines, place.line)
   not dishes.any(dish => holds_back(before, asked, after, skips, dish.lines))
 }
 
 // Whether the line `at` has enough words, with as many lines around it as could be shown.
-pub fn Dish.has_words_for(self, at: Size) -> Bool {
-  require at < @lines.size
-  claim result == (@words_in_reach(at) >= 8)
+pub fn has_words_for(dish: Dish, at: Size) -> Bool {
+  require at < dish.lines.size
+  claim result == (words_in_reach(dish, at) >= 8)
 
-  count_words(@less_left_out(@lines[max(0, at - max_reach)..min(@lines.size, at + 1 + max_reach)]))
-    >= min_words_shown
+  (from, to) = (max(0, at - max_reach), min(dish.lines.size, at + 1 + max_reach))
+  count_words(dish.less_left_out(dish.lines[from..to])) >= min_words_shown
 }
 
 // Why a line isn't asked. `looks_like` has the position of a dish, which may be the line's own.
@@ -236,20 +216,20 @@ pub fn reason_for(dishes: [Dish], place: Place) -> Reason {
   claim match result {
     :left_out => dish.leaves_out(line)
     :unmarked => not line.has_marks()
-    :too_few_words => dish.words_in_reach(place.line) < 8
+    :too_few_words => words_in_reach(dish, place.line) < 8
     :looks_like(other) => other < dishes.size
       and has_rival_in(dishes[other].lines, line)
       and not dish.leaves_out(line)
       and line.has_marks()
-      and dish.words_in_reach(place.line) >= 8
+      and words_in_reach(dish, place.line) >= 8
   }
 
   own = dishes[place.dish]
   asked = own.lines[place.line]
   if own.leaves_out(asked) { return :left_out }
   if not asked.has_marks() { return :unmarked }
-  if not own.has_words_for(place.line) { return :too_few_words }
-  (before, after) = own.around(place.line, max_reach)
+  if not has_words_for(own, place.line) { return :too_few_words }
+  (before, after) = around(own, place.line, max_reach)
   skips = not are_unbroken(before, after, own.lines, place.line)
   found = dishes.find_where(other => holds_back(before, asked, after, skips, other.lines))
   :looks_like(found else panic("nothing holds this line back"))
@@ -294,11 +274,11 @@ fn are_among(shown: [Line], lines: [Line]) -> Bool {
 }
 
 // The lines to show before and after the one `at`.
-fn Dish.around(self, at: Size, reach: Int) -> (List<Line>, List<Line>) {
-  require at < @lines.size and 1 <= reach <= max_reach
+fn around(dish: Dish, at: Size, reach: Int) -> (List<Line>, List<Line>) {
+  require at < dish.lines.size and 1 <= reach <= max_reach
 
-  (from, to) = (max(0, at - reach), min(@lines.size, at + 1 + reach))
-  (@less_left_out(@lines[from..at]), @less_left_out(@lines[at + 1..to]))
+  (from, to) = (max(0, at - reach), min(dish.lines.size, at + 1 + reach))
+  (dish.less_left_out(dish.lines[from..at]), dish.less_left_out(dish.lines[at + 1..to]))
 }
 
 // She can't tell two passages apart by a link, so nor can she by a line of links that one lacks.

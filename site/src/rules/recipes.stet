@@ -1,7 +1,9 @@
 // The recipes as they're saved. Their text is kept exactly as it was pasted.
 import json { Json }
-import ./collection { dish_of }
-import ./lines { split_lines }
+import unicode
+import ./dishes { Dish }
+import ./encodings { are_equivalent, equivalent_texts_compose_alike }
+import ./lines { Line, split_lines }
 import ./sentences { lines_keeping }
 
 // `left_out` has the visible text of each line that she doesn't want to be drilled on.
@@ -13,6 +15,28 @@ pub Recipe is Json
 pub fn Recipe.brought_up_to_date(self) -> Recipe {
   lines = @left_out.flat_map(text => split_lines(text))
   Recipe { ..self, left_out: lines.map(line => line.visible_text()) }
+}
+
+// Many fonts draw combining accents badly, so the text is composed, which changes no letter.
+pub fn dish_of(recipe: Recipe) -> Dish {
+  Dish {
+    id: recipe.id,
+    title: Line.of(unicode.nfc(recipe.title)),
+    lines: split_lines(unicode.nfc(recipe.text)),
+    left_out: recipe.left_out,
+  }
+}
+
+// However a recipe is encoded, it has the same lines, and so the same cards and lookalikes.
+pub proof fn equivalent_recipes_make_one_dish(a: Recipe, b: Recipe) {
+  require a.id == b.id and are_equivalent(a.title, b.title) and are_equivalent(a.text, b.text)
+  require a.left_out == b.left_out
+
+  claim dish_of(a) == dish_of(b)
+
+  // Both the title and the text are composed before anything is read from them.
+  equivalent_texts_compose_alike(a.title, b.title)
+  equivalent_texts_compose_alike(a.text, b.text)
 }
 
 // Which lines are left out makes no version of its own.

@@ -1,5 +1,3 @@
-import unicode
-
 // A sentence is one word many times over, so its words are known wherever it's cut. One of more
 // than 16 is always cut, and one of less than 3 never stands alone.
 data Shape { size: u8, comma_at: u8, starts_paragraph: Bool }

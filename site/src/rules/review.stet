@@ -3,7 +3,7 @@ import json { Json }
 import time
 import ./cards { Blank, Card }
 import ./collection { Collection, is_asked_in }
-import ./passages { Place }
+import ./dishes { Place }
 import ./syllable { Term }
 
 // A date on her device's calendar, counted from the start of 1970.

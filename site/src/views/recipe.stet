@@ -3,8 +3,8 @@ import icons { Icon }
 import router
 import widgets/toasts
 import ../rules/collection { Collection }
+import ../rules/dishes { Place }
 import ../rules/lines { Line }
-import ../rules/passages { Place }
 import ../rules/scores { dish_score }
 import ../state/library
 import ../state/notebook
