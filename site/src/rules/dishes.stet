@@ -16,6 +16,29 @@ pub fn Dish.less_left_out(self, lines: [Line]) -> List<Line> {
   lines.filter(line => not @leaves_out(line))
 }
 
+// The line that's `asked`, and those that would be shown around it.
+pub data Excerpt { before: List<Line>, asked: read Line, after: List<Line> }
+
+// It goes `reach` lines to each side of the one `at`, and does without any that are left out.
+pub fn Dish.excerpt(self, at: Size, reach: Size) -> Excerpt {
+  require at < @lines.size
+
+  Excerpt {
+    before: @less_left_out(@lines[max(0, at - reach)..at]),
+    asked: @lines[at],
+    after: @less_left_out(@lines[at + 1..min(@lines.size, at + 1 + reach)]),
+  }
+}
+
+// Whether it's a stretch of `lines` around the one `at`, with none skipped.
+pub fn Excerpt.is_unbroken_in(self, lines: [Line], at: Size) -> Bool {
+  at < lines.size
+    and @before.size <= at
+    and @after.size < lines.size - at
+    and @before == lines[at - @before.size..at]
+    and @after == lines[at + 1..at + 1 + @after.size]
+}
+
 // A line of the collection, by the position of its dish and its position in that.
 pub data Place { dish: Size, line: Size }
 
