@@ -2,7 +2,8 @@
 import ./dishes { Dish, Place, has_place }
 import ./families { Family, drop_lone_words, find_families, is_at, is_listed }
 import ./lines { Line }
-import ./passages { Passage, Reason, passage_at, reach_for, reason_for }
+import ./passages { Passage, passage_at, reach_for }
+import ./reasons { Reason, reason_for }
 import ./recipes { Recipe, dish_of }
 import ./syllable { Syllable, Term }
 

@@ -2,7 +2,7 @@
 import ./collection { places_to_ask }
 import ./dishes { Dish, Place }
 import ./letters { looks_blank }
-import ./passages { has_words_for, min_words_shown, reason_for, words_in_reach }
+import ./reasons { has_words_for, min_words_shown, reason_for, words_in_reach }
 import ./recipes { Recipe, dish_of }
 
 pub type Intake =

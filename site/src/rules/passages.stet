@@ -2,13 +2,9 @@
 // line can only be restored by someone who knows which line it is.
 import ./dishes { Dish, Excerpt, Place, has_place }
 import ./lines { Line }
-import ./twins { find_twin, has_one_answer, has_one_scattered_answer, has_rival, has_rival_in }
+import ./reasons { count_words, max_reach, min_words_shown, obstacle }
+import ./twins { has_one_answer, has_one_scattered_answer, has_rival }
 import ./words { starts_with_letter }
-
-pub const min_words_shown = 8
-
-// The furthest that a line which is shown can be from the one that's asked.
-pub const max_reach = 7
 
 // A line with its surroundings. Only a Passage can be asked, and only this file can make one.
 pub type Passage {
@@ -18,8 +14,6 @@ pub type Passage {
   pub readonly after: List<Line>,
 }
   claim count_words(@before) + @line.word_count + count_words(@after) >= min_words_shown
-
-fn count_words(lines: [Line]) -> Int { lines.sum(line => line.word_count) }
 
 // The eight are words of the lines themselves. Numbers, punctuation, emoji and links aren't among
 // them.
@@ -84,9 +78,12 @@ spec fn Passage.excerpt(self) -> Excerpt {
 // How many lines to go on each side. It's the fewest that are enough, and never less than one.
 pub fn reach_for(dishes: [Dish], place: Place) -> Int? {
   require has_place(dishes, place)
-  claim if result is some(reach) { 1 <= reach <= max_reach and is_enough(dishes, place, reach) }
+  claim if result is some(reach) {
+    1 <= reach <= max_reach and obstacle(dishes, place, reach) is none
+  }
+
   claim if result is none {
-    every reach in 1..=max_reach { not is_enough(dishes, place, reach) }
+    every reach in 1..=max_reach { obstacle(dishes, place, reach) is not none }
   }
 
   // A line isn't held back if it and the two beside it have eight words, and it has no rival. That
@@ -108,64 +105,8 @@ pub fn reach_for(dishes: [Dish], place: Place) -> Int? {
       + dish.lines[place.line + 1..min(dish.lines.size, place.line + 2)]
 
   for reach in 1..=max_reach {
-    if is_enough(dishes, place, reach) { return reach }
+    if obstacle(dishes, place, reach) is none { return reach }
   }
 
   none
-}
-
-// The words of the line `at`, and of all that could be shown with it.
-pub spec fn words_in_reach(dish: Dish, at: Int) -> Int {
-  dish.less_left_out(dish.lines[max(0, at - 7)..min(dish.lines.size, at + 8)])
-    .sum(line => line.word_count)
-}
-
-fn is_enough(dishes: [Dish], place: Place, reach: Int) -> Bool {
-  require has_place(dishes, place) and 1 <= reach <= max_reach
-
-  own = dishes[place.dish]
-  asked = own.lines[place.line]
-  if own.leaves_out(asked) { return false }
-  excerpt = own.excerpt(place.line, reach)
-  words = count_words(excerpt.before) + asked.word_count + count_words(excerpt.after)
-  words >= min_words_shown and find_twin(dishes, place, excerpt) is none
-}
-
-// Whether the line `at` has enough words, with as many lines around it as could be shown.
-pub fn has_words_for(dish: Dish, at: Size) -> Bool {
-  require at < dish.lines.size
-  claim result == (words_in_reach(dish, at) >= 8)
-
-  (from, to) = (max(0, at - max_reach), min(dish.lines.size, at + 1 + max_reach))
-  count_words(dish.less_left_out(dish.lines[from..to])) >= min_words_shown
-}
-
-// Why a line isn't asked. `looks_like` has the position of a dish, which may be the line's own.
-pub type Reason = left_out | unmarked | too_few_words | looks_like(dish: Size)
-
-pub fn reason_for(dishes: [Dish], place: Place) -> Reason {
-  require has_place(dishes, place)
-  spec dish = dishes[place.dish]
-  spec line = dish.lines[place.line]
-  proved require not line.has_marks() or reach_for(dishes, place) is none
-
-  // The reason is true, and a likeness is given only if nothing else holds the line back.
-  claim match result {
-    :left_out => dish.leaves_out(line)
-    :unmarked => not line.has_marks()
-    :too_few_words => words_in_reach(dish, place.line) < 8
-    :looks_like(other) => other < dishes.size
-      and has_rival_in(dishes[other].lines, line)
-      and not dish.leaves_out(line)
-      and line.has_marks()
-      and words_in_reach(dish, place.line) >= 8
-  }
-
-  own = dishes[place.dish]
-  asked = own.lines[place.line]
-  if own.leaves_out(asked) { return :left_out }
-  if not asked.has_marks() { return :unmarked }
-  if not has_words_for(own, place.line) { return :too_few_words }
-  found = find_twin(dishes, place, own.excerpt(place.line, max_reach))
-  :looks_like(found else panic("nothing holds this line back"))
 }
