@@ -127,105 +127,6 @@ pub fn Card.words(self) -> List<Word> {
   @passages.flat_map(passage => passage.line.words)
 }
 
-// One of the card's lines, as it's drawn apart from its blanks. `due` has the words that are due
-// for review.
-pub fn Card.shown(self, words: [Word], is_checked: Bool, due: [Term]) -> List<Word> {
-  // Until the card is checked, it gives away no answer.
-  claim is_checked or every word in result {
-    every blank in @blanks {
-      if word.syllable is some(shown) and has_same_letters(shown, blank.answer.original) {
-        not shown.has_marks() and word.text == shown.written()
-      }
-    }
-  }
-
-  // A review card has just these syllables bare: its own until it's checked, and any that's due.
-  claim result.size == words.size
-  claim if @topic is :review(term) {
-    every at, word in words {
-      if word.syllable is some(syllable)
-          and (syllable.bare() == term.bare and not is_checked
-            or any other in due { other.bare == syllable.bare() }) {
-        result[at].syllable == syllable.stripped()
-          and result[at].text == syllable.stripped().written()
-      } else {
-        result[at] == word
-      }
-    }
-  }
-
-  hides_own = not (is_checked and @topic is :review(_))
-  words.map(
-    word => if word.syllable is some(syllable)
-        and (hides_own and @topic.asks_for(syllable) or @keeps_back(syllable, due)) {
-      Word { ..word, text: syllable.stripped().written(), syllable: syllable.stripped() }
-    } else {
-      word
-    }
-  )
-}
-
-// A review card mustn't answer one that's still to come.
-fn Card.keeps_back(self, syllable: Syllable, due: [Term]) -> Bool {
-  bare = syllable.bare()
-  @topic is :review(_) and due.any(term => term.bare == bare)
-}
-
-// The dish's name, as it's drawn above one of the passages.
-pub fn Card.heading(self, passage: Size, is_checked: Bool, due: [Term]) -> List<Word> {
-  require passage < @passages.size
-  spec name = @passages[passage].title.words
-
-  // Until the card is checked, it gives away no answer.
-  claim is_checked or every word in result {
-    every blank in @blanks {
-      if word.syllable is some(shown) and has_same_letters(shown, blank.answer.original) {
-        not shown.has_marks()
-      }
-    }
-  }
-
-  // A review card never gives away a word that's due.
-  claim @topic is not :review(_) or every word in result {
-    every term in due {
-      if word.syllable is some(shown) and shown.bare() == term.bare { not shown.has_marks() }
-    }
-  }
-
-  // It loses nothing but the marks of those words. Only a pair's card keeps its own bare once it's
-  // checked.
-  claim result.size == name.size and every at, word in name {
-    result[at] == word
-      or (word.syllable is some(syllable)
-        and result[at] == Word { ..word, syllable: syllable.stripped() }
-        and ((not is_checked or @topic is :lookalikes(_))
-            and (any blank in @blanks { has_same_letters(syllable, blank.answer.original) })
-          or @topic is :review(_) and any term in due { term.bare == syllable.bare() }))
-  }
-
-  claim if is_checked and @topic == :line { result == name }
-
-  hides_own = not is_checked or @topic is :lookalikes(_)
-  words = @passages[passage].title.words
-  words.map(
-    word => if word.syllable is some(syllable)
-        and (hides_own and @has_blank_like(syllable) or @keeps_back(syllable, due)) {
-      Word { ..word, syllable: syllable.stripped() }
-    } else {
-      word
-    }
-  )
-}
-
-fn Card.has_blank_like(self, syllable: Syllable) -> Bool {
-  @blanks.any(blank => has_same_letters(syllable, blank.answer.original))
-}
-
-// Whether showing this syllable before the card is checked would give something away.
-pub fn Card.is_spoiled_by(self, syllable: Syllable, due: [Term]) -> Bool {
-  @has_blank_like(syllable) or @keeps_back(syllable, due)
-}
-
 pub fn Card.answers(self) -> List<Answer> { @blanks.map(blank => blank.answer) }
 
 pub fn Card.is_begun(self) -> Bool { @blanks.any(blank => blank.answer.given.has_marks()) }
@@ -259,9 +160,9 @@ pub proof fn a_right_card_has_every_syllable(
 }
 
 // A card about lookalikes asks for each of them that its lines have.
-pub proof fn word_is_asked(card: Card, passage: Size, bare: Str, spelling: Str) {
-  require card.topic == :lookalikes(bare) and passage < card.passages.size
-  require card.passages[passage].line.has_word(bare, spelling)
+pub proof fn word_is_asked(card: Card, passage: Size, term: Term) {
+  require card.topic == :lookalikes(term.bare) and passage < card.passages.size
+  require card.passages[passage].line.has_word(term)
 
-  claim card.answers().map(answer => answer.original.spelling()).has(spelling)
+  claim card.answers().map(answer => answer.original.spelling()).has(term.spelling)
 }

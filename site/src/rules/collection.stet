@@ -1,6 +1,6 @@
 // All that's worked out from the recipes: which lines can be asked, and which words look alike.
 import ./dishes { Dish, Place, has_place }
-import ./families { Family, drop_lone_words, find_families, is_at, is_listed }
+import ./families { Family, drop_lone_words, index_words, is_at, is_listed }
 import ./lines { Line }
 import ./passages { Passage, passage_at, reach_for }
 import ./reasons { Reason, reason_for }
@@ -26,23 +26,24 @@ pub type Collection {
     }
   }
 
-  claim every bare: Text, spelling: Text, place: Place {
-    is_listed(@vocabulary, bare, spelling, place) == is_asked_in(@dishes, place, bare, spelling)
+  claim every term: Term, place: Place {
+    is_listed(@vocabulary, term, place) == is_asked_in(@dishes, place, term)
   }
 
   claim every bare, family in @families { family.bare == bare and family.entries.size >= 2 }
 
   // A word is only listed under lines that have it, and that can be asked.
-  claim every bare: Text, spelling: Text, place: Place {
-    if is_listed(@families, bare, spelling, place) { is_asked_in(@dishes, place, bare, spelling) }
+  claim every term: Term, place: Place {
+    if is_listed(@families, term, place) { is_asked_in(@dishes, place, term) }
   }
 
   // No lookalike is missed, in any line that can be asked.
-  claim every bare: Text, one: Text, other: Text, here: Place, there: Place {
-    if one != other
-        and is_asked_in(@dishes, here, bare, one)
-        and is_asked_in(@dishes, there, bare, other) {
-      is_listed(@families, bare, one, here)
+  claim every one: Term, other: Term, here: Place, there: Place {
+    if one.bare == other.bare
+        and one.spelling != other.spelling
+        and is_asked_in(@dishes, here, one)
+        and is_asked_in(@dishes, there, other) {
+      is_listed(@families, one, here)
     }
   }
 
@@ -52,8 +53,8 @@ pub spec fn can_ask(dishes: [Dish], place: Place) -> Bool {
     and reach_for(dishes, place) is not none
 }
 
-pub spec fn is_asked_in(dishes: [Dish], place: Place, bare: Str, spelling: Str) -> Bool {
-  can_ask(dishes, place) and is_at(dishes, place, bare, spelling)
+pub spec fn is_asked_in(dishes: [Dish], place: Place, term: Term) -> Bool {
+  can_ask(dishes, place) and is_at(dishes, place, term)
 }
 
 pub fn Collection.of(recipes: [Recipe]) -> Collection {
@@ -67,7 +68,7 @@ pub fn Collection.of(recipes: [Recipe]) -> Collection {
   }
 
   prove every place in all_asked { can_ask(dishes, place) }
-  vocabulary = find_families(dishes, all_asked)
+  vocabulary = index_words(dishes, all_asked)
   var families = copy vocabulary
   drop_lone_words(edit families)
   Collection { dishes, asked, vocabulary, families }
@@ -121,21 +122,9 @@ pub fn Collection.reason(self, place: Place) -> Reason? {
   if @asked[place.dish].has(place) { none } else { reason_for(@dishes, place) }
 }
 
-// The lines that a word is in. There are none unless it has a lookalike.
-pub fn Collection.places_of(self, bare: Str, spelling: Str) -> List<Place> {
-  claim every place: Place {
-    result.has(place) == is_listed(@families, bare, spelling, place)
-  }
-
-  family = @families.get(bare) else return []
-  family.entries.first_where(entry => entry.spelling == spelling)?.places else []
-}
-
 // The lines that have the word and can be asked, whether or not it has a lookalike.
-pub fn Collection.lines_with(self, term: Term) -> [Place] {
-  claim every place: Place {
-    result.has(place) == is_asked_in(@dishes, place, term.bare, term.spelling)
-  }
+pub fn Collection.places_of(self, term: Term) -> [Place] {
+  claim every place: Place { result.has(place) == is_asked_in(@dishes, place, term) }
 
   family = @vocabulary.get(term.bare) else return []
   at = family.entries.find_where(entry => entry.spelling == term.spelling) else return []
@@ -144,14 +133,12 @@ pub fn Collection.lines_with(self, term: Term) -> [Place] {
 
 pub fn Collection.has(self, term: Term) -> Bool {
   claim every place: Place {
-    if is_asked_in(@dishes, place, term.bare, term.spelling) { result }
+    if is_asked_in(@dishes, place, term) { result }
   }
 
-  claim if result {
-    is_asked_in(@dishes, @lines_with(term)[0], term.bare, term.spelling)
-  }
+  claim if result { is_asked_in(@dishes, @places_of(term)[0], term) }
 
-  not @lines_with(term).is_empty()
+  not @places_of(term).is_empty()
 }
 
 pub fn Collection.is_lookalike(self, word: Syllable) -> Bool {

@@ -14,8 +14,8 @@ test "lookalikes are found across recipes, each with its own lines" {
     "Một trái dứa và hai trái cà chua",
   ])
   expect families(collection) == ["cá cà", "kho khô", "dừa dứa"]
-  expect collection.places_of("ca", "cá") == [Place { dish: 0, line: 0 }]
-  expect collection.places_of("dua", "dứa") == [Place { dish: 1, line: 0 }]
+  expect collection.places_of(word("cá").term()) == [Place { dish: 0, line: 0 }]
+  expect collection.places_of(word("dứa").term()) == [Place { dish: 1, line: 0 }]
   expect collection.is_lookalike(word("Dừa"))
   expect not collection.is_lookalike(word("dưa")) and not collection.is_lookalike(word("nồi"))
 }
@@ -62,7 +62,7 @@ test "any word is found in the lines that can be asked, however it's written the
     "Hòa đường với nước ấm\ncho tan het\nRồi HOÀ thêm, hoa\u{300} cho đều",
     "Hòa bột",
   ])
-  expect collection.lines_with(word("hoà").term())
+  expect collection.places_of(word("hoà").term())
     == [Place { dish: 0, line: 0 }, Place { dish: 0, line: 2 }]
   expect collection.has(word("đường").term()) and collection.has(word("cho").term())
 
@@ -84,7 +84,7 @@ test "a left-out line gives no lookalikes, and a word that's only there is put a
   expect families(collection_of([text])) == ["nho nhớ", "bo bò"]
   collection = collection_of([text], left_out: [hurried])
   expect families(collection) == [] and not collection.has(word("nho").term())
-  expect collection.lines_with(word("con").term()) == [Place { dish: 0, line: 1 }]
+  expect collection.places_of(word("con").term()) == [Place { dish: 0, line: 1 }]
 }
 
 // Enough to make blank lines, sentences, lines of links and twins.

@@ -1,5 +1,6 @@
 // The word by which the typing hint shows Telex and VNI.
 import ./cards { Card }
+import ./hiding { can_show_in_hint }
 import ./reading { read_syllable }
 import ./syllable { Syllable, Term, has_same_letters }
 
@@ -24,5 +25,5 @@ pub fn example_for(card: Card, due: [Term]) -> Example? {
   }
 
   example = school()
-  if card.is_spoiled_by(example.word, due) { none } else { example }
+  if can_show_in_hint(example.word, card, due) { example } else { none }
 }

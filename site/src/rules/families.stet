@@ -1,43 +1,46 @@
 // Finds where each word is, and which ones look alike when they're bare.
 import ./dishes { Dish, Place, has_place }
 import ./lines { Line }
+import ./syllable { Term }
 
-// A word, and the lines that it can be asked in.
+// One of a family's words, and the lines that it can be asked in.
 pub data Entry { key spelling: Text, places: List<Place> }
 
-// The words that have the same bare letters.
+// The words that have the same bare letters. If there are several, they're lookalikes.
 pub type Family { pub readonly key bare: Text, pub readonly entries: List<Entry> }
   claim every i, one in @entries {
     every j, other in @entries { i == j or one.spelling != other.spelling }
   }
   claim every entry in @entries { not entry.places.is_empty() }
 
-pub spec fn is_listed(families: Map<Text, Family>, bare: Str, spelling: Str, place: Place) -> Bool {
-  families.get(bare) is some(family) and family.lists(spelling, place)
+pub fn Family.terms(self) -> List<Term> {
+  @entries.map(entry => Term { bare: @bare, spelling: entry.spelling })
+}
+
+pub spec fn is_listed(families: Map<Text, Family>, term: Term, place: Place) -> Bool {
+  families.get(term.bare) is some(family) and family.lists(term.spelling, place)
 }
 
 pub spec fn Family.lists(self, spelling: Str, place: Place) -> Bool {
   any entry in @entries { entry.spelling == spelling and entry.places.has(place) }
 }
 
-pub spec fn is_at(dishes: [Dish], place: Place, bare: Str, spelling: Str) -> Bool {
-  has_place(dishes, place) and dishes[place.dish].lines[place.line].has_word(bare, spelling)
+pub spec fn is_at(dishes: [Dish], place: Place, term: Term) -> Bool {
+  has_place(dishes, place) and dishes[place.dish].lines[place.line].has_word(term)
 }
 
-// Every word of the lines at these places, by its bare letters.
-pub fn find_families(dishes: [Dish], places: [Place]) -> Map<Text, Family> {
+// Every word of the lines at these places, by its bare letters, whether or not it has a lookalike.
+pub fn index_words(dishes: [Dish], places: [Place]) -> Map<Text, Family> {
   require every place in places { has_place(dishes, place) }
   claim every bare, family in result { family.bare == bare }
-  claim every bare: Text, spelling: Text, place: Place {
-    is_listed(result, bare, spelling, place)
-      == (places.has(place) and is_at(dishes, place, bare, spelling))
+  claim every term: Term, place: Place {
+    is_listed(result, term, place) == (places.has(place) and is_at(dishes, place, term))
   }
 
   var families = Map<Text, Family>()
   for at, place in places {
-    invariant every bare: Text, spelling: Text, it: Place {
-      is_listed(families, bare, spelling, it)
-        == (places[..at].has(it) and is_at(dishes, it, bare, spelling))
+    invariant every term: Term, it: Place {
+      is_listed(families, term, it) == (places[..at].has(it) and is_at(dishes, it, term))
     }
 
     list_words(edit families, dishes[place.dish].lines[place.line], place)
@@ -49,21 +52,21 @@ pub fn find_families(dishes: [Dish], places: [Place]) -> Map<Text, Family> {
 fn list_words(edit families: Map<Text, Family>, line: Line, place: Place) {
   proved require every bare, family in families { family.bare == bare }
   claim every bare, family in families { family.bare == bare }
-  claim every bare: Text, spelling: Text, it: Place {
-    is_listed(families, bare, spelling, it)
-      == (is_listed(old families, bare, spelling, it)
-        or (it == place and line.has_word(bare, spelling)))
+  claim every term: Term, it: Place {
+    is_listed(families, term, it)
+      == (is_listed(old families, term, it) or (it == place and line.has_word(term)))
   }
 
   for at, word in line.words {
-    invariant every bare: Text, spelling: Text, it: Place {
-      is_listed(families, bare, spelling, it)
-        == (is_listed(old families, bare, spelling, it)
-          or (it == place and any seen in line.words[..at] { seen.is_spelled(bare, spelling) }))
+    invariant every term: Term, it: Place {
+      is_listed(families, term, it)
+        == (is_listed(old families, term, it)
+          or (it == place and any seen in line.words[..at] { seen.term() == term }))
     }
 
-    (bare, spelling) = word.heading() else continue
-    families.get_or_insert(bare, Family { bare, entries: [] }).add(spelling, place)
+    found = word.term() else continue
+    edit family = families.get_or_insert(found.bare, Family { bare: found.bare, entries: [] })
+    family.add(found.spelling, place)
   }
 }
 
@@ -84,11 +87,12 @@ pub fn drop_lone_words(edit families: Map<Text, Family>) {
     family.entries.size >= 2 and (old families).get(bare) == family
   }
 
-  claim every bare: Text, one: Text, other: Text, here: Place, there: Place {
-    if one != other
-        and is_listed(old families, bare, one, here)
-        and is_listed(old families, bare, other, there) {
-      is_listed(families, bare, one, here)
+  claim every one: Term, other: Term, here: Place, there: Place {
+    if one.bare == other.bare
+        and one.spelling != other.spelling
+        and is_listed(old families, one, here)
+        and is_listed(old families, other, there) {
+      is_listed(families, one, here)
     }
   }
 

@@ -2,7 +2,7 @@
 import unicode
 import ./letters { draws_nothing, looks_blank }
 import ./reading { as_visible, decomposed, less_marks }
-import ./syllable { text_of }
+import ./syllable { Term, text_of }
 import ./words {
   Word, joined, split_runs, split_words, starts_with_letter, texts_of, texts_outside_links,
   unread_words,
@@ -77,8 +77,8 @@ pub fn Line.links(self) -> List<Text> {
   split_runs(@text).filter(run => run.is_link).map(run => run.text)
 }
 
-pub spec fn Line.has_word(self, bare: Str, spelling: Str) -> Bool {
-  any word in @words { word.is_spelled(bare, spelling) }
+pub spec fn Line.has_word(self, term: Term) -> Bool {
+  any word in @words { word.term() == term }
 }
 
 // Only a line's words are asked, listed, counted and compared, and none of them is from a link.

@@ -6,28 +6,38 @@ import ./dishes { Dish, Place }
 import ./families { Family }
 import ./marking { Answer, a_right_answer_is_spelled_the_same }
 import ./passages { Passage }
+import ./syllable { Term }
 
-// Two spellings of the same bare letters. They're in order, so a pair is the same whichever of them
-// she wrote for the other.
+// Two spellings of the same bare letters, as they're saved. They're in order, so a pair is the same
+// whichever of them she wrote for the other.
 pub data Pair { bare: Text, first: Text, second: Text } where first < second
 
-pub fn Pair.of(bare: Str, one: Str, other: Str) -> Pair? {
-  claim (result is none) == (one == other)
-  claim if result is some(pair) { pair.is_of(bare, one, other) }
+pub fn Pair.first_term(self) -> Term { Term { bare: @bare, spelling: @first } }
 
-  if one < other { return Pair { bare, first: one, second: other } }
-  if other < one { Pair { bare, first: other, second: one } } else { none }
+pub fn Pair.second_term(self) -> Term { Term { bare: @bare, spelling: @second } }
+
+// It's none if they're the same word.
+pub fn Pair.of(one: Term, other: Term) -> Pair? {
+  proved require one.bare == other.bare
+  claim (result is none) == (one == other)
+  claim if result is some(pair) { pair.is_of(one, other) }
+
+  if one == other { return none }
+  (first, second) = if one.spelling < other.spelling { (one, other) } else { (other, one) }
+  Pair { bare: first.bare, first: first.spelling, second: second.spelling }
 }
 
-spec fn Pair.is_of(self, bare: Str, one: Str, other: Str) -> Bool {
-  @bare == bare and (@first == one and @second == other or @first == other and @second == one)
+spec fn Pair.is_of(self, one: Term, other: Term) -> Bool {
+  @first_term() == one and @second_term() == other
+    or @first_term() == other and @second_term() == one
 }
 
 pub fn pairs_in(family: Family) -> List<Pair> {
+  terms = family.terms()
   var pairs = List<Pair>()
-  for at, one in family.entries {
-    for other in family.entries[at + 1..] {
-      if Pair.of(family.bare, one.spelling, other.spelling) is some(pair) { pairs.push(pair) }
+  for at, one in terms {
+    for other in terms[at + 1..] {
+      if Pair.of(one, other) is some(pair) { pairs.push(pair) }
     }
   }
 
@@ -36,26 +46,25 @@ pub fn pairs_in(family: Family) -> List<Pair> {
 
 // A slip is a confusion if what she wrote is another word of her collection.
 pub fn confusion(answer: Answer, collection: Collection) -> Pair? {
-  spec bare = answer.original.bare()
-  spec meant = answer.original.spelling()
-  spec written = answer.given.spelling()
+  spec meant = answer.original.term()
+  spec written = answer.given.term()
 
   // It's noticed wherever the two words are, so long as their lines can be asked.
   claim every here: Place, there: Place {
     if meant != written
-        and is_asked_in(collection.dishes, here, bare, meant)
-        and is_asked_in(collection.dishes, there, bare, written) {
+        and is_asked_in(collection.dishes, here, meant)
+        and is_asked_in(collection.dishes, there, written) {
       result is not none
     }
   }
 
-  claim if result is some(pair) { pair.is_of(bare, meant, written) and pair.is_in(collection) }
+  claim if result is some(pair) { pair.is_of(meant, written) and pair.is_in(collection) }
 
   // She's never told that she mixed up a word that she got right.
   claim if answer.is_right() { result is none }
 
   proof a_right_answer_is_spelled_the_same(answer)
-  pair = try Pair.of(answer.original.bare(), answer.original.spelling(), answer.given.spelling())
+  pair = try Pair.of(answer.original.term(), answer.given.term())
   if pair.is_in(collection) { pair } else { none }
 }
 
@@ -83,13 +92,12 @@ pub fn Pair.is_in(self, collection: Collection) -> Bool {
   claim if result {
     @are_in(
       collection.dishes,
-      collection.places_of(@bare, @first)[0],
-      collection.places_of(@bare, @second)[0],
+      collection.places_of(@first_term())[0],
+      collection.places_of(@second_term())[0],
     )
   }
 
-  not collection.places_of(@bare, @first).is_empty()
-    and not collection.places_of(@bare, @second).is_empty()
+  collection.has(@first_term()) and collection.has(@second_term())
 }
 
 // Whether the card asks for both words side by side.
@@ -97,22 +105,22 @@ pub fn Pair.is_on(self, card: Card) -> Bool {
   claim result == @is_asked_on(card)
 
   card.topic == :lookalikes(@bare)
-    and has_word(card, @bare, @first)
-    and has_word(card, @bare, @second)
+    and has_word(card, @first_term())
+    and has_word(card, @second_term())
 }
 
 pub spec fn Pair.is_asked_on(self, card: Card) -> Bool {
   opaque
 
   card.topic == :lookalikes(@bare)
-    and (any passage in card.passages { passage.line.has_word(@bare, @first) })
-    and (any passage in card.passages { passage.line.has_word(@bare, @second) })
+    and (any passage in card.passages { passage.line.has_word(@first_term()) })
+    and (any passage in card.passages { passage.line.has_word(@second_term()) })
 }
 
-fn has_word(card: Card, bare: Text, spelling: Text) -> Bool {
-  claim result == any passage in card.passages { passage.line.has_word(bare, spelling) }
+fn has_word(card: Card, term: Term) -> Bool {
+  claim result == any passage in card.passages { passage.line.has_word(term) }
 
-  card.passages.any(passage => passage.line.words.any(word => word.heading() == (bare, spelling)))
+  card.passages.any(passage => passage.line.words.any(word => word.term() == term))
 }
 
 pub proof fn both_words_have_blanks(pair: Pair, card: Card) {
@@ -122,13 +130,12 @@ pub proof fn both_words_have_blanks(pair: Pair, card: Card) {
 
   claim spellings.has(pair.first) and spellings.has(pair.second)
 
-  if card.passages.find_where(passage => passage.line.has_word(pair.bare, pair.first)) is some(at) {
-    word_is_asked(card, at, pair.bare, pair.first)
+  if card.passages.find_where(passage => passage.line.has_word(pair.first_term())) is some(at) {
+    word_is_asked(card, at, pair.first_term())
   }
 
-  if card.passages.find_where(passage => passage.line.has_word(pair.bare, pair.second))
-      is some(at) {
-    word_is_asked(card, at, pair.bare, pair.second)
+  if card.passages.find_where(passage => passage.line.has_word(pair.second_term())) is some(at) {
+    word_is_asked(card, at, pair.second_term())
   }
 }
 
@@ -148,12 +155,12 @@ pub fn Pair.card(self, collection: Collection, seed: Int) -> Card {
   spec last = passages.size - 1
   prove passages[0].line == collection.line_at(top)
     and passages[last].line == collection.line_at(bottom)
-  prove collection.line_at(here).has_word(@bare, @first)
-    and collection.line_at(there).has_word(@bare, @second)
+  prove collection.line_at(here).has_word(@first_term())
+    and collection.line_at(there).has_word(@second_term())
   spec (first_at, second_at) = if top == here { (0, last) } else { (last, 0) }
-  prove passages[first_at].line.has_word(@bare, @first)
-  prove passages[second_at].line.has_word(@bare, @second)
-  prove any word in passages[first_at].line.words { word.is_spelled(@bare, @first) }
+  prove passages[first_at].line.has_word(@first_term())
+  prove passages[second_at].line.has_word(@second_term())
+  prove any word in passages[first_at].line.words { word.term() == @first_term() }
   card = Card(:lookalikes(@bare), passages)
   prove card.passages[first_at].line == collection.line_at(here)
     and card.passages[second_at].line == collection.line_at(there)
@@ -195,11 +202,12 @@ fn Pair.places(self, collection: Collection, edit rng: random.Rng) -> (Place, Pl
   claim @are_in(collection.dishes, result.0, result.1)
   claim result.0 != result.1 or @has_one_line(collection.dishes)
 
-  var firsts = collection.places_of(@bare, @first), seconds = collection.places_of(@bare, @second)
+  var firsts: List<Place> = copy collection.places_of(@first_term())
+  var seconds: List<Place> = copy collection.places_of(@second_term())
   rng.shuffle(edit firsts)
   rng.shuffle(edit seconds)
-  prove every place in firsts { is_asked_in(collection.dishes, place, @bare, @first) }
-  prove every place in seconds { is_asked_in(collection.dishes, place, @bare, @second) }
+  prove every place in firsts { is_asked_in(collection.dishes, place, @first_term()) }
+  prove every place in seconds { is_asked_in(collection.dishes, place, @second_term()) }
   prove every here: Place, there: Place {
     if @are_in(collection.dishes, here, there) { firsts.has(here) and seconds.has(there) }
   }
@@ -234,5 +242,5 @@ fn one_of_each(firsts: [Place], seconds: [Place]) -> (Place, Place) {
 
 // Whether the first word can be asked `here`, and the second `there`.
 spec fn Pair.are_in(self, dishes: [Dish], here: Place, there: Place) -> Bool {
-  is_asked_in(dishes, here, @bare, @first) and is_asked_in(dishes, there, @bare, @second)
+  is_asked_in(dishes, here, @first_term()) and is_asked_in(dishes, there, @second_term())
 }

@@ -1,13 +1,15 @@
-import ./helpers { answer, collection_of }
+import ./helpers { answer, collection_of, word }
 import ./recipes { samples }
 
-fn pair(bare: Str, one: Str, other: Str) -> Pair { Pair.of(bare, one, other) else panic("no pair") }
+fn pair(one: Str, other: Str) -> Pair {
+  Pair.of(word(one).term(), word(other).term()) else panic("no pair")
+}
 
 test "only another word of the collection makes a slip a confusion" {
   collection = collection_of(["Hòa nước dừa với lá dứa\nThêm hoa hồi và muối"])
-  expect confusion(answer("dừa", "Dứa"), collection) == some(pair("dua", "dừa", "dứa"))
-  expect confusion(answer("dứa", "dừa"), collection) == some(pair("dua", "dừa", "dứa"))
-  expect confusion(answer("hoa", "hoà"), collection) == some(pair("hoa", "hoa", "hòa"))
+  expect confusion(answer("dừa", "Dứa"), collection) == some(pair("dừa", "dứa"))
+  expect confusion(answer("dứa", "dừa"), collection) == some(pair("dừa", "dứa"))
+  expect confusion(answer("hoa", "hoà"), collection) == some(pair("hoa", "hòa"))
   expect confusion(answer("dừa", "dưa"), collection) is none
   expect confusion(answer("dừa", "dừa"), collection) is none
   expect confusion(answer("dừa", "dưà"), collection) is none
@@ -25,7 +27,7 @@ test "every pair in the samples is dealt with both of its words" {
 }
 
 fn sentences(text: Str, seed: Int) -> List<Text> {
-  card = pair("bo", "bò", "bỏ").card(collection_of([text]), seed)
+  card = pair("bò", "bỏ").card(collection_of([text]), seed)
   card.passages.map(passage => passage.line.text)
 }
 

@@ -233,21 +233,19 @@ pub fn Review.learned_count(self, collection: Collection) -> Size {
 pub fn Review.card(self, term: Term, collection: Collection) -> Card? {
   claim (result is none) == not collection.has(term)
   claim if result is some(card) {
-    card.topic == :review(term)
-      and card.passages.size == 1
-      and card.passages[0].line.has_word(term.bare, term.spelling)
+    card.topic == :review(term) and card.passages.size == 1 and card.passages[0].line.has_word(term)
   }
 
   // It's only the line that she last had if no other wording has the word.
   claim if result is some(card) and card.passages[0].line.spelling == @last_line(term) {
     every place: Place {
-      if is_asked_in(collection.dishes, place, term.bare, term.spelling) {
+      if is_asked_in(collection.dishes, place, term) {
         collection.line_at(place).spelling == @last_line(term)
       }
     }
   }
 
-  places = collection.lines_with(term)
+  places = collection.places_of(term)
   if places.is_empty() { return none }
   spellings = places.map(place => collection.line_at(place).spelling)
   prove every place in places { spellings.has(collection.line_at(place).spelling) }
@@ -255,10 +253,10 @@ pub fn Review.card(self, term: Term, collection: Collection) -> Card? {
 }
 
 fn card_at(place: Place, term: Term, collection: Collection) -> Card {
-  proved require is_asked_in(collection.dishes, place, term.bare, term.spelling)
+  proved require is_asked_in(collection.dishes, place, term)
   claim result.topic == :review(term) and result.passages.size == 1
   claim result.passages[0].line == collection.line_at(place)
-  claim result.passages[0].line.has_word(term.bare, term.spelling)
+  claim result.passages[0].line.has_word(term)
 
   Card(:review(term), [collection.passage(place)])
 }

@@ -1,4 +1,4 @@
-import ./helpers { answered, collection_of, march }
+import ./helpers { answered, collection_of, march, word }
 import ./recipes { samples }
 
 // The first word of each line that's waiting.
@@ -171,7 +171,7 @@ test "a round about one family begins with the pair that's due" {
   collection = Collection.of(samples())
   for slip in [("dừa", "dứa"), ("dừa", "đũa"), ("dừa", "dưa")] {
     var progress = Progress {}
-    coconut = collection.passage(collection.places_of("dua", "dừa")[0])
+    coconut = collection.passage(collection.places_of(word("dừa").term())[0])
     progress.record(answered(Card(:line, [coconut]), slips: [slip]), collection, march(1))
     first = Round(:family("dua"), collection, progress, march(1)).waiting[0]
     asked = first.answers().map(answer => answer.original.spelling())

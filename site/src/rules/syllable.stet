@@ -49,7 +49,7 @@ pub fn Syllable.spelling(self) -> Text {
   Syllable { letters }.with_tone(@tone).written()
 }
 
-// A word of her vocabulary, wherever it's written.
+// A word of her vocabulary, wherever it's written. Lookalikes have the same `bare` letters.
 pub data Term { bare: Text, spelling: Text }
 
 pub fn Syllable.term(self) -> Term { Term { bare: @bare(), spelling: @spelling() } }

@@ -3,7 +3,7 @@ import unicode
 import ./letters { Letter, is_letter, is_unseen }
 import ./links { is_link }
 import ./reading { decomposed, read_syllable }
-import ./syllable { Syllable, has_same_letters, nucleus }
+import ./syllable { Syllable, Term, has_same_letters, nucleus }
 
 // `before` and `after` are the digits, punctuation, links and spaces that go with the word. A word
 // that has no `syllable`, such as "ml" or "sauce", is always shown as it was pasted.
@@ -37,15 +37,8 @@ pub fn Word.number(self) -> Str { span(@after, c => c.is_digit()).0 }
 // Whether only digits come between this word and any next one, as they do after the x of 2x3cm.
 pub fn Word.runs_on(self) -> Bool { not @after.is_empty() and @number() == @after }
 
-// What a syllable is filed under: its bare letters, and then its spelling.
-pub fn Word.heading(self) -> (Text, Text)? {
-  syllable = try @syllable
-  (syllable.bare(), syllable.spelling())
-}
-
-pub spec fn Word.is_spelled(self, bare: Str, spelling: Str) -> Bool {
-  @heading() is some((its_bare, its_spelling)) and its_bare == bare and its_spelling == spelling
-}
+// It's none for a word that's no syllable, and so isn't in her vocabulary.
+pub fn Word.term(self) -> Term? { @syllable?.term() }
 
 // Whatever reads as a syllable with marks is one, and a word is never taken for another syllable.
 pub spec fn Word.is_read_from_its_text(self) -> Bool {

@@ -1,5 +1,6 @@
 // The first screen: what the page is for, and her recipes.
 import icons { Icon }
+import ../rules/hiding { unrestored_text }
 import ../rules/rounds { suggested_dish }
 import ../rules/scores { dish_score }
 import ../state/library
@@ -98,7 +99,7 @@ view DishCard(at: Size) {
       for number, line in lines[..min(lines_on_card, lines.size)] key number {
         is_restored = notebook.progress.standing(line) == :restored
         <p class.restored={is_restored}>
-          <InkedLine line={line} hiding={if is_restored { none } else { :line }}/>
+          if is_restored { <InkedLine line={line}/> } else { {unrestored_text(line)} }
         </p>
       }
     </div>

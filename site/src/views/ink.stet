@@ -1,5 +1,4 @@
 // Draws Vietnamese with its marked letters in another color, so that the eye goes to them.
-import ../rules/cards { Topic }
 import ../rules/lines { Line }
 import ../rules/syllable { Syllable }
 import ../rules/words { Word }
@@ -15,12 +14,10 @@ pub view Inked(syllable: Syllable) {
   }
 }
 
-// The syllables that `hiding` asks for are drawn bare.
-pub view InkedWords(words: [Word], hiding: Topic? = none) {
+pub view InkedWords(words: [Word]) {
   for at, word in words key at {
     {word.before}
     match word.syllable {
-      some(syllable) if hiding?.asks_for(syllable) else false => "{syllable.stripped().written()}"
       some(syllable) => <Inked syllable={syllable}/>
       none => "{word.text}"
     }
@@ -28,8 +25,8 @@ pub view InkedWords(words: [Word], hiding: Topic? = none) {
   }
 }
 
-pub view InkedLine(line: Line, hiding: Topic? = none) {
-  <InkedWords words={line.words} hiding={hiding}/>
+pub view InkedLine(line: Line) {
+  <InkedWords words={line.words}/>
 }
 
 pub view InkedText(text: Str) { <InkedLine line={Line.of(text)}/> }

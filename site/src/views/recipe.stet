@@ -4,6 +4,7 @@ import router
 import widgets/toasts
 import ../rules/collection { Collection }
 import ../rules/dishes { Place }
+import ../rules/hiding { unrestored_text }
 import ../rules/lines { Line }
 import ../rules/scores { dish_score }
 import ../state/library
@@ -91,7 +92,7 @@ view LineRow(line: Line, number: Int, reason: Text?, is_left_out: Bool, on.choos
   <li>
     <div class="line" class.is-bare={is_bare}>
       <span lang="vi">
-        <InkedLine line={line} hiding={if is_bare { :line } else { none }}/>
+        if is_bare { {unrestored_text(line)} } else { <InkedLine line={line}/> }
       </span>
       if reason is some(why) {
         <small>{why}</small>

@@ -1,7 +1,7 @@
 // The end of a round.
 import icons { Icon }
 import ../rules/cards { Card }
-import ../rules/words { Word }
+import ../rules/hiding { shown_line }
 import ../state/notebook
 import ./ink { InkedWords }
 import ./skills { SkillScores }
@@ -32,7 +32,8 @@ pub view Summary(done: [Card], exit: Href, again: Str?, on.again) {
             </span>
             <div>
               for at, passage in card.passages key at {
-                <p><InkedWords words={shown(card, passage.line.words)}/></p>
+                words = shown_line(card, passage.line, :summary, notebook.due_words)
+                <p><InkedWords words={words}/></p>
               }
             </div>
           </li>
@@ -48,9 +49,4 @@ pub view Summary(done: [Card], exit: Href, again: Str?, on.again) {
       </button>
     }
   </footer>
-}
-
-// A review can end with words still due, and its lines mustn't give those away.
-fn shown(card: Card, words: [Word]) -> List<Word> {
-  if card.topic is :review(_) { card.shown(words, true, notebook.due_words) } else { words }
 }

@@ -15,7 +15,7 @@ pub view Verdict(card: Card, on.next) {
     <h2>{headline(card)}</h2>
     <SkillScores answers={card.answers()}/>
   </div>
-  <Sheet card={card} is_checked>
+  <Sheet card={card} stage={:checked}>
     view blank(at) { <Marked answer={card.blanks[at].answer}/> }
   </Sheet>
   <Corrections answers={card.answers()}/>
