@@ -79,7 +79,7 @@ pub proof fn a_left_out_line_is_not_asked(recipes: [Recipe], place: Place) {
   spec dishes = recipes.map(dish_of)
 
   claim if can_ask(dishes, place) {
-    not recipes[place.dish].left_out.has(dishes[place.dish].lines[place.line].visible_text())
+    not recipes[place.dish].left_out.has(dishes[place.dish].lines[place.line].canonical_text())
   }
 }
 

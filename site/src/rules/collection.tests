@@ -113,7 +113,7 @@ fn rows_of(texts: [Str]) -> List<List<(Text, Reason?)>> {
   collection = collection_of(texts)
   List.filled_by(texts.size, dish => List.filled_by(collection.dishes[dish].lines.size, line => {
     place = Place { dish, line }
-    (collection.line_at(place).visible_text(), collection.reason(place))
+    (collection.line_at(place).canonical_text(), collection.reason(place))
   }))
 }
 

@@ -5,13 +5,13 @@ import ./lines { Line }
 pub data Dish { id: Text, title: Line, lines: List<Line>, left_out: List<Text> }
 
 pub fn Dish.leaves_out(self, line: Line) -> Bool {
-  claim result == @left_out.has(line.visible_text())
+  claim result == @left_out.has(line.canonical_text())
 
-  not @left_out.is_empty() and @left_out.has(line.visible_text())
+  not @left_out.is_empty() and @left_out.has(line.canonical_text())
 }
 
 pub fn Dish.less_left_out(self, lines: [Line]) -> List<Line> {
-  claim result == lines.filter(line => not @left_out.has(line.visible_text()))
+  claim result == lines.filter(line => not @left_out.has(line.canonical_text()))
 
   lines.filter(line => not @leaves_out(line))
 }

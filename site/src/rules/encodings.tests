@@ -38,7 +38,7 @@ test "a line is the same line, with the same answer, however its letters are enc
   card = first_card(collection_of([encoded(text, pasted)]))
   expect card.answers() == plain.answers()
   (one, other) = (plain.passages[0].line, card.passages[0].line)
-  expect (other.bare, other.spelling, other.visible_text()) == (one.bare, one.spelling, text)
+  expect (other.bare, other.spelling, other.canonical_text()) == (one.bare, one.spelling, text)
 
   filled = fill(card, encoded(text, typed))
   expect filled.stray is none and filled.card.is_right()

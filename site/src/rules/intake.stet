@@ -1,7 +1,7 @@
 // Says whether a pasted text can be practiced.
 import ./collection { places_to_ask }
 import ./dishes { Dish, Place }
-import ./letters { looks_blank }
+import ./invisible { looks_blank }
 import ./reasons { has_words_for, min_words_shown, reason_for, words_in_reach }
 import ./recipes { Recipe, dish_of }
 

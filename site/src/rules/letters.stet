@@ -1,6 +1,7 @@
 // The marks of written Vietnamese. A letter may have a sign, which makes it another letter of the
 // alphabet, as in â or đ. A syllable has a tone as well, which is written on one of its vowels.
 import unicode
+import ./invisible { is_zero_width_or_filler }
 
 // `accent` is the combining character that writes the tone.
 pub table Tone | label: Str | title: Str | accent: Str {
@@ -62,20 +63,8 @@ pub fn Letter.written(self, tone: Tone = :level) -> Text {
 // Unicode calls º and ℹ letters, but in a recipe they're a degree sign and an emoji. A filler that
 // can't be seen isn't one either.
 pub fn is_letter(c: Char) -> Bool {
-  unicode.is_letter(c) and c is not ('º' | 'ℹ') and not unicode.is_default_ignorable(c)
+  unicode.is_letter(c) and c is not ('º' | 'ℹ') and not is_zero_width_or_filler(c)
 }
-
-// Soft hyphens and zero-width characters come along with text that's copied from the web.
-pub fn is_unseen(c: Char) -> Bool { unicode.is_default_ignorable(c) and not unicode.is_letter(c) }
-
-// Fillers and the empty Braille cell take up room, but have no ink either.
-pub fn draws_nothing(c: Char) -> Bool {
-  c.is_space()
-    or unicode.is_default_ignorable(c)
-    or c is '\u{0}'..='\u{1f}' | '\u{7f}'..='\u{9f}' | '\u{2800}'
-}
-
-pub fn looks_blank(text: Str) -> Bool { unicode.trim_where(text, draws_nothing).is_empty() }
 
 expect Letter { base: 'o', sign: :horn }.written(tone: :heavy) == "ợ"
 expect Letter { base: 'd', sign: :bar, is_capital: true }.written() == "Đ"

@@ -1,7 +1,7 @@
 // Cuts a recipe into lines that are short enough to restore in one go.
 import unicode
-import ./letters { draws_nothing, looks_blank }
-import ./reading { as_visible, decomposed, less_marks }
+import ./invisible { has_no_ink, looks_blank }
+import ./reading { canonical, decomposed, less_marks }
 import ./syllable { Term, text_of }
 import ./words {
   Word, joined, split_runs, split_words, starts_with_letter, texts_of, texts_outside_links,
@@ -67,7 +67,7 @@ fn spelled_words(words: [Word]) -> Text {
 }
 
 // What a line that's left out is known by. Its capitals, digits and punctuation all count.
-pub fn Line.visible_text(self) -> Text { unicode.trim(as_visible(@text)) }
+pub fn Line.canonical_text(self) -> Text { unicode.trim(canonical(@text)) }
 
 pub fn Line.has_marks(self) -> Bool { @words.any(word => word.syllable?.has_marks() else false) }
 
@@ -153,7 +153,7 @@ const pauses = ascii_set(",:")
 // link follows the word, its last character counts too.
 fn ends_with(word: Word, punctuation: AsciiSet) -> Bool {
   (touching, spaced) = unicode.split_prefix_where(word.after, c => not c.is_space())
-  link = unicode.trim_where(spaced, draws_nothing)
+  link = unicode.trim_where(spaced, has_no_ink)
   if link.bytes.last() is some(last) and punctuation.has(last) { return true }
   not spaced.is_empty() and touching.bytes.find_in(punctuation) is not none
 }

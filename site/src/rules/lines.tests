@@ -102,8 +102,8 @@ test "sixteen words stay in one line, with any number of links" {
 test "a line's own text is cut into just that line" (scraps: List<Scrap>, extra: Text) {
   text = (scraps.map(scrap => scrap.text).join("") + extra).repeat(5)
   for line in split_lines(unicode.nfc(text)) {
-    seen = line.visible_text()
-    expect split_lines(seen).map(it => it.visible_text()) == [seen]
+    seen = line.canonical_text()
+    expect split_lines(seen).map(it => it.canonical_text()) == [seen]
   }
 }
 

@@ -1,14 +1,15 @@
 // Says what a link is. Text can't always settle that, so there's one fixed rule.
 import unicode
-import ./letters { is_letter, is_unseen }
-import ./reading { as_visible }
+import ./invisible { without_zero_width }
+import ./letters { is_letter }
+import ./reading { canonical }
 
 const domains = [".com", ".net", ".org", ".vn"]
 
 // `run` is all that's between one white space and the next.
 pub fn is_link(run: Str) -> Bool {
   if not run.has('.') and not run.has(':') { return false }
-  seen = run.char_list().filter(c => not is_unseen(c)).map(c => "{c}").join("")
+  seen = without_zero_width(run)
   seen.contains("://") or seen.contains("www.") or domains.any(domain => has_domain(seen, domain))
 }
 
@@ -22,5 +23,5 @@ fn has_domain(run: Str, domain: Str) -> Bool {
 // What a typed link is known by. Capitals and punctuation are never marked, in a link or out of
 // one.
 pub fn link_key(link: Str) -> List<Char> {
-  unicode.lower(as_visible(link)).char_list().filter(c => is_letter(c) or c.is_digit())
+  unicode.lower(canonical(link)).char_list().filter(c => is_letter(c) or c.is_digit())
 }

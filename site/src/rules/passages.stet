@@ -43,9 +43,9 @@ pub fn passage_at(dishes: [Dish], place: Place) -> Passage? {
 
   // A line that's left out is neither asked nor shown.
   claim if result is some(passage) {
-    not left_out.has(passage.line.visible_text())
-      and (every line in passage.before { not left_out.has(line.visible_text()) })
-      and (every line in passage.after { not left_out.has(line.visible_text()) })
+    not left_out.has(passage.line.canonical_text())
+      and (every line in passage.before { not left_out.has(line.canonical_text()) })
+      and (every line in passage.after { not left_out.has(line.canonical_text()) })
   }
 
   // Wherever else the collection has this passage's bare letters, the answer is the same. A line

@@ -2,7 +2,8 @@
 // encoded.
 import unicode
 import ./encodings { are_equivalent, equivalent_texts_decompose_alike }
-import ./letters { Letter, Sign, Tone, can_take, is_unseen }
+import ./invisible { is_zero_width_or_filler, without_zero_width }
+import ./letters { Letter, Sign, Tone, can_take }
 import ./syllable { Syllable }
 
 part proofs/reading
@@ -46,7 +47,8 @@ fn read_chars(chars: [Char]) -> Syllable? {
   if has_one_run_of_vowels(syllable.letters) { syllable } else { none }
 }
 
-// The word with each accent as a character of its own, and without any that are invisible.
+// The word with each accent as a character of its own, in a plain typeface, and without zero-width
+// characters or fillers.
 pub fn decomposed(word: Str) -> List<Char> {
   spec visible = unicode.nfd(word).char_list().filter(c => not unicode.is_default_ignorable(c))
   claim result.size == visible.size
@@ -58,14 +60,12 @@ pub fn decomposed(word: Str) -> List<Char> {
 
   claim every at, c in result { c != 'ı' or not is_under_tone(result, at) }
 
-  dotted(
-    unicode.nfd(word).char_list().filter(c => not unicode.is_default_ignorable(c)).map(unstyled)
-  )
+  dotted(unicode.nfd(word).char_list().filter(c => not is_zero_width_or_filler(c)).map(unstyled))
 }
 
-// The text in one encoding, without its invisible characters.
-pub fn as_visible(text: Str) -> Text {
-  composed = unicode.nfc(unicode.split_where(text, is_unseen).join(""))
+// The text in one encoding, without its zero-width characters. Whatever takes up room stays.
+pub fn canonical(text: Str) -> Text {
+  composed = unicode.nfc(without_zero_width(text))
   if not composed.contains("ı") { return composed }
   unicode.nfc(dotted(composed.char_list()).map(c => "{c}").join(""))
 }

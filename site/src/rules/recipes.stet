@@ -6,7 +6,7 @@ import ./encodings { are_equivalent, equivalent_texts_compose_alike }
 import ./lines { Line, split_lines }
 import ./sentences { lines_keeping }
 
-// `left_out` has the visible text of each line that she doesn't want to be drilled on.
+// `left_out` has the canonical text of each line that she doesn't want to be drilled on.
 pub data Recipe { key id: Text, title: Text, text: Text, left_out: List<Text> = [] }
 pub Recipe is Json
 
@@ -14,7 +14,7 @@ pub Recipe is Json
 // So it's read afresh, as its line is.
 pub fn Recipe.brought_up_to_date(self) -> Recipe {
   lines = @left_out.flat_map(text => split_lines(text))
-  Recipe { ..self, left_out: lines.map(line => line.visible_text()) }
+  Recipe { ..self, left_out: lines.map(line => line.canonical_text()) }
 }
 
 // Many fonts draw combining accents badly, so the text is composed, which changes no letter.
@@ -44,7 +44,7 @@ fn Recipe.is_same_version(self, other: Recipe) -> Bool {
   @id == other.id and @title == other.title and @text == other.text
 }
 
-// Leaves out the lines of one recipe that have this visible text, or brings them back.
+// Leaves out the lines of one recipe that have this canonical text, or brings them back.
 pub fn set_left_out_in(edit all: List<Recipe>, id: Str, line: Text, is_left_out: Bool) {
   // No recipe's name or text changes, and the other recipes don't change at all.
   claim all.size == old all.size and every at, was in old all {
@@ -116,10 +116,10 @@ spec fn Recipe.keeps_out(self, text: Text, edited: Recipe) -> Bool {
         and lines_keeping(@text, @left_out, edited.text).has(text)))
 }
 
-fn Recipe.line_texts(self) -> List<Text> { dish_of(self).lines.map(line => line.visible_text()) }
+fn Recipe.line_texts(self) -> List<Text> { dish_of(self).lines.map(line => line.canonical_text()) }
 
 spec fn Recipe.has_line(self, text: Text) -> Bool {
-  any line in dish_of(self).lines { line.visible_text() == text }
+  any line in dish_of(self).lines { line.canonical_text() == text }
 }
 
 // Undoes a deletion. If the recipe is back already, as a sample can be, that one gets her choices.

@@ -28,7 +28,9 @@ fn without_fish(text: Str) -> Recipe {
   recipe = Recipe { id: "1", title: "1", text }
   Recipe {
     ..recipe,
-    left_out: dish_of(recipe).lines.map(line => line.visible_text()).filter(line => has_fish(line)),
+    left_out: dish_of(recipe).lines
+      .map(line => line.canonical_text())
+      .filter(line => has_fish(line)),
   }
 }
 

@@ -3,7 +3,7 @@
 import unicode
 import ./letters { is_letter }
 import ./lines { sentence_ends, split_paragraphs }
-import ./reading { as_visible }
+import ./reading { canonical }
 import ./words { split_runs, unread_words }
 
 // A shorter sentence, such as "Bước 1.", says too little about the line that it's in.
@@ -12,7 +12,7 @@ const min_sentence_words = 3
 // One that `is_open` ended its paragraph with no stop, so words that are added can lengthen it.
 data Sentence { text: Text, is_open: Bool }
 
-// The visible text of each line of `new_text` that has any of a sentence which was left out.
+// The canonical text of each line of `new_text` that has any of a sentence which was left out.
 pub fn lines_keeping(old_text: Str, left_out: [Text], new_text: Str) -> List<Text> {
   sentences = paragraphs_of(old_text).flat_map(lines => left_out_sentences(lines, left_out))
   var keeping = List<Text>()
@@ -31,7 +31,7 @@ pub fn lines_keeping(old_text: Str, left_out: [Text], new_text: Str) -> List<Tex
 }
 
 fn paragraphs_of(text: Str) -> List<List<Text>> {
-  split_paragraphs(unicode.nfc(text)).map(lines => lines.map(line => as_visible(line)))
+  split_paragraphs(unicode.nfc(text)).map(lines => lines.map(line => canonical(line)))
 }
 
 // If only part of a long sentence is left out, that part counts as one.

@@ -169,7 +169,7 @@ spec fn have_letters_of(answers: [Syllable], asked: [Syllable]) -> Bool {
 
 fn starts_with_word(typed: [Word], shown: Word) -> Bool {
   can_end_at(typed, 0, shown)
-    and unicode.name_key(typed[0].as_seen()) == unicode.name_key(shown.as_seen())
+    and unicode.name_key(typed[0].plain_text()) == unicode.name_key(shown.plain_text())
 }
 
 // Digits between two letters are keys of VNI, unless the recipe has digits there too.

@@ -1,6 +1,7 @@
 // Splits text into words, and finds those that are Vietnamese syllables.
 import unicode
-import ./letters { Letter, is_letter, is_unseen }
+import ./invisible { is_zero_width }
+import ./letters { Letter, is_letter }
 import ./links { is_link }
 import ./reading { decomposed, read_syllable }
 import ./syllable { Syllable, Term, has_same_letters, nucleus }
@@ -15,12 +16,12 @@ pub fn Word.whole(self) -> Text {
   "{@before}{@text}{@after}"
 }
 
-// Its text as she'd type it, without invisible characters or other typefaces.
-pub fn Word.as_seen(self) -> Text { unicode.nfc(decomposed(@text).map(c => "{c}").join("")) }
+// Its text as she'd type it, without zero-width characters or other typefaces.
+pub fn Word.plain_text(self) -> Text { unicode.nfc(decomposed(@text).map(c => "{c}").join("")) }
 
-pub fn Word.bare(self) -> Text { @syllable?.bare() else unicode.lower(@as_seen()) }
+pub fn Word.bare(self) -> Text { @syllable?.bare() else unicode.lower(@plain_text()) }
 
-pub fn Word.spelling(self) -> Text { @syllable?.spelling() else unicode.lower(@as_seen()) }
+pub fn Word.spelling(self) -> Text { @syllable?.spelling() else unicode.lower(@plain_text()) }
 
 // So the search for a twin can't pass over a line that she'd be shown with the same words.
 pub proof fn words_drawn_alike_are_compared_alike(a: Word, b: Word) {
@@ -221,7 +222,7 @@ fn span(text: Str, is_kept: fn(Char) -> Bool) -> (Str, Str) {
 }
 
 fn is_in_word(c: Char) -> Bool {
-  is_letter(c) or unicode.mark_category(c) is not none or is_unseen(c)
+  is_letter(c) or unicode.mark_category(c) is not none or is_zero_width(c)
 }
 
 // The three parts of a syllable, as they look when bare.

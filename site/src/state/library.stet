@@ -34,7 +34,7 @@ pub fn save(opened: Recipe, edited: Recipe) -> Text {
 }
 
 pub fn set_left_out(id: Str, line: Line, is_left_out: Bool) {
-  text = line.visible_text()
+  text = line.canonical_text()
   change(all => set_left_out_in(edit all, id, text, is_left_out))
 }
 

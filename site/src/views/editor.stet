@@ -4,7 +4,7 @@ import router
 import unicode
 import widgets/toasts
 import ../rules/intake { intake_of }
-import ../rules/letters { looks_blank }
+import ../rules/invisible { looks_blank }
 import ../rules/recipes { Recipe, left_out_once_saved }
 import ../state/library
 import ./layout { Layout, Missing }
