@@ -46,20 +46,20 @@ pub fn letters_of(skill: Skill) -> List<Letter> {
   bare.flat_map(letter => letter.signs().map(sign => Letter { base: letter.base, sign }))
 }
 
-// `last` is the latest answer that was wrong.
-pub data MissedWord { spelling: Text, last: Answer, missed: Size, asked: Size }
+// A word that she got wrong at least once. `last` is the latest such answer.
+pub data WordToWatch { spelling: Text, last: Answer, missed: Size, asked: Size }
 
-pub fn missed_words(answers: [Answer]) -> List<MissedWord> {
+pub fn words_to_watch(answers: [Answer]) -> List<WordToWatch> {
   var by_spelling = Map<Text, List<Answer>>()
   for answer in answers {
     by_spelling.get_or_insert(answer.original.spelling(), []).push(answer)
   }
 
-  var words = List<MissedWord>()
+  var words = List<WordToWatch>()
   for spelling, asked in by_spelling {
     wrong = asked.filter(answer => not answer.is_right())
     last = wrong.last() else continue
-    words.push(MissedWord { spelling, last, missed: wrong.size, asked: asked.size })
+    words.push(WordToWatch { spelling, last, missed: wrong.size, asked: asked.size })
   }
 
   words

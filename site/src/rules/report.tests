@@ -34,8 +34,8 @@ test "only words that have a lookalike count toward the score for lookalikes" {
   expect lookalike_score(answers(), collection) == Score { right: 1, asked: 4 }
 }
 
-test "a missed word has its counts and her latest slip" {
-  rows = missed_words(answers())
+test "a word to watch has its counts and her latest slip" {
+  rows = words_to_watch(answers())
     .map(it => "{it.spelling} {it.last.given.written()} {it.missed}/{it.asked}")
   expect rows == ["đổ đồ 2/3", "nửa nữa 1/1", "của cuả 1/1", "đỏ đổ 1/1", "ăn Ân 1/1"]
 }

@@ -12,7 +12,7 @@ import ./ink { Inked }
 import ./layout { Layout }
 import ./lost_progress { LostProgress }
 import ./meter { Meter }
-import ./missed_words { MissedWords }
+import ./words_to_watch { WordsToWatch }
 
 action start_over() {
   skip if running
@@ -58,7 +58,7 @@ view ProgressScreen() at "/progress" in Layout {
     </ul>
     <Tones answers={@answers}/>
     <Letters answers={@answers}/>
-    <MissedWords answers={@answers}/>
+    <WordsToWatch answers={@answers}/>
   }
 }
 

@@ -55,7 +55,7 @@ test "each tone and letter has its score and her usual slip" {
   ]
 }
 
-test "the missed words are listed, the most missed first" {
+test "the words to watch are listed, the most missed first" {
   tab = practice()
   expect tab.texts(css("tbody tr")) == [
     "nồi nối Tone 2 2",

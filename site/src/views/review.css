@@ -21,17 +21,3 @@ dd {
   font-weight: 600;
   line-height: 1.2;
 }
-
-.spelled {
-  font-size: 1.3rem;
-}
-
-.paper {
-  --row-background: var(--card);
-}
-
-/* On one line, the last heading would push its numbers off a phone's screen. */
-.paper :global(th),
-.paper :global(th *) {
-  white-space: normal;
-}

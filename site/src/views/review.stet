@@ -6,8 +6,8 @@ import extra/data_table { column }
 import ../rules/review { Day, Waiting }
 import ../state/library
 import ../state/notebook
-import ./ink { InkedText }
 import ./layout { Layout }
+import ./word_table { WordTable }
 
 view ReviewScreen() at "/review" in Layout {
   live due = notebook.due_words.size
@@ -64,18 +64,5 @@ view WaitingWords(words: [Waiting]) {
   ]
   live table = data_table.table(@rows, row => row.word, @columns)
 
-  <section class="stack">
-    <header class="heading"><h2>"Waiting words"</h2></header>
-    <div class="card paper stack">
-      <data_table.Table table={@table} label="Waiting words" cards={false}>
-        view cell(row, field) {
-          match field {
-            "word" => <span class="spelled" lang="vi"><InkedText text={row.word}/></span>
-            else => "{@table.cell_text(row, field)}"
-          }
-        }
-      </data_table.Table>
-      if @table.page_count > 1 { <data_table.Footer table={@table}/> }
-    </div>
-  </section>
+  <WordTable title="Waiting words" table={@table} cards={false}/>
 }
