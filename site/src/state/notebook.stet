@@ -22,12 +22,10 @@ pub live is_lost = @saved.is_unreadable or @is_loss_untold
 
 pub fn note_told() { @was_told = true }
 
-fn before_saving() {
+// Every save of her progress goes through here.
+fn change(apply: fn(edit Progress)) {
   @is_loss_untold = @is_lost and not @was_told
   @was_told = false
-}
-
-fn change(apply: fn(edit Progress)) {
   @saved.change(progress => {
     progress = progress.brought_up_to_date()
     apply(edit progress)
@@ -35,20 +33,17 @@ fn change(apply: fn(edit Progress)) {
 }
 
 pub fn record(card: Card, collection: Collection) {
-  before_saving()
   today = calendar.refresh()
   change(progress => progress.record(card, collection, today))
 }
 
 pub fn skip(card: Card) {
-  before_saving()
   today = calendar.refresh()
   change(progress => progress.skip(card, today))
 }
 
 pub fn start_over() {
-  before_saving()
-  @saved.set(Progress {})
+  change(progress => progress = Progress {})
 }
 
 pub type Method = tapping | typing

@@ -78,6 +78,17 @@ test "starting over asks first, and keeps the recipes" {
     and tab.count(css(".badge")) == 0
 }
 
+test "starting over also replaces progress that was damaged while it asked" {
+  tab = practice()
+  tab.click("Start over")
+  tab.store(:local, "progress", "\{")
+  expect tab.is_visible(notice)
+  tab.click("Erase")
+  expect not tab.is_visible(notice)
+  tab.reload()
+  expect not tab.is_visible(notice) and tab.is_visible("Choose a recipe")
+}
+
 test "answers from two tabs are all counted" {
   first = open_with([soup], "/recipes/r1/practice")
   second = open_tab("/recipes/r1/practice")
