@@ -73,7 +73,6 @@ spec fn is_from(passages: [Passage], blank: Blank) -> Bool {
 }
 
 pub fn Card.new(topic: Topic, passages: [Passage]) -> Card {
-  require passages.any(passage => passage.line.words.any(word => topic.asked_of(word) is not none))
   proved require any passage in passages {
     any word in passage.line.words { topic.asked_of(word) is not none }
   }

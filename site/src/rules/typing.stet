@@ -5,7 +5,6 @@ import ./cards { Card, Topic, words_of }
 import ./encodings { are_equivalent, equivalent_texts_compose_alike }
 import ./keys { Stroke, stroke_of, struck }
 import ./letters { Letter }
-import ./lines { are_words_of }
 import ./links { link_key }
 import ./marking { Answer }
 import ./reading { add_accent, decomposed, letter_of, read_syllable }
