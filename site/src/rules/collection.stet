@@ -1,9 +1,9 @@
 // All that's worked out from the recipes: which lines can be asked, and which words look alike.
+import ./asking { Reason, reach_for, reason_for }
 import ./dishes { Dish, Place, has_place }
 import ./families { Family, drop_lone_words, index_words, is_at, is_listed }
 import ./lines { Line }
-import ./passages { Passage, passage_at, reach_for }
-import ./reasons { Reason, reason_for }
+import ./passages { Passage, passage_at }
 import ./recipes { Recipe, dish_of }
 import ./syllable { Syllable, Term }
 
@@ -125,6 +125,9 @@ pub fn Collection.reason(self, place: Place) -> Reason? {
 // The lines that have the word and can be asked, whether or not it has a lookalike.
 pub fn Collection.places_of(self, term: Term) -> [Place] {
   claim every place: Place { result.has(place) == is_asked_in(@dishes, place, term) }
+
+  // The proof of Pair.places needs this form too, since it calls no code that might not return.
+  claim every place: Place { result.has(place) == is_listed(@vocabulary, term, place) }
 
   family = @vocabulary.get(term.bare) else return []
   at = family.entries.find_where(entry => entry.spelling == term.spelling) else return []

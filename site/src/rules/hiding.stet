@@ -69,7 +69,7 @@ pub fn shown_title(card: Card, passage: Size, stage: Stage, due: [Term]) -> List
       or (word.syllable is some(syllable)
         and is_drawn_bare(result[at], word)
         and ((stage == :unchecked or card.topic is :lookalikes(_))
-            and (any blank in card.blanks { has_same_letters(syllable, blank.answer.original) })
+            and (any blank in card.blanks { blank.answer.original.bare() == syllable.bare() })
           or card.topic is :review(_) and any term in due { term.bare == syllable.bare() }))
   }
 
@@ -105,7 +105,8 @@ fn Hidden.covers(self, syllable: Syllable, card: Card, due: [Term]) -> Bool {
 }
 
 fn is_own(syllable: Syllable, card: Card) -> Bool {
-  card.blanks.any(blank => has_same_letters(syllable, blank.answer.original))
+  bare = syllable.bare()
+  card.blanks.any(blank => blank.answer.original.bare() == bare)
 }
 
 fn is_due(syllable: Syllable, due: [Term]) -> Bool {

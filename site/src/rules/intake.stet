@@ -1,8 +1,8 @@
 // Says whether a pasted text can be practiced.
+import ./asking { has_words_for, min_words_shown, reason_for, words_in_reach }
 import ./collection { places_to_ask }
 import ./dishes { Dish, Place }
 import ./invisible { looks_blank }
-import ./reasons { has_words_for, min_words_shown, reason_for, words_in_reach }
 import ./recipes { Recipe, dish_of }
 
 pub type Intake =

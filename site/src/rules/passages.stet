@@ -1,9 +1,8 @@
-// Chooses the lines to show around one that's asked. Bare letters can stand for many words, so a
-// line can only be restored by someone who knows which line it is.
+// The lines that a card shows: one that's asked, and enough around it to recognize it by.
+import ./asking { count_words, min_words_shown, reach_for }
 import ./dishes { Dish, Excerpt, Place, has_place }
 import ./lines { Line }
-import ./reasons { count_words, max_reach, min_words_shown, obstacle }
-import ./twins { has_one_answer, has_one_scattered_answer, has_rival }
+import ./twins { has_one_answer, has_one_scattered_answer }
 import ./words { starts_with_letter }
 
 // A line with its surroundings. Only a Passage can be asked, and only this file can make one.
@@ -73,40 +72,4 @@ pub fn passage_at(dishes: [Dish], place: Place) -> Passage? {
 
 spec fn Passage.excerpt(self) -> Excerpt {
   Excerpt { before: @before, asked: @line, after: @after }
-}
-
-// How many lines to go on each side. It's the fewest that are enough, and never less than one.
-pub fn reach_for(dishes: [Dish], place: Place) -> Int? {
-  require has_place(dishes, place)
-  claim if result is some(reach) {
-    1 <= reach <= max_reach and obstacle(dishes, place, reach) is none
-  }
-
-  claim if result is none {
-    every reach in 1..=max_reach { obstacle(dishes, place, reach) is not none }
-  }
-
-  // A line isn't held back if it and the two beside it have eight words, and it has no rival. That
-  // goes for the lines that aren't left out.
-  spec dish = dishes[place.dish]
-  spec asked = dish.lines[place.line]
-  spec beside = dish.lines[max(0, place.line - 1)..min(dish.lines.size, place.line + 2)]
-  claim if not dish.leaves_out(asked)
-      and count_words(dish.less_left_out(beside)) >= 8
-      and not has_rival(dishes, asked) {
-    result == 1
-  }
-
-  claim if dish.leaves_out(asked) { result is none }
-
-  prove beside
-    == dish.lines[max(0, place.line - 1)..place.line]
-      + [asked]
-      + dish.lines[place.line + 1..min(dish.lines.size, place.line + 2)]
-
-  for reach in 1..=max_reach {
-    if obstacle(dishes, place, reach) is none { return reach }
-  }
-
-  none
 }

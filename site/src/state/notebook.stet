@@ -42,9 +42,7 @@ pub fn skip(card: Card) {
   change(progress => progress.skip(card, today))
 }
 
-pub fn start_over() {
-  change(progress => progress = Progress {})
-}
+pub fn start_over() { change(progress => progress = Progress {}) }
 
 pub type Method = tapping | typing
 Method is Json

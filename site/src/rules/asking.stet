@@ -1,18 +1,19 @@
-// Says why a line isn't asked.
+// Decides how many lines to show around one that's asked, or why none would be enough. Bare letters
+// can stand for many words, so a line can only be restored by someone who knows which line it is.
 import ./dishes { Dish, Place, has_place }
 import ./lines { Line }
-import ./twins { find_twin, has_rival_in }
+import ./twins { find_twin, has_rival, has_rival_in }
 
 pub const min_words_shown = 8
 
 // The furthest that a line which is shown can be from the one that's asked.
-pub const max_reach = 7
+const max_reach = 7
 
 // `looks_like` has the position of a dish, which may be the line's own.
 pub type Reason = left_out | unmarked | too_few_words | looks_like(dish: Size)
 
 // What stops the line being shown with `reach` lines on each side, or none if that's enough.
-pub fn obstacle(dishes: [Dish], place: Place, reach: Size) -> Reason? {
+fn obstacle(dishes: [Dish], place: Place, reach: Size) -> Reason? {
   require has_place(dishes, place)
 
   dish = dishes[place.dish]
@@ -25,13 +26,47 @@ pub fn obstacle(dishes: [Dish], place: Place, reach: Size) -> Reason? {
 
 pub fn count_words(lines: [Line]) -> Int { lines.sum(line => line.word_count) }
 
-// It's for a line that has no marks, or that no reach is enough for.
+// How many lines to go on each side. It's the fewest that are enough, and never less than one.
+pub fn reach_for(dishes: [Dish], place: Place) -> Int? {
+  require has_place(dishes, place)
+  claim if result is some(reach) {
+    1 <= reach <= max_reach and obstacle(dishes, place, reach) is none
+  }
+
+  claim if result is none {
+    every reach in 1..=max_reach { obstacle(dishes, place, reach) is not none }
+  }
+
+  // A line isn't held back if it and the two beside it have eight words, and it has no rival. That
+  // goes for the lines that aren't left out.
+  spec dish = dishes[place.dish]
+  spec asked = dish.lines[place.line]
+  spec beside = dish.lines[max(0, place.line - 1)..min(dish.lines.size, place.line + 2)]
+  claim if not dish.leaves_out(asked)
+      and count_words(dish.less_left_out(beside)) >= 8
+      and not has_rival(dishes, asked) {
+    result == 1
+  }
+
+  claim if dish.leaves_out(asked) { result is none }
+
+  prove beside
+    == dish.lines[max(0, place.line - 1)..place.line]
+      + [asked]
+      + dish.lines[place.line + 1..min(dish.lines.size, place.line + 2)]
+
+  for reach in 1..=max_reach {
+    if obstacle(dishes, place, reach) is none { return reach }
+  }
+
+  none
+}
+
 pub fn reason_for(dishes: [Dish], place: Place) -> Reason {
   require has_place(dishes, place)
   spec dish = dishes[place.dish]
   spec line = dish.lines[place.line]
-  proved require not line.has_marks()
-    or every reach in 1..=max_reach { obstacle(dishes, place, reach) is not none }
+  proved require not line.has_marks() or reach_for(dishes, place) is none
 
   // The reason is true, and a likeness is given only if nothing else holds the line back.
   claim match result {
@@ -44,6 +79,11 @@ pub fn reason_for(dishes: [Dish], place: Place) -> Reason {
       and line.has_marks()
       and words_in_reach(dish, place.line) >= 8
   }
+
+  // The words in reach are the line's own, and those on each side of it.
+  spec (from, to) = (max(0, place.line - 7), min(dish.lines.size, place.line + 8))
+  prove dish.lines[from..to]
+    == dish.lines[from..place.line] + [line] + dish.lines[place.line + 1..to]
 
   own = dishes[place.dish]
   asked = own.lines[place.line]
@@ -62,6 +102,7 @@ pub fn has_words_for(dish: Dish, at: Size) -> Bool {
 
 // The words of the line `at`, and of all that could be shown with it.
 pub spec fn words_in_reach(dish: Dish, at: Int) -> Int {
-  dish.less_left_out(dish.lines[max(0, at - 7)..min(dish.lines.size, at + 8)])
+  dish.lines[max(0, at - 7)..min(dish.lines.size, at + 8)]
+    .filter(line => not dish.leaves_out(line))
     .sum(line => line.word_count)
 }
