@@ -50,6 +50,7 @@ pub fn reach_for(dishes: [Dish], place: Place) -> Int? {
 
   claim if dish.leaves_out(asked) { result is none }
 
+  // The words beside it are those that a reach of 1 counts.
   prove beside
     == dish.lines[max(0, place.line - 1)..place.line]
       + [asked]

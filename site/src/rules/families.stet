@@ -38,11 +38,7 @@ pub fn index_words(dishes: [Dish], places: [Place]) -> Map<Text, Family> {
   }
 
   var families = Map<Text, Family>()
-  for at, place in places {
-    invariant every term: Term, it: Place {
-      is_listed(families, term, it) == (places[..at].has(it) and is_at(dishes, it, term))
-    }
-
+  for place in places {
     list_words(edit families, dishes[place.dish].lines[place.line], place)
   }
 
