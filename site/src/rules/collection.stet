@@ -126,7 +126,7 @@ pub fn Collection.reason(self, place: Place) -> Reason? {
 pub fn Collection.places_of(self, term: Term) -> [Place] {
   claim every place: Place { result.has(place) == is_asked_in(@dishes, place, term) }
 
-  // The proof of Pair.places needs this form too, since it calls no code that might not return.
+  // The proof of Pair.places needs this form too, since is_asked_in isn't known to return.
   claim every place: Place { result.has(place) == is_listed(@vocabulary, term, place) }
 
   family = @vocabulary.get(term.bare) else return []

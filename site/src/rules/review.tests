@@ -92,7 +92,7 @@ test "a word that's skipped early keeps its date's place" {
   expect spellings(review.due_words(collection, march(3))) == ["rồi", "thêm", "tay"]
 }
 
-// The ticket's schedule, written plainly. A word is known by its text here.
+// The review's schedule, written plainly. A word is known by its text here.
 data Entry { due: Int, needed: Int, line: Text }
 
 fn note_in(edit model: Map<Text, Entry>, card: Card, day: Int) {

@@ -105,7 +105,7 @@ fn are_among(shown: [Line], lines: [Line]) -> Bool {
   shown.all(line => line.is_only_links or lines.any(other => other.bare == line.bare))
 }
 
-// The rest is the spec. It shares no code with the searches, so that one slip can't change both.
+// The rest is the spec. It uses none of the functions above, so that one slip can't change both.
 
 pub spec fn has_rival(dishes: [Dish], line: Line) -> Bool {
   any dish in dishes { has_rival_in(dish.lines, line) }
