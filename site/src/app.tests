@@ -1,9 +1,37 @@
 import random
 import test_tabs { css, open_tab }
-import ./helpers { open_with, paste_recipe, soup }
+import ./helpers { answer, coconut, open_and_read_review, open_with, paste_recipe, pineapple, soup }
 import ./rules/recipes { samples }
 
 with test_tabs
+
+test "the example in README.md runs as it's shown" {
+  tab = open_tab("/")
+  expect paste_recipe(tab, "Chè dừa", "{coconut}\n{pineapple}") == "2 lines to restore."
+  tab.click("Practice")
+  expect tab.texts(css(".sheet :is(h2, p)")) == [
+    "Chè dua",
+    "Cho dua vao noi roi nau them nam phut",
+    "Cat dua thanh mieng nho roi de cho rao",
+  ]
+
+  answer(tab, "Cho dứa vào nồi rồi nấu thêm năm phút")
+  expect tab.texts(css(".verdict h2")) == ["1 word to look at again"]
+  expect tab.texts(css(".scores li")) == ["Vowel shape 9 of 9", "Tone 8 of 9", "đ Crossed d 1 of 1"]
+  expect tab.texts(css(".corrections p")) == [
+    "dừa you wrote dứa",
+    "Tone: huyền (falling), not sắc (rising)",
+    "Lookalike: your recipes have both dừa (coconut) and dứa (pineapple). They’ll come back side by side.",
+  ]
+
+  tab.click("Next")
+  answer(tab, "Cawts duwas thanhf mieengs nhor rooif ddeer cho raos")
+  expect tab.is_visible("Đúng rồi! Just as it was written.")
+  tab.click("Next")
+  expect tab.is_visible("Same letters, different words")
+    and tab.texts(css(".tile")) == ["dua", "dua"]
+  expect open_and_read_review(tab) == ["0 1 0", "dừa Mar 2, 2027 4"]
+}
 
 test "every screen fits a phone, even with a word that can't be broken" {
   set_time_limit(120s)
